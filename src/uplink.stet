@@ -1,0 +1,103 @@
+// Keeps the plan up to date as windows come and go, and passes the right to transmit along it.
+import ./plan { StationId, Time, Turn, Window }
+import ./right { Right }
+
+// The lists are frozen because each change to the relay copies this record.
+pub type Uplink {
+  pub readonly right: Right,
+  pub readonly windows: Frozen<List<Window>>,
+  pub readonly upcoming: Frozen<List<Turn>>,  // the turns that haven't started yet
+}
+  claim if @right.holder is some(turn) { plan.is_offered(turn, @windows.value) }
+  claim plan.is_best(@upcoming.value, @windows.value, max(@right.now, @right.free_at), @right.gap)
+
+  // A turn that's due has been granted.
+  claim every turn in @upcoming.value { @right.now < turn.start }
+
+pub fn Uplink.new(now: Time, gap: Size) -> Uplink {
+  Uplink {
+    right: Right(now, gap),
+    windows: Frozen.of(List<Window>()),
+    upcoming: Frozen.of(List<Turn>()),
+  }
+}
+
+// The current turn, if there is one, and then those to come.
+pub fn Uplink.turns(self) -> List<Turn> {
+  if @right.holder is some(turn) { [turn] + @upcoming.value } else { @upcoming.value }
+}
+
+// When a turn next starts or ends.
+pub fn Uplink.next_change(self) -> Time? { @right.holder?.end else @upcoming.value.first()?.start }
+
+pub fn Uplink.advance(edit self, now: Time) {
+  claim @right.now == max(old @right.now, now)
+  claim @windows.value == old @windows.value
+
+  // Nobody loses a turn before its end.
+  claim if old @right.holder is some(turn) and now < turn.end { @right.holder == turn }
+
+  @right.advance(now)
+  if @upcoming.value.first() is some(next) and next.start <= @right.now {
+    @upcoming = Frozen.of(replan(edit @right, @windows.value))
+  }
+}
+
+// Replaces all of one station's windows. The holder keeps its turn for as long as it still offers
+// it, since leaving early could never save a handover.
+pub fn Uplink.set_windows(edit self, station: StationId, windows: [Window]) {
+  require windows.all(window => window.station == station)
+
+  // The station's windows are the given ones, and no other station loses any time to come.
+  claim every window in @windows.value {
+    if window.station == station { windows.has(window) } else { (old @windows.value).has(window) }
+  }
+
+  claim every window in windows { @windows.value.has(window) }
+  claim every window in old @windows.value {
+    if window.station != station and @right.now < window.end { @windows.value.has(window) }
+  }
+
+  // One station can't end another's turn.
+  claim if old @right.holder is some(turn) and turn.station != station { @right.holder == turn }
+
+  if @right.holder is some(turn) and turn.station == station {
+    match windows.first_where(window => window.start <= turn.start and turn.end <= window.end) {
+      some(window) => @right.extend(window.end)
+      none => @right.revoke()
+    }
+  }
+
+  now = @right.now
+  others = @windows.value.filter(window => window.station != station and now < window.end)
+  @windows = Frozen.of(others + windows)
+  @upcoming = Frozen.of(replan(edit @right, @windows.value))
+}
+
+// Grants the turn that's due, if there is one, and returns the turns that come later.
+fn replan(edit right: Right, windows: [Window]) -> List<Turn> {
+  turns = plan.make(windows, max(right.now, right.free_at), right.gap)
+  if turns.first() is some(first) and first.start == right.now {
+    right.grant(first.station, first.end)
+    return turns[1..]
+  }
+
+  turns
+}
+
+// At every moment, no rival has fewer handovers still to come. That includes one that takes the
+// right from its holder early, and so has its next turn from an earlier time.
+pub proof fn has_fewest_handovers(uplink: Uplink, rival: [Turn], from: Int) {
+  require from <= max(uplink.right.now, uplink.right.free_at)
+  require every turn in rival { plan.is_offered(turn, uplink.windows.value) }
+  require plan.covers_usable_time(rival, uplink.windows.value, from, uplink.right.gap)
+  claim uplink.upcoming.value.size <= rival.size
+
+  plan.has_fewest_turns(
+    uplink.upcoming.value,
+    rival,
+    uplink.windows.value,
+    max(uplink.right.now, uplink.right.free_at),
+    uplink.right.gap,
+  )
+}

@@ -1,0 +1,63 @@
+const ann = 1
+const bob = 2
+const cy = 3
+
+// The gap is 5, and the one at the start is over by the time 0.
+fn uplink_with(periods: [(StationId, Time, Time)]) -> Uplink {
+  var uplink = Uplink(-5, 5)
+  for (station, start, end) in periods { uplink.offer(station, start, end) }
+  uplink.advance(0)
+  uplink
+}
+
+fn Uplink.offer(edit self, station: StationId, start: Time, end: Time) {
+  @set_windows(station, [Window { station, start, end }])
+}
+
+fn Uplink.shown(self) -> Text {
+  @turns().map(turn => "{turn.station}:{turn.start}-{turn.end}").join(" ")
+}
+
+fn Uplink.holder_at(edit self, now: Time) -> StationId? {
+  @advance(now)
+  @right.holder?.station
+}
+
+test "the right passes along the plan, and nobody has it during the gap" {
+  var uplink = uplink_with([(ann, 0, 100), (bob, 50, 200)])
+  expect uplink.holder_at(99) == ann and uplink.next_change() == 100
+  expect uplink.holder_at(100) is none and uplink.next_change() == 105
+  expect uplink.holder_at(104) is none
+  expect uplink.holder_at(105) == bob
+  expect uplink.holder_at(200) is none and uplink.next_change() is none
+}
+
+test "nobody has the right during the first gap" {
+  var uplink = Uplink(0, 5)
+  uplink.offer(ann, 0, 100)
+  expect uplink.holder_at(4) is none and uplink.holder_at(5) == ann
+}
+
+test "when the holder drops, a spare station takes over after the gap" {
+  var uplink = uplink_with([(ann, 0, 100), (bob, 10, 95), (cy, 90, 200)])
+  expect uplink.shown() == "1:0-100 3:105-200"
+  uplink.advance(30)
+  uplink.set_windows(ann, [])
+  expect uplink.shown() == "2:35-95 3:100-200"
+}
+
+test "a better station waits for the holder, who can extend its own turn" {
+  var uplink = uplink_with([(ann, 0, 100)])
+  uplink.advance(30)
+  uplink.offer(bob, 0, 300)
+  expect uplink.shown() == "1:0-100 2:105-300"
+  uplink.offer(ann, 0, 300)
+  expect uplink.shown() == "1:0-300"
+}
+
+test "a clock that jumps skips the turns that it missed, and never repeats one" {
+  var uplink = uplink_with([(ann, 0, 100), (bob, 100, 200), (cy, 200, 300)])
+  expect uplink.holder_at(250) == cy
+  expect uplink.holder_at(50) == cy
+  expect uplink.shown() == "3:250-300"
+}
