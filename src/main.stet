@@ -12,9 +12,11 @@ import server/listener
 import ./access
 import ./relay { Shared }
 import ./talk
+import ./timer
 
 data Options is cli.Cli {
   listen: net.Address,              // where stations and the operator connect
+  gap: Duration = 2s,               // the silence at each handover
   station_timeout: Duration = 30s,  // how long a station may be silent before it's dropped
 }
 
@@ -26,15 +28,17 @@ fn main() {
     fail config.invalid("--station-timeout", "has to be over 0s")
   }
 
+  gap = Size.of(options.gap.ms()) else fail config.invalid("--gap", "can't be negative")
   tokens = access.read_tokens()
-  with Shared = relay.new() {
+  with Shared = relay.new(timer.now(), gap) {
     has_listened = listener.serve(
       options.listen.host,
       options.listen.port,
-      talk.listener_options(options.station_timeout),
+      talk.options,
       port => Console.line("listening on {options.listen.line_with_port(port)}"),
-      connection => talk.handle_connection(edit connection, tokens),
+      connection => talk.handle_connection(edit connection, tokens, options.station_timeout),
       talk.send_goodbye,
+      background: timer.run,
     )
     if not has_listened { tasks.quit(1) }
   }

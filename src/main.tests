@@ -1,6 +1,7 @@
 // These tests run the real main on a simulated network and clock, so a wait takes no time and a
 // race can be repeated.
-import server/scenarios { checkpoint, send_sigterm, start, wait, write_bytes }
+import tasks
+import server/scenarios { checkpoint, close, move_clock, send_sigterm, start, wait, write_bytes }
 
 with scenarios
 
@@ -11,13 +12,46 @@ const tokens: [Str] = [
   "STATION_TOKENS=ann:ann-secret-token-1,bob:bob-secret-token-1,cy:cy-secret-token-1",
 ]
 
-fn with_relay(flags: [Str] = [], scenario: fn()) {
-  scenarios.run(main, settings: listen + tokens + flags, scenario)
+// The tests write times as seconds after this one, as in `@12.5`.
+const origin = 2_000_000_000_000
+
+// Starts the relay, and runs `scenario` from the time `@0`.
+fn with_relay(flags: [Str] = ["--station-timeout", "1h"], scenario: fn()) {
+  scenarios.run(main, settings: listen + tokens + flags, () => {
+    move_clock(Moment.from_ms(origin - 2000) - Clock.now())
+    wait_until(0s)
+    scenario()
+  })
+}
+
+fn wait_until(time: Duration) { wait(Moment.from_ms(origin) + time - Clock.now()) }
+
+fn map_words(text: Str, change: fn(Str) -> Text) -> Text {
+  text.split('\n').map(line => line.split(' ').map(word => change(word)).join(" ")).join("\n")
+}
+
+fn with_real_times(text: Str) -> Text {
+  map_words(text, word => {
+    seconds = word.strip_prefix("@")?.to_float() else return word
+    "{origin + ((seconds * 1000.0).round().to_int() else panic("not a time"))}"
+  })
+}
+
+// This rounds to 10 ms, since the simulated network takes a varying millisecond or two. The tests
+// of the other modules check times exactly.
+fn with_short_times(text: Str) -> Text {
+  map_words(text, word => {
+    if word.to_int() is some(ms) and ms >= origin {
+      "@{F64((ms - origin + 5) / 10) / 100.0}"
+    } else {
+      word
+    }
+  })
 }
 
 // Sends text on the named connection, which stays open, and returns what arrives within 200 ms.
 fn send(connection: Str, text: Str) -> Text {
-  write_bytes(connection, text, 200ms).bytes().utf8_lossy()
+  with_short_times(write_bytes(connection, with_real_times(text), 200ms).bytes().utf8_lossy())
 }
 
 fn receive(connection: Str) -> Text { send(connection, "") }
@@ -34,15 +68,15 @@ fn join(name: Str, ability: Str = "transmit") {
 }
 
 fn join_operator() {
-  expect send("operator", "operator operator-secret-token\n") == "welcome operator\n"
+  expect send("operator", "operator operator-secret-token\n") == "welcome operator\nquiet\nplan 0\n"
 }
 
 test "a client signs in with its token, and a later bad line doesn't end its session" {
   with_relay(() => {
     join("ann")
     join_operator()
-    expect send(each("ann", "operator"), "dance\n\nping\r\n")
-      == "error bad_line\nerror bad_line\nok\n"
+    expect send(each("ann", "operator"), "dance\n\nplan\r\n")
+      == "error bad_line\nerror bad_line\nplan 0\nok\n"
   })
 }
 
@@ -62,21 +96,22 @@ test "signing in again replaces the old session" {
     join("ann")
     expect send("again", "station ann-secret-token-1 listen\n") == "welcome ann\n"
     expect_goodbye("ann", "", "replaced")
-    expect send("again", "ping\n") == "ok\n"
+    expect send("again", "plan\n") == "plan 0\nok\n"
   })
 }
 
 test "a silent station is dropped, but a silent operator isn't" {
-  with_relay(() => {
+  with_relay(flags: [], () => {
     join("ann")
     join_operator()
-    wait(25s)
-    expect send("ann", "ping\n") == "ok\n"
-    wait(25s)
+    wait_until(25s)
+    expect send("ann", "ping\n") == "ok @25\n"
+    wait_until(54s)
     expect receive("ann") == ""
-    wait(5m)
+    wait_until(55s)
     expect_goodbye("ann", "", "silent")
-    expect send("operator", "ping\n") == "ok\n"
+    wait_until(5m)
+    expect send("operator", "ping\n") == "left ann\nok @300\n"
   })
 }
 
@@ -96,10 +131,123 @@ test "the relay doesn't start with a bad setting" {
     "STATION_TOKENS=ann:operator-secret-token",
     "STATION_TOKENS=ann smith:ann-secret-token-1",
     "--station-timeout=0s",
+    "--gap=-1s",
   )
   scenarios.run(main, autostart: false, settings: listen + tokens, () => {
     since = checkpoint()
     start([bad])
     expect since.exit_codes() == [2]
+  })
+}
+
+// Ann, Bob and Cy see the satellite in turn, and the plan doesn't need Bob.
+fn declare_pass() {
+  for name in ["ann", "bob", "cy"] { join(name) }
+  expect send("ann", "window @10 @100\n") == "ok\n"
+  expect send("bob", "window @20 @95\n") == "ok\n"
+  expect send("cy", "window @90 @200\n") == "ok\n"
+  expect send("operator", "operator operator-secret-token\n")
+    == "welcome operator\nquiet\nplan 2\nturn ann @10 @100\nturn cy @102 @200\n"
+}
+
+test "the right passes from station to station, with a quiet gap between" {
+  with_relay(() => {
+    declare_pass()
+    wait_until(9.7s)
+    expect receive("ann") == ""
+    wait_until(10s)
+    expect receive("ann") == "grant @10 @100\n"
+    wait_until(100s)
+    expect receive("ann") == "release\n"
+    wait_until(101.7s)
+    expect receive("cy") == ""
+    wait_until(201s)
+    expect receive("cy") == "grant @102 @200\nrelease\n"
+    expect receive("bob") == ""
+    expect receive("operator") == "link ann @10 @100\nquiet\nlink cy @102 @200\nquiet\n"
+  })
+}
+
+test "the relay replans when the holder hangs up, dials in again or withdraws its windows" {
+  with_relay(() => {
+    declare_pass()
+    wait_until(30s)
+    _ = receive("operator")
+    wait_until(40s)
+    notices = match each(0..3) {
+      0 => {
+        close("ann")
+        "left ann\nquiet\n"
+      }
+      1 => {
+        expect send("again", "station ann-secret-token-1 transmit\n") == "welcome ann\n"
+        expect receive("ann") == "grant @10 @100\nrelease\nbye replaced\n"
+        "left ann\nquiet\njoined ann\n"
+      }
+      else => {
+        expect send("ann", "clear\n") == "grant @10 @100\nrelease\nok\n"
+        "quiet\n"
+      }
+    }
+
+    expect receive("operator") == "{notices}plan 2\nturn bob @42 @95\nturn cy @97 @200\n"
+    wait_until(42s)
+    expect receive("bob") == "grant @42 @95\n"
+  })
+}
+
+test "a holder that extends its window keeps its turn" {
+  with_relay(() => {
+    declare_pass()
+    wait_until(30s)
+    expect send("ann", "window @100 @200\n") == "grant @10 @100\ngrant @10 @200\nok\n"
+    expect receive("operator")
+      == "link ann @10 @100\nlink ann @10 @200\nplan 1\nturn ann @10 @200\n"
+  })
+}
+
+test "a station that only listens is never given a turn" {
+  with_relay(() => {
+    join("ann", "listen")
+    expect send("ann", "window +0 +60000\nplan\n") == "ok\nplan 0\nok\n"
+  })
+}
+
+test "a window is refused if it's empty, over, past the quota or from the operator" {
+  with_relay(() => {
+    join("ann")
+    join_operator()
+    expect send("ann", each("window @20 @20\n", "window @20 @10\n", "window 0 @0\n"))
+      == "error bad_window\n"
+    expect send("operator", "window @10 @20\nclear\n") == "error not_allowed\n".repeat(2)
+
+    windows = List.filled_by(101, i => "window @{10 * i + 10} @{10 * i + 15}\n").join("")
+    expect send("ann", windows) == "{"ok\n".repeat(100)}error too_many_windows\n"
+    expect send("ann", "window @15 @16\n") == "ok\n"
+  })
+}
+
+test "a change to the clock is noticed within a second, and doesn't bring a turn back" {
+  with_relay(() => {
+    declare_pass()
+    wait_until(30s)
+    move_clock(2m)
+    wait(1s)
+    expect receive("ann") == "grant @10 @100\nrelease\n"
+    expect receive("cy").starts_with("grant @15")
+    move_clock(-2m)
+    wait(5s)
+    expect receive("ann") == "" and receive("cy") == ""
+  })
+}
+
+// `simulate` runs this many times. With `only: []` just the order of the relay's tasks changes.
+test "of stations that offer the same time at once, only one gets the right" {
+  with_relay(() => {
+    names = ["ann", "bob", "cy"]
+    for name in names { join(name) }
+    replies = simulate(only: [], () => tasks.map(names, name => send(name, "window @0 @60\n")))
+    expect replies.count(reply => reply.starts_with("grant ")) == 1
+    expect replies.count(reply => reply == "ok\n") == 2
   })
 }

@@ -1,6 +1,8 @@
 // Reads the lines that clients send. README.md describes them.
+import ./plan { Time }
 
 pub const max_line_size = 2048
+const max_time = 253_402_300_800_000  // the end of the year 9999
 
 pub type Client = operator | station(name: Text)
 pub type Ability = transmit | listen
@@ -9,10 +11,10 @@ pub type Ability = transmit | listen
 pub type Greeting = operator(token: Text) | station(token: Text, ability: Ability)
 
 // Every later line.
-pub type Request = ping
+pub type Request = ping | plan | window(start: Time, end: Time) | clear
 
 // Why a line was refused. The client is sent the case's name.
-pub type Refusal = bad_line | bad_token | try_later
+pub type Refusal = bad_line | bad_token | try_later | not_allowed | bad_window | too_many_windows
 
 pub fn parse_greeting(line: [u8]) -> Greeting? {
   match (try line.utf8()).words().list() {
@@ -22,9 +24,24 @@ pub fn parse_greeting(line: [u8]) -> Greeting? {
   }
 }
 
-pub fn parse_request(line: [u8]) -> Request? {
+pub fn parse_request(line: [u8], now: Time) -> Request? {
   match (try line.utf8()).words().list() {
     ["ping"] => :ping
+    ["plan"] => :plan
+    ["window", start, end] => :window(try parse_time(start, now), try parse_time(end, now))
+    ["clear"] => :clear
     else => none
   }
 }
+
+// Reads milliseconds since 1970, or with a `+` in front, milliseconds from now.
+fn parse_time(word: Str, now: Time) -> Time? {
+  origin = if word.starts_with("+") { now } else { 0 }
+  offset = Int.of(try word.trim_prefix("+").to_u64())
+  if offset is some(ms) and ms <= max_time - origin { origin + ms } else { none }
+}
+
+expect parse_request("window 1500 +2000", 1000) == :window(1500, 3000)
+
+expect parse_time(each("", "+", "++1", "-1", "1.5", "+253402300800000", "18446744073709551615"), 1)
+  is none

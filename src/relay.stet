@@ -1,88 +1,180 @@
-// The state that all connections share: who is signed in, and what each has yet to be sent.
+// The state that all connections share. It carries out requests, and tells clients what changed.
 // A change runs on a draft, so one that fails or panics leaves the state as it was.
 import shared_state { SharedState, Table, Tx, Visitor }
 import tasks
-import ./protocol { Client, Request }
+import ./plan { Time, Turn, Window }
+import ./protocol { Client, Refusal, Request }
+import ./right
+import ./sessions { Outbox, SessionId, Sessions }
+import ./uplink { Uplink }
+import ./visibility
 
-const max_outbox_size = 256 << 10
-const output_added = tasks.Notify.new()
+const max_windows = 100  // for each station
+const max_turns_shown = 500
+
+pub const replanned = tasks.Notify.new()
 
 pub shared port Shared = SharedState<Relay>
 
-// Each connection that signs in gets a new one.
-pub type SessionId = Int
+type Station { name: Text, can_transmit: Bool, windows: List<Window> = [] }
 
-// What a client has yet to be sent. If `is_last` is set, its connection ends after that.
-pub data Outbox { text: Text = "", is_last: Bool = false }
-
-type Session { client: Client, outbox: Outbox = Outbox {} }
-
+// The uplink knows a station by its session's id, so one that dials in again starts afresh.
 pub type Relay {
-  sessions: Table<SessionId, Session> = Table(),
-  signed_in: Table<Client, SessionId> = Table(),  // leaves out a session that has been replaced
-  last_session: SessionId = 0,
+  sessions: Sessions = Sessions(),
+  stations: Table<SessionId, Station> = Table(),
+  pub readonly uplink: Uplink,
+  is_plan_unsent: Bool = false,  // An operator that's behind gets only the latest of several plans.
 }
 
 fn Relay.visit_tables(edit self, edit visitor: Visitor) {
-  @sessions.visit(edit visitor)
-  @signed_in.visit(edit visitor)
+  @sessions.visit_tables(edit visitor)
+  @stations.visit(edit visitor)
 }
 
-pub fn new() -> SharedState<Relay> { shared_state.new(Relay {}, Relay.visit_tables) }
+pub fn new(now: Time, gap: Size) -> SharedState<Relay> {
+  shared_state.new(Relay { uplink: Uplink(now, gap) }, Relay.visit_tables)
+}
 
-// A client's new session replaces its old one, whose connection may have died unnoticed.
-pub fn Relay.sign_in(edit self, edit tx: Tx, client: Client) -> SessionId {
-  if @signed_in.get(client) is some(previous) { @dismiss(edit tx, previous, "replaced") }
-  @last_session += 1
-  id = @last_session
-  @sessions.put(id, Session { client })
-  @signed_in.put(client, id)
-  @tell(edit tx, id, match client {
-    :operator => "welcome operator"
-    :station(name) => "welcome {name}"
-  })
+pub fn Relay.advance(edit self, edit tx: Tx, now: Time) {
+  previous = @uplink.right.holder
+  @uplink.advance(now)
+  @announce_handover(edit tx, previous)
+}
 
+pub fn Relay.sign_in_operator(edit self, edit tx: Tx, now: Time) -> SessionId {
+  @advance(edit tx, now)
+  id = @sessions.add(edit tx, :operator)
+  @sessions.tell(edit tx, id, "welcome operator\n{@link_line()}")
+  @is_plan_unsent = true
+  id
+}
+
+pub fn Relay.sign_in_station(
+  edit self,
+  edit tx: Tx,
+  now: Time,
+  name: Str,
+  can_transmit: Bool,
+) -> SessionId {
+  @advance(edit tx, now)
+  if @sessions.find(:station(name)) is some(previous) { @drop_station(edit tx, previous) }
+  id = @sessions.add(edit tx, :station(name))
+  @stations.put(id, Station { name, can_transmit })
+  @sessions.tell(edit tx, id, "welcome {name}")
+  @sessions.tell_operator(edit tx, "joined {name}")
   id
 }
 
 // Forgets a session whose connection has ended.
-pub fn Relay.sign_out(edit self, id: SessionId) {
-  if @is_signed_in(id) { @signed_in.remove(@sessions.at(id).client) }
+pub fn Relay.sign_out(edit self, edit tx: Tx, now: Time, id: SessionId) {
+  @advance(edit tx, now)
+  if @stations.has(id) { @drop_station(edit tx, id) }
   @sessions.remove(id)
 }
 
-fn Relay.is_signed_in(self, id: SessionId) -> Bool { @signed_in.get(@sessions.at(id).client) == id }
+fn Relay.drop_station(edit self, edit tx: Tx, id: SessionId) {
+  @sessions.tell_operator(edit tx, "left {@stations.at(id).name}")
+  @set_windows(edit tx, id, [])
+  @stations.remove(id)
+}
 
 // Carries out a request, and adds the reply to the session's outbox.
-pub fn Relay.handle(edit self, edit tx: Tx, id: SessionId, request: Request) {
-  if not @is_signed_in(id) { return }
-  match request {
-    :ping => @tell(edit tx, id, "ok")
+pub fn Relay.handle(edit self, edit tx: Tx, now: Time, id: SessionId, request: Request)
+    fails Refusal {
+  client = @sessions.client(id) else return
+  if not may_request(client, request) { fail Refusal.not_allowed }
+  @advance(edit tx, now)
+  reply = match request {
+    :ping => "ok {now}"
+    :plan => "{@plan_lines()}\nok"
+    :window(start, end) => {
+      @add_window(edit tx, id, start, end)
+      "ok"
+    }
+    :clear => {
+      @set_windows(edit tx, id, [])
+      "ok"
+    }
+  }
+
+  @sessions.tell(edit tx, id, reply)
+}
+
+table may_request(client: Client, request: Request) -> Bool {
+  _           | :ping or :plan          => true
+  :station(_) | :window(_, _) or :clear => true
+  _           | _                       => false
+}
+
+pub fn Relay.refuse(edit self, edit tx: Tx, id: SessionId, refusal: Refusal) {
+  @sessions.tell(edit tx, id, "error {refusal.name}")
+}
+
+fn Relay.add_window(edit self, edit tx: Tx, id: SessionId, start: Time, end: Time) fails Refusal {
+  now = @uplink.right.now
+  if end <= max(start, now) { fail Refusal.bad_window }
+  windows = visibility.add(@stations.at(id).windows, Window { station: id, start, end }, now)
+  if windows.size > max_windows { fail Refusal.too_many_windows }
+  @set_windows(edit tx, id, windows)
+}
+
+fn Relay.set_windows(edit self, edit tx: Tx, id: SessionId, windows: [Window]) {
+  edit station = @stations.at_to_edit(id)
+  station.windows = windows
+  if not station.can_transmit { return }
+
+  previous = @uplink
+  @uplink.set_windows(id, windows)
+  @announce_handover(edit tx, previous.right.holder)
+  if @uplink.turns() != previous.turns() {
+    @is_plan_unsent = true
+    @wake_operator(edit tx)
+    tx.wake_all(replanned)
   }
 }
 
-pub fn Relay.tell(edit self, edit tx: Tx, id: SessionId, line: Str) {
-  edit outbox = @sessions.at_to_edit(id).outbox
-  if outbox.is_last { return }
-  if outbox.text.size > max_outbox_size { return @dismiss(edit tx, id, "too_slow") }
-  outbox.text.add("{line}\n")
-  tx.wake_all(output_notify(id))
+// Tells those concerned if the current turn has ended, started or been extended.
+fn Relay.announce_handover(edit self, edit tx: Tx, previous: Turn?) {
+  holder = @uplink.right.holder
+  if holder == previous { return }
+  if previous is some(turn) and not right.is_same_turn(holder, turn) {
+    @sessions.tell(edit tx, turn.station, "release")
+  }
+
+  if holder is some(turn) {
+    @sessions.tell(edit tx, turn.station, "grant {turn.start} {turn.end}")
+  }
+
+  @sessions.tell_operator(edit tx, @link_line())
 }
 
-fn Relay.dismiss(edit self, edit tx: Tx, id: SessionId, reason: Str) {
-  edit outbox = @sessions.at_to_edit(id).outbox
-  if outbox.is_last { return }
-  outbox.text.add("bye {reason}\n")
-  outbox.is_last = true
-  tx.wake_all(output_notify(id))
+fn Relay.link_line(self) -> Text {
+  if @uplink.right.holder is some(turn) { "link {@describe(turn)}" } else { "quiet" }
 }
 
-// This is woken whenever the session may have more output.
-pub fn output_notify(id: SessionId) -> tasks.Notify { output_added.derive(id) }
+fn Relay.plan_lines(self) -> Text {
+  turns = @uplink.turns()
+  shown = turns.first_items(max_turns_shown)
+  var text = "plan {shown.size}"
+  for turn in shown { text.add("\nturn {@describe(turn)}") }
+  text
+}
 
-pub fn Relay.has_output(self, id: SessionId) -> Bool { @sessions.at(id).outbox.text != "" }
+fn Relay.describe(self, turn: Turn) -> Text {
+  "{@stations.at(turn.station).name} {turn.start} {turn.end}"
+}
+
+fn Relay.wake_operator(self, edit tx: Tx) {
+  if @sessions.find(:operator) is some(id) { tx.wake_all(sessions.output_notify(id)) }
+}
+
+pub fn Relay.has_output(self, id: SessionId) -> Bool {
+  @sessions.has_output(id) or (@sessions.find(:operator) == id and @is_plan_unsent)
+}
 
 pub fn Relay.take_output(edit self, id: SessionId) -> Outbox {
-  edit outbox = @sessions.at_to_edit(id).outbox
-  Outbox { text: replace(edit outbox.text, ""), is_last: outbox.is_last }
+  var output = @sessions.take_output(id)
+  if output.is_last or @sessions.find(:operator) != id { return output }
+  if replace(edit @is_plan_unsent, false) { output.text.add("{@plan_lines()}\n") }
+  output
 }

@@ -6,26 +6,28 @@ import tasks
 import server/listener
 import ./access
 import ./protocol { max_line_size }
-import ./relay { SessionId, Shared }
+import ./relay { Shared }
+import ./sessions { SessionId }
+import ./timer
 
-pub fn listener_options(station_timeout: Duration) -> listener.Options {
-  listener.Options {
-    idle_timeout: station_timeout,
-    write_timeout: station_timeout,
-    shutdown_timeout: 4s,
-    files_per_connection: 0,
-    limits: tasks.Limits { cpu: :per_slice(10s), memory: 32 << 20 },
-  }
+pub const options: listener.Options = listener.Options {
+  shutdown_timeout: 4s,
+  files_per_connection: 0,
+  limits: tasks.Limits { cpu: :per_slice(10s), memory: 64 << 20 },
 }
 
 // However the connection ends, even in a panic, this is dropped, and that signs the client out.
 unique type SignedIn { id: SessionId } cleanup sign_out(id)
 
 fn sign_out(id: SessionId) {
-  shared_state.change(Shared, (state, _) => state.sign_out(id))
+  shared_state.change(Shared, (state, tx) => state.sign_out(edit tx, timer.now(), id))
 }
 
-pub fn handle_connection(edit connection: listener.Connection, tokens: access.Tokens) {
+pub fn handle_connection(
+  edit connection: listener.Connection,
+  tokens: access.Tokens,
+  station_timeout: Duration,
+) {
   connection.mark_idle()
 
   // A bad first line closes the connection, since the client may be speaking some other protocol.
@@ -35,13 +37,22 @@ pub fn handle_connection(edit connection: listener.Connection, tokens: access.To
     return connection.send("bye {refusal.name}\n")
   }
 
-  // The operator may only listen for hours. TCP keepalive drops one that's dead.
-  if client is :operator { connection.idle_timeout = forever }
-  session = SignedIn {
-    id: shared_state.change(Shared, (state, tx) => state.sign_in(edit tx, client)),
+  id = match client {
+    :operator => {
+      connection.idle_timeout = forever  // It may only listen for hours. TCP keepalive still runs.
+      shared_state.change(Shared, (state, tx) => state.sign_in_operator(edit tx, timer.now()))
+    }
+    :station(name) => {
+      connection.idle_timeout = station_timeout
+      connection.write_timeout = station_timeout
+      can_transmit = greeting is :station(_, :transmit)
+      shared_state.change(Shared, (state, tx) => {
+        state.sign_in_station(edit tx, timer.now(), name, can_transmit)
+      })
+    }
   }
 
-  serve_session(edit connection, session)
+  serve_session(edit connection, SignedIn { id })
 }
 
 fn serve_session(edit connection: listener.Connection, session: SignedIn) {
@@ -54,19 +65,20 @@ fn serve_session(edit connection: listener.Connection, session: SignedIn) {
     connection.mark_idle()
     line = connection.read_line_or(
       max_line_size,
-      relay.output_notify(id),
+      sessions.output_notify(id),
       () => shared_state.read(Shared, state => state.has_output(id)),
     ) else continue
 
     answer(id, line) catch refusal {
-      shared_state.change(Shared, (state, tx) => state.tell(edit tx, id, "error {refusal.name}"))
+      shared_state.change(Shared, (state, tx) => state.refuse(edit tx, id, refusal))
     }
   }
 }
 
 fn answer(id: SessionId, line: [u8]) {
-  request = protocol.parse_request(line) else fail protocol.Refusal.bad_line
-  shared_state.change(Shared, (state, tx) => state.handle(edit tx, id, request))
+  now = timer.now()
+  request = protocol.parse_request(line, now) else fail protocol.Refusal.bad_line
+  shared_state.change(Shared, (state, tx) => state.handle(edit tx, now, id, request))
 }
 
 // The listener calls this whenever a connection ends, unless handle_connection returned normally.

@@ -1,0 +1,81 @@
+// Who is signed in, and what each of them has yet to be sent.
+import shared_state { Table, Tx, Visitor }
+import tasks
+import ./protocol { Client }
+
+const max_outbox_size = 256 << 10
+const output_added = tasks.Notify.new()
+
+// Each connection that signs in gets a new one.
+pub type SessionId = Int
+
+// What a client has yet to be sent. If `is_last` is set, its connection ends after that.
+pub data Outbox { text: Text = "", is_last: Bool = false }
+
+type Session { client: Client, outbox: Outbox = Outbox {} }
+
+pub type Sessions {
+  open: Table<SessionId, Session> = Table(),
+  signed_in: Table<Client, SessionId> = Table(),  // leaves out a session that has been replaced
+  last_id: SessionId = 0,
+}
+
+pub fn Sessions.new() -> Sessions { Sessions {} }
+
+pub fn Sessions.visit_tables(edit self, edit visitor: Visitor) {
+  @open.visit(edit visitor)
+  @signed_in.visit(edit visitor)
+}
+
+// A client's new session replaces its old one, whose connection may have died unnoticed.
+pub fn Sessions.add(edit self, edit tx: Tx, client: Client) -> SessionId {
+  if @find(client) is some(previous) { @dismiss(edit tx, previous, "replaced") }
+  @last_id += 1
+  @open.put(@last_id, Session { client })
+  @signed_in.put(client, @last_id)
+  @last_id
+}
+
+pub fn Sessions.remove(edit self, id: SessionId) {
+  if @client(id) is some(client) { @signed_in.remove(client) }
+  @open.remove(id)
+}
+
+pub fn Sessions.find(self, client: Client) -> SessionId? { @signed_in.get(client) }
+
+// Returns none if the session has been replaced, and so may no longer act.
+pub fn Sessions.client(self, id: SessionId) -> Client? {
+  client = @open.at(id).client
+  if @find(client) == id { client } else { none }
+}
+
+pub fn Sessions.tell(edit self, edit tx: Tx, id: SessionId, line: Str) {
+  edit outbox = @open.at_to_edit(id).outbox
+  if outbox.is_last { return }
+  if outbox.text.size > max_outbox_size { return @dismiss(edit tx, id, "too_slow") }
+  outbox.text.add("{line}\n")
+  tx.wake_all(output_notify(id))
+}
+
+// If the operator is away, the line is dropped.
+pub fn Sessions.tell_operator(edit self, edit tx: Tx, line: Str) {
+  if @find(:operator) is some(id) { @tell(edit tx, id, line) }
+}
+
+fn Sessions.dismiss(edit self, edit tx: Tx, id: SessionId, reason: Str) {
+  edit outbox = @open.at_to_edit(id).outbox
+  if outbox.is_last { return }
+  outbox.text.add("bye {reason}\n")
+  outbox.is_last = true
+  tx.wake_all(output_notify(id))
+}
+
+// This is woken whenever the session may have more output.
+pub fn output_notify(id: SessionId) -> tasks.Notify { output_added.derive(id) }
+
+pub fn Sessions.has_output(self, id: SessionId) -> Bool { @open.at(id).outbox.text != "" }
+
+pub fn Sessions.take_output(edit self, id: SessionId) -> Outbox {
+  edit outbox = @open.at_to_edit(id).outbox
+  Outbox { text: replace(edit outbox.text, ""), is_last: outbox.is_last }
+}

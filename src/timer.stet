@@ -1,0 +1,30 @@
+// Starts and ends turns on time.
+import shared_state
+import tasks
+import ./plan { Time }
+import ./relay { Shared }
+
+// Windows are in calendar time, so a long sleep could miss a change to the clock.
+const max_sleep = 1s
+
+pub fn now() -> Time { Clock.now().ms() }
+
+pub fn run() {
+  while not tasks.is_canceled() {
+    due = shared_state.change(Shared, (state, tx) => {
+      state.advance(edit tx, now())
+      state.uplink.next_change()
+    })
+
+    sleep = if due is some(time) {
+      min(Duration.from_ms(time - now()), max_sleep)
+    } else {
+      max_sleep
+    }
+
+    _ = relay.replanned.wait_until(
+      sleep,
+      () => shared_state.read(Shared, state => state.uplink.next_change() != due),
+    )
+  }
+}
