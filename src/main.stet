@@ -10,6 +10,7 @@ import tasks
 import server/config
 import server/listener
 import ./access
+import ./radio { BitRate, Radio }
 import ./relay { Shared }
 import ./talk
 import ./timer
@@ -17,6 +18,9 @@ import ./timer
 data Options is cli.Cli {
   listen: net.Address,              // where stations and the operator connect
   gap: Duration = 2s,               // the silence at each handover
+  bit_rate: BitRate = 1200,         // the uplink's bits each second
+  overhead: Duration = 300ms,       // the airtime that each command needs beyond its own bits
+  lead: Duration = 250ms,           // the time allowed for a command to reach the station
   station_timeout: Duration = 30s,  // how long a station may be silent before it's dropped
 }
 
@@ -28,9 +32,15 @@ fn main() {
     fail config.invalid("--station-timeout", "has to be over 0s")
   }
 
-  gap = Size.of(options.gap.ms()) else fail config.invalid("--gap", "can't be negative")
+  gap = milliseconds("--gap", options.gap)
+  radio = Radio {
+    bit_rate: options.bit_rate,
+    overhead: milliseconds("--overhead", options.overhead),
+    lead: milliseconds("--lead", options.lead),
+  }
+
   tokens = access.read_tokens()
-  with Shared = relay.new(timer.now(), gap) {
+  with Shared = relay.new(timer.now(), gap, radio) {
     has_listened = listener.serve(
       options.listen.host,
       options.listen.port,
@@ -42,4 +52,9 @@ fn main() {
     )
     if not has_listened { tasks.quit(1) }
   }
+}
+
+fn milliseconds(flag: Literal, duration: Duration) -> Size {
+  if Size.of(duration.ms()) is some(ms) and Duration.from_ms(ms) == duration { return ms }
+  fail config.invalid(flag, "has to be a whole number of milliseconds, and not negative")
 }

@@ -132,6 +132,8 @@ test "the relay doesn't start with a bad setting" {
     "STATION_TOKENS=ann smith:ann-secret-token-1",
     "--station-timeout=0s",
     "--gap=-1s",
+    "--lead=0.5ms",
+    "--bit-rate=0",
   )
   scenarios.run(main, autostart: false, settings: listen + tokens, () => {
     since = checkpoint()
@@ -249,5 +251,58 @@ test "of stations that offer the same time at once, only one gets the right" {
     replies = simulate(only: [], () => tasks.map(names, name => send(name, "window @0 @60\n")))
     expect replies.count(reply => reply.starts_with("grant ")) == 1
     expect replies.count(reply => reply == "ok\n") == 2
+  })
+}
+
+// This takes 1.3 s to send: a second for its bits, and 300 ms of overhead.
+const command = "c0".repeat(150)
+
+test "a command goes to the holder alone, and only if it fits in the rest of its window" {
+  with_relay(() => {
+    declare_pass()
+    expect send("operator", "send {command}\n") == "error no_link\n"
+    wait_until(97s)
+    expect send("operator", "send {command}\n".repeat(3) + "send c0ffee\n")
+      == "link ann @10 @100\nok ann @97.25 @98.55\nok ann @98.55 @99.85\n"
+        + "error no_time\n".repeat(2)
+    expect receive("ann")
+      == "grant @10 @100\ntransmit @97.25 @98.55 {command}\ntransmit @98.55 @99.85 {command}\n"
+    wait_until(101s)
+    expect send("operator", "send c0ffee\n") == "quiet\nerror no_link\n"
+    wait_until(103s)
+    expect send("operator", "send C0FFEE\n") == "link cy @102 @200\nok cy @103.25 @103.57\n"
+    expect receive("cy") == "grant @102 @200\ntransmit @103.25 @103.57 c0ffee\n"
+    expect receive("ann") == "release\n" and receive("bob") == ""
+  })
+}
+
+test "the next station waits for the commands of one that dropped" {
+  with_relay(() => {
+    declare_pass()
+    wait_until(30s)
+    expect send("operator", "send {command}\n".repeat(2)).ends_with("ok ann @31.55 @32.85\n")
+    close("ann")
+    expect receive("operator") == "left ann\nquiet\nplan 2\nturn bob @34.85 @95\nturn cy @97 @200\n"
+  })
+}
+
+test "a station can't send a command" {
+  with_relay(() => {
+    declare_pass()
+    wait_until(30s)
+    expect send("ann", "send c0ffee\n") == "grant @10 @100\nerror not_allowed\n"
+  })
+}
+
+test "commands are refused while the holder isn't reading, and each one that's accepted reaches it" {
+  with_relay(flags: ["--bit-rate", "1000000", "--overhead", "0s"], () => {
+    join("ann")
+    _ = send("ann", "window @0 @1000\n")
+    _ = send("operator", "operator operator-secret-token\n")
+    replies = send("operator", "send {"ab".repeat(512)}\n".repeat(300)).lines()
+    accepted = replies.count(reply => reply.starts_with("ok ann "))
+    expect 100 < accepted < 300
+    expect replies[accepted..] == List.filled(300 - accepted, "error station_busy")
+    expect receive("ann").count("transmit ") == accepted
   })
 }

@@ -1,20 +1,34 @@
 // Reads the lines that clients send. README.md describes them.
+import codec
 import ./plan { Time }
 
 pub const max_line_size = 2048
+const max_payload_size = 512
 const max_time = 253_402_300_800_000  // the end of the year 9999
 
 pub type Client = operator | station(name: Text)
 pub type Ability = transmit | listen
 
+// The bytes of a command or a frame.
+pub type Payload = List<u8> where 1 <= it.size <= max_payload_size
+
 // The first line of a connection.
 pub type Greeting = operator(token: Text) | station(token: Text, ability: Ability)
 
 // Every later line.
-pub type Request = ping | plan | window(start: Time, end: Time) | clear
+pub type Request = ping | plan | window(start: Time, end: Time) | clear | send(Payload)
 
 // Why a line was refused. The client is sent the case's name.
-pub type Refusal = bad_line | bad_token | try_later | not_allowed | bad_window | too_many_windows
+pub type Refusal =
+  | bad_line
+  | bad_token
+  | try_later
+  | not_allowed
+  | bad_window
+  | too_many_windows
+  | no_link
+  | no_time
+  | station_busy
 
 pub fn parse_greeting(line: [u8]) -> Greeting? {
   match (try line.utf8()).words().list() {
@@ -30,9 +44,12 @@ pub fn parse_request(line: [u8], now: Time) -> Request? {
     ["plan"] => :plan
     ["window", start, end] => :window(try parse_time(start, now), try parse_time(end, now))
     ["clear"] => :clear
+    ["send", hex] => :send(try parse_payload(hex))
     else => none
   }
 }
+
+fn parse_payload(hex: Str) -> Payload? { Payload.of(try codec.from_hex(hex)) }
 
 // Reads milliseconds since 1970, or with a `+` in front, milliseconds from now.
 fn parse_time(word: Str, now: Time) -> Time? {
@@ -45,3 +62,6 @@ expect parse_request("window 1500 +2000", 1000) == :window(1500, 3000)
 
 expect parse_time(each("", "+", "++1", "-1", "1.5", "+253402300800000", "18446744073709551615"), 1)
   is none
+
+expect parse_payload("aB".repeat(512)) is some(bytes) and bytes == List.filled(512, u8(0xab))
+expect parse_payload(each("", "abc", "xy", "ab".repeat(513))) is none

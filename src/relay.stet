@@ -1,9 +1,11 @@
 // The state that all connections share. It carries out requests, and tells clients what changed.
 // A change runs on a draft, so one that fails or panics leaves the state as it was.
+import codec
 import shared_state { SharedState, Table, Tx, Visitor }
 import tasks
 import ./plan { Time, Turn, Window }
-import ./protocol { Client, Refusal, Request }
+import ./protocol { Client, Payload, Refusal, Request }
+import ./radio { Radio }
 import ./right
 import ./sessions { Outbox, SessionId, Sessions }
 import ./uplink { Uplink }
@@ -20,6 +22,7 @@ type Station { name: Text, can_transmit: Bool, windows: List<Window> = [] }
 
 // The uplink knows a station by its session's id, so one that dials in again starts afresh.
 pub type Relay {
+  radio: Radio,
   sessions: Sessions = Sessions(),
   stations: Table<SessionId, Station> = Table(),
   pub readonly uplink: Uplink,
@@ -31,8 +34,8 @@ fn Relay.visit_tables(edit self, edit visitor: Visitor) {
   @stations.visit(edit visitor)
 }
 
-pub fn new(now: Time, gap: Size) -> SharedState<Relay> {
-  shared_state.new(Relay { uplink: Uplink(now, gap) }, Relay.visit_tables)
+pub fn new(now: Time, gap: Size, radio: Radio) -> SharedState<Relay> {
+  shared_state.new(Relay { radio, uplink: Uplink(now, gap) }, Relay.visit_tables)
 }
 
 pub fn Relay.advance(edit self, edit tx: Tx, now: Time) {
@@ -95,6 +98,10 @@ pub fn Relay.handle(edit self, edit tx: Tx, now: Time, id: SessionId, request: R
       @set_windows(edit tx, id, [])
       "ok"
     }
+    :send(command) => {
+      slot = @send_command(edit tx, command)
+      "ok {@stations.at(slot.station).name} {slot.start} {slot.end}"
+    }
   }
 
   @sessions.tell(edit tx, id, reply)
@@ -103,11 +110,20 @@ pub fn Relay.handle(edit self, edit tx: Tx, now: Time, id: SessionId, request: R
 table may_request(client: Client, request: Request) -> Bool {
   _           | :ping or :plan          => true
   :station(_) | :window(_, _) or :clear => true
+  :operator   | :send(_)                => true
   _           | _                       => false
 }
 
 pub fn Relay.refuse(edit self, edit tx: Tx, id: SessionId, refusal: Refusal) {
   @sessions.tell(edit tx, id, "error {refusal.name}")
+}
+
+fn Relay.send_command(edit self, edit tx: Tx, command: Payload) -> right.Slot fails Refusal {
+  holder = @uplink.right.holder else fail Refusal.no_link
+  if @sessions.is_behind(holder.station) { fail Refusal.station_busy }
+  slot = @uplink.book(@radio, command.size) else fail Refusal.no_time
+  @sessions.tell(edit tx, slot.station, "transmit {slot.start} {slot.end} {codec.hex(command)}")
+  slot
 }
 
 fn Relay.add_window(edit self, edit tx: Tx, id: SessionId, start: Time, end: Time) fails Refusal {

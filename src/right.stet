@@ -1,16 +1,23 @@
-// The right to transmit, which one station holds at a time.
+// The right to transmit, which one station holds at a time, and the commands that are sent with it.
 import ./plan { StationId, Time, Turn }
+
+// The period in which a station transmits one command.
+pub data Slot { station: StationId, start: Time, end: Time }
 
 pub type Right {
   pub readonly gap: Size,
   pub readonly now: Time,
   pub readonly holder: Turn? = none,
-  pub readonly free_at: Time,  // the earliest time at which the next turn may start
+  pub readonly free_at: Time,     // the earliest time at which the next turn may start
+  pub readonly busy_until: Time,  // when the last command that was booked is over
   past_turns: ProofOnly<List<Turn>> = proof_only([]),
+  slots: ProofOnly<List<Slot>> = proof_only([]),  // every one that was ever booked
 }
   claim if @holder is some(turn) {
     turn.start <= @now < turn.end and @free_at == turn.end + @gap
   }
+
+  claim @busy_until + @gap <= @free_at
 
   // No two turns, past or present, overlap or are closer together than the gap.
   claim every i in 0..@past_turns.size {
@@ -20,17 +27,37 @@ pub type Right {
     past.end + @gap <= if @holder is some(turn) { turn.start } else { @free_at }
   }
 
+  // No two commands overlap, and there's a gap between those of different stations, even if the
+  // first station dropped out after its command was booked.
+  claim every i in 0..@slots.size {
+    every j in i + 1..@slots.size {
+      is_clear_of(@slots[i], @slots[j].station, @slots[j].start, @gap)
+    }
+  }
+  claim every slot in @slots { slot.end <= @busy_until }
+  claim if @holder is some(turn) {
+    every slot in @slots {
+      slot.station == turn.station or slot.end + @gap <= turn.start
+    }
+  }
+
   // A turn that's over is on record, for all the time that it was held.
   claim every method {
     if old @holder is some(turn) and not is_same_turn(@holder, turn) {
       any past in @past_turns { is_same_turn(past, turn) and past.end >= min(turn.end, @now) }
     }
   }
-  claim every method { only_grew(old @past_turns, @past_turns) }
+  claim every method {
+    only_grew(old @past_turns, @past_turns) and only_grew(old @slots, @slots)
+  }
   claim every method { @gap == old @gap and @now >= old @now }
 
-spec fn only_grew(before: [Turn], after: [Turn]) -> Bool {
-  before.size <= after.size and after[..before.size] == before
+spec fn is_clear_of(earlier: Slot, station: Int, start: Int, gap: Int) -> Bool {
+  earlier.end + (if earlier.station == station { 0 } else { gap }) <= start
+}
+
+spec fn only_grew<T: Exact>(before: [T], after: [T]) -> Bool {
+  before.size <= after.size and identical(after[..before.size], before)
 }
 
 // A turn is still the same one after its end has moved.
@@ -39,7 +66,9 @@ pub fn is_same_turn(one: Turn?, other: Turn) -> Bool {
 }
 
 // This starts with a gap, since a station may have been transmitting until the relay restarted.
-pub fn Right.new(now: Time, gap: Size) -> Right { Right { gap, now, free_at: now + gap } }
+pub fn Right.new(now: Time, gap: Size) -> Right {
+  Right { gap, now, free_at: now + gap, busy_until: now }
+}
 
 // If the clock is set back, time stands still here until it has caught up.
 pub fn Right.advance(edit self, now: Time) {
@@ -65,10 +94,37 @@ pub fn Right.extend(edit self, end: Time) {
   @free_at = end + @gap
 }
 
-// Ends the current turn early.
+// Ends the current turn early. A station that has been cut off may still send the commands that it
+// was given, so the gap starts after those.
 pub fn Right.revoke(edit self) {
   turn = @holder else return
-  @past_turns = proof_only(@past_turns + [Turn { ..turn, end: @now }])
+  end = max(@now, @busy_until)
+  @past_turns = proof_only(@past_turns + [Turn { ..turn, end }])
   @holder = none
-  @free_at = @now + @gap
+  @free_at = end + @gap
+}
+
+// Books the holder's earliest free slot that's at least `lead` from now, if one fits in its turn.
+pub fn Right.book(edit self, lead: Size, airtime: Size) -> Slot? {
+  claim (result is not none)
+    == (@holder is some(turn) and max(@now + lead, old @busy_until) + airtime <= turn.end)
+  claim if result is some(slot) {
+    slot.end - slot.start == airtime
+      and @now + lead <= slot.start
+      and @slots == old @slots + [slot]
+      and @holder is some(turn)
+      and slot.station == turn.station
+      and turn.start <= slot.start
+      and slot.end <= turn.end
+  } else {
+    identical(self, old self)
+  }
+
+  turn = try @holder
+  start = max(@now + lead, @busy_until)
+  if start + airtime > turn.end { return none }
+  slot = Slot { station: turn.station, start, end: start + airtime }
+  @busy_until = slot.end
+  @slots = proof_only(@slots + [slot])
+  slot
 }

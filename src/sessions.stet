@@ -49,6 +49,12 @@ pub fn Sessions.client(self, id: SessionId) -> Client? {
   if @find(client) == id { client } else { none }
 }
 
+// Whether a client has so much waiting that it shouldn't be given more work.
+pub fn Sessions.is_behind(self, id: SessionId) -> Bool {
+  outbox = @open.at(id).outbox
+  outbox.is_last or outbox.text.size > max_outbox_size / 2
+}
+
 pub fn Sessions.tell(edit self, edit tx: Tx, id: SessionId, line: Str) {
   edit outbox = @open.at_to_edit(id).outbox
   if outbox.is_last { return }

@@ -1,6 +1,7 @@
 // Keeps the plan up to date as windows come and go, and passes the right to transmit along it.
 import ./plan { StationId, Time, Turn, Window }
-import ./right { Right }
+import ./radio { Radio }
+import ./right { Right, Slot }
 
 // The lists are frozen because each change to the relay copies this record.
 pub type Uplink {
@@ -72,6 +73,22 @@ pub fn Uplink.set_windows(edit self, station: StationId, windows: [Window]) {
   others = @windows.value.filter(window => window.station != station and now < window.end)
   @windows = Frozen.of(others + windows)
   @upcoming = Frozen.of(replan(edit @right, @windows.value))
+}
+
+// Finds a slot for a command, or returns none if it doesn't fit in the current turn.
+pub fn Uplink.book(edit self, radio: Radio, byte_count: Size) -> Slot? {
+  // The station can see the satellite until the last bit is out.
+  claim if result is some(slot) {
+    any window in @windows.value {
+      window.station == slot.station and window.start <= slot.start and slot.end <= window.end
+    }
+  }
+
+  claim if result is some(slot) {
+    (slot.end - slot.start - radio.overhead) * radio.bit_rate >= byte_count * 8 * 1000
+  }
+
+  @right.book(radio.lead, radio.airtime(byte_count))
 }
 
 // Grants the turn that's due, if there is one, and returns the turns that come later.

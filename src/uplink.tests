@@ -61,3 +61,29 @@ test "a clock that jumps skips the turns that it missed, and never repeats one" 
   expect uplink.holder_at(50) == cy
   expect uplink.shown() == "3:250-300"
 }
+
+// A byte takes a millisecond.
+fn Uplink.slot_for(edit self, byte_count: Size) -> (Time, Time)? {
+  slot = try @book(Radio { bit_rate: 8000, overhead: 2, lead: 1 }, byte_count)
+  (slot.start, slot.end)
+}
+
+test "commands follow one another until the turn is full" {
+  var uplink = uplink_with([(ann, 0, 100), (bob, 50, 500)])
+  expect uplink.slot_for(47) == (1, 50)
+  expect uplink.slot_for(49) is none
+  expect uplink.slot_for(48) == (50, 100)
+  expect uplink.slot_for(1) is none
+  uplink.advance(104)
+  expect uplink.slot_for(1) is none
+  uplink.advance(105)
+  expect uplink.slot_for(1) == (106, 109)
+}
+
+test "after a drop, the gap starts when the commands that were booked are over" {
+  var uplink = uplink_with([(ann, 0, 100), (bob, 0, 90)])
+  expect uplink.slot_for(47) == (1, 50)
+  uplink.advance(10)
+  uplink.set_windows(ann, [])
+  expect uplink.shown() == "2:55-90"
+}
