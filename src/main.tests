@@ -306,3 +306,54 @@ test "commands are refused while the holder isn't reading, and each one that's a
     expect receive("ann").count("transmit ") == accepted
   })
 }
+
+test "a frame reaches the operator once, with a credit for each other listener" {
+  with_relay(() => {
+    join("ann")
+    join("bob", "listen")
+    join_operator()
+    expect send("ann", "frame 7 AB\nframe 7 ab\n") == "ok\nok\n"
+    expect send("bob", "frame 8 cd\nframe 7 ab\nframe 7 ab\n") == "ok\nok\nok\n"
+    expect receive("operator") == "frame 1 7 ann ab\nframe 2 8 bob cd\ncredit 3 7 bob 1\n"
+
+    // Dialing in again earns no second credit.
+    close("ann")
+    join("ann")
+    expect send("ann", "frame 7 ab\n") == "ok\n"
+    expect send("operator", "frame 9 ef\n") == "left ann\njoined ann\nerror not_allowed\n"
+  })
+}
+
+test "a damaged copy doesn't hide the good one" {
+  with_relay(() => {
+    join("ann")
+    join("bob")
+    join_operator()
+    expect send("ann", "frame 7 00\n") == "ok\n" and send("bob", "frame 7 ab\n") == "ok\n"
+    expect receive("operator") == "frame 1 7 ann 00\nframe 2 7 bob ab\n"
+  })
+}
+
+test "frames wait for an operator who is away" {
+  with_relay(() => {
+    join("ann")
+    join_operator()
+    close("operator")
+    expect send("ann", List.filled_by(200, i => "frame {i} ab\n").join("")) == "ok\n".repeat(200)
+    lines = send("operator", "operator operator-secret-token\n").lines()
+    expect lines[3..].join("\n") == List.filled_by(200, i => "frame {i + 1} {i} ann ab").join("\n")
+  })
+}
+
+test "of stations that report a frame at once, one delivers it and the rest are credited" {
+  with_relay(() => {
+    names = ["ann", "bob", "cy"]
+    for name in names { join(name) }
+    join_operator()
+    replies = simulate(only: [], () => tasks.map(names, name => send(name, "frame 7 ab\n")))
+    expect replies == ["ok\n", "ok\n", "ok\n"]
+    lines = receive("operator").lines().map(line => line.words().map(word => Text(word)))
+    expect lines.map(words => "{words[0]} {words[4]}") == ["frame ab", "credit 1", "credit 1"]
+    expect lines.map(words => words[3]).sorted().join(" ") == "ann bob cy"
+  })
+}

@@ -12,11 +12,20 @@ pub type Ability = transmit | listen
 // The bytes of a command or a frame.
 pub type Payload = List<u8> where 1 <= it.size <= max_payload_size
 
+// What the satellite sent. Two frames are the same only if their bytes match as well.
+pub data Frame { number: u64, payload: Payload }
+
 // The first line of a connection.
 pub type Greeting = operator(token: Text) | station(token: Text, ability: Ability)
 
 // Every later line.
-pub type Request = ping | plan | window(start: Time, end: Time) | clear | send(Payload)
+pub type Request =
+  | ping
+  | plan
+  | window(start: Time, end: Time)
+  | clear
+  | send(Payload)
+  | frame(Frame)
 
 // Why a line was refused. The client is sent the case's name.
 pub type Refusal =
@@ -29,6 +38,7 @@ pub type Refusal =
   | no_link
   | no_time
   | station_busy
+  | backlog_full
 
 pub fn parse_greeting(line: [u8]) -> Greeting? {
   match (try line.utf8()).words().list() {
@@ -44,6 +54,8 @@ pub fn parse_request(line: [u8], now: Time) -> Request? {
     ["plan"] => :plan
     ["window", start, end] => :window(try parse_time(start, now), try parse_time(end, now))
     ["clear"] => :clear
+    ["frame", number, hex] =>
+      :frame(Frame { number: try number.to_u64(), payload: try parse_payload(hex) })
     ["send", hex] => :send(try parse_payload(hex))
     else => none
   }

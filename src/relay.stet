@@ -3,8 +3,9 @@
 import codec
 import shared_state { SharedState, Table, Tx, Visitor }
 import tasks
+import ./downlink { Downlink, Report }
 import ./plan { Time, Turn, Window }
-import ./protocol { Client, Payload, Refusal, Request }
+import ./protocol { Client, Frame, Payload, Refusal, Request }
 import ./radio { Radio }
 import ./right
 import ./sessions { Outbox, SessionId, Sessions }
@@ -12,6 +13,8 @@ import ./uplink { Uplink }
 import ./visibility
 
 const max_windows = 100  // for each station
+const max_reports = 100_000
+const max_reports_per_write = 64
 const max_turns_shown = 500
 
 pub const replanned = tasks.Notify.new()
@@ -26,12 +29,14 @@ pub type Relay {
   sessions: Sessions = Sessions(),
   stations: Table<SessionId, Station> = Table(),
   pub readonly uplink: Uplink,
+  downlink: Downlink = Downlink(max_reports),
   is_plan_unsent: Bool = false,  // An operator that's behind gets only the latest of several plans.
 }
 
 fn Relay.visit_tables(edit self, edit visitor: Visitor) {
   @sessions.visit_tables(edit visitor)
   @stations.visit(edit visitor)
+  @downlink.visit_tables(edit visitor)
 }
 
 pub fn new(now: Time, gap: Size, radio: Radio) -> SharedState<Relay> {
@@ -98,6 +103,10 @@ pub fn Relay.handle(edit self, edit tx: Tx, now: Time, id: SessionId, request: R
       @set_windows(edit tx, id, [])
       "ok"
     }
+    :frame(frame) => {
+      @hear(edit tx, id, frame)
+      "ok"
+    }
     :send(command) => {
       slot = @send_command(edit tx, command)
       "ok {@stations.at(slot.station).name} {slot.start} {slot.end}"
@@ -108,10 +117,10 @@ pub fn Relay.handle(edit self, edit tx: Tx, now: Time, id: SessionId, request: R
 }
 
 table may_request(client: Client, request: Request) -> Bool {
-  _           | :ping or :plan          => true
-  :station(_) | :window(_, _) or :clear => true
-  :operator   | :send(_)                => true
-  _           | _                       => false
+  _           | :ping or :plan                       => true
+  :station(_) | :window(_, _) or :clear or :frame(_) => true
+  :operator   | :send(_)                             => true
+  _           | _                                    => false
 }
 
 pub fn Relay.refuse(edit self, edit tx: Tx, id: SessionId, refusal: Refusal) {
@@ -124,6 +133,11 @@ fn Relay.send_command(edit self, edit tx: Tx, command: Payload) -> right.Slot fa
   slot = @uplink.book(@radio, command.size) else fail Refusal.no_time
   @sessions.tell(edit tx, slot.station, "transmit {slot.start} {slot.end} {codec.hex(command)}")
   slot
+}
+
+fn Relay.hear(edit self, edit tx: Tx, id: SessionId, frame: Frame) fails Refusal {
+  is_news = @downlink.hear(@stations.at(id).name, frame) catch _ { fail Refusal.backlog_full }
+  if is_news { @wake_operator(edit tx) }
 }
 
 fn Relay.add_window(edit self, edit tx: Tx, id: SessionId, start: Time, end: Time) fails Refusal {
@@ -185,12 +199,28 @@ fn Relay.wake_operator(self, edit tx: Tx) {
 }
 
 pub fn Relay.has_output(self, id: SessionId) -> Bool {
-  @sessions.has_output(id) or (@sessions.find(:operator) == id and @is_plan_unsent)
+  if @sessions.has_output(id) { return true }
+  @sessions.find(:operator) == id and (@is_plan_unsent or @downlink.has_unsent())
 }
 
+// Reports wait in the downlink and not in an outbox, so that they outlast the operator's session.
 pub fn Relay.take_output(edit self, id: SessionId) -> Outbox {
   var output = @sessions.take_output(id)
   if output.is_last or @sessions.find(:operator) != id { return output }
   if replace(edit @is_plan_unsent, false) { output.text.add("{@plan_lines()}\n") }
+  for _ in 0..max_reports_per_write {
+    report = @downlink.take_unsent() else break
+    output.text.add("{report_line(report)}\n")
+  }
+
   output
+}
+
+fn report_line(report: Report) -> Text {
+  Report { serial, first, frame, station } = report
+  if first == serial {
+    "frame {serial} {frame.number} {station} {codec.hex(frame.payload)}"
+  } else {
+    "credit {serial} {frame.number} {station} {first}"
+  }
 }
