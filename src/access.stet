@@ -2,7 +2,7 @@
 import net
 import server/auth_throttle
 import server/config
-import ./protocol { Client, Greeting, Refusal }
+import ./protocol { Refusal }
 
 const max_name_size = 32
 
@@ -34,14 +34,12 @@ fn is_station_name(name: Str) -> Bool {
 expect is_station_name("PA/G0XYZ-7")
 expect not is_station_name(each("", "two words", "a\nb", "a".repeat(33)))
 
-pub fn Tokens.identify(self, socket: net.Conn, greeting: Greeting) -> Client fails Refusal {
-  match greeting {
-    :operator(token) => {
-      _ = owner_of(socket, token, @operator)
-      :operator
-    }
-    :station(token, _) => :station(owner_of(socket, token, @stations))
-  }
+pub fn Tokens.check_operator(self, socket: net.Conn, token: Str) fails Refusal {
+  _ = owner_of(socket, token, @operator)
+}
+
+pub fn Tokens.station_name(self, socket: net.Conn, token: Str) -> Text fails Refusal {
+  owner_of(socket, token, @stations)
 }
 
 fn owner_of(socket: net.Conn, token: Str, tokens: config.Tokens) -> Text fails Refusal {

@@ -105,6 +105,17 @@ pub fn Downlink.hear(edit self, station: Str, frame: Frame) -> Bool fails Backlo
   true
 }
 
+// Goes on from the last report that reached the operator, since some that were sent may have been
+// lost with a connection. Returns how many of the later ones have been dropped in the meantime.
+pub fn Downlink.resume_after(edit self, last: Serial) -> Size {
+  require 0 <= last < @next
+  claim @unsent == last + 1 + result
+  claim result == 0 or @unsent == @oldest
+
+  @unsent = max(last + 1, @oldest)
+  @unsent - (last + 1)
+}
+
 pub fn Downlink.has_unsent(self) -> Bool { @unsent < @next }
 
 // Returns the next report for the operator, and counts it as sent.

@@ -17,6 +17,17 @@ test "a full backlog refuses new reports until some are sent" {
   expect downlink.drain() == [(3, 3, "cy")]
 }
 
+test "resuming sends reports again, and counts those that are gone" {
+  var downlink = Downlink(2)
+  for number in 1..=4 {
+    expect downlink.hear("ann", frame(u64(number)))
+    _ = downlink.drain()
+  }
+
+  expect downlink.resume_after(3) == 0 and downlink.drain() == [(4, 4, "ann")]
+  expect downlink.resume_after(0) == 2 and downlink.drain() == [(3, 3, "ann"), (4, 4, "ann")]
+}
+
 type Few = u8 where it < 3
 type Step = hear(station: Few, number: Few, is_damaged: Bool) | take_one
 type SmallCapacity = Int where 1 <= it <= 8

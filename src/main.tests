@@ -1,7 +1,9 @@
 // These tests run the real main on a simulated network and clock, so a wait takes no time and a
 // race can be repeated.
 import tasks
-import server/scenarios { checkpoint, close, move_clock, send_sigterm, start, wait, write_bytes }
+import server/scenarios {
+  checkpoint, close, kill, move_clock, send_sigterm, start, wait, write_bytes,
+}
 
 with scenarios
 
@@ -67,9 +69,14 @@ fn join(name: Str, ability: Str = "transmit") {
   expect send(name, "station {name}-secret-token-1 {ability}\n") == "welcome {name}\n"
 }
 
-fn join_operator() {
-  expect send("operator", "operator operator-secret-token\n") == "welcome operator\nquiet\nplan 0\n"
+// Signs the operator in, and returns the relay's run and what follows the welcome.
+fn dial_operator(position: Str = "", connection: Str = "operator") -> (Text, Text) {
+  reply = send(connection, "operator operator-secret-token {position}\n")
+  (welcome, rest) = reply.cut('\n')
+  (welcome.strip_prefix("welcome operator ") else panic("no welcome"), rest else "")
 }
+
+fn join_operator() { expect dial_operator().1 == "quiet\nplan 0\n" }
 
 test "a client signs in with its token, and a later bad line doesn't end its session" {
   with_relay(() => {
@@ -148,8 +155,7 @@ fn declare_pass() {
   expect send("ann", "window @10 @100\n") == "ok\n"
   expect send("bob", "window @20 @95\n") == "ok\n"
   expect send("cy", "window @90 @200\n") == "ok\n"
-  expect send("operator", "operator operator-secret-token\n")
-    == "welcome operator\nquiet\nplan 2\nturn ann @10 @100\nturn cy @102 @200\n"
+  expect dial_operator().1 == "quiet\nplan 2\nturn ann @10 @100\nturn cy @102 @200\n"
 }
 
 test "the right passes from station to station, with a quiet gap between" {
@@ -298,7 +304,7 @@ test "commands are refused while the holder isn't reading, and each one that's a
   with_relay(flags: ["--bit-rate", "1000000", "--overhead", "0s"], () => {
     join("ann")
     _ = send("ann", "window @0 @1000\n")
-    _ = send("operator", "operator operator-secret-token\n")
+    _ = dial_operator()
     replies = send("operator", "send {"ab".repeat(512)}\n".repeat(300)).lines()
     accepted = replies.count(reply => reply.starts_with("ok ann "))
     expect 100 < accepted < 300
@@ -340,8 +346,8 @@ test "frames wait for an operator who is away" {
     join_operator()
     close("operator")
     expect send("ann", List.filled_by(200, i => "frame {i} ab\n").join("")) == "ok\n".repeat(200)
-    lines = send("operator", "operator operator-secret-token\n").lines()
-    expect lines[3..].join("\n") == List.filled_by(200, i => "frame {i + 1} {i} ann ab").join("\n")
+    lines = dial_operator().1.lines()
+    expect lines[2..].join("\n") == List.filled_by(200, i => "frame {i + 1} {i} ann ab").join("\n")
   })
 }
 
@@ -355,5 +361,34 @@ test "of stations that report a frame at once, one delivers it and the rest are 
     lines = receive("operator").lines().map(line => line.words().map(word => Text(word)))
     expect lines.map(words => "{words[0]} {words[4]}") == ["frame ab", "credit 1", "credit 1"]
     expect lines.map(words => words[3]).sorted().join(" ") == "ann bob cy"
+  })
+}
+
+test "an operator who says what it last received gets the rest, and nothing twice" {
+  with_relay(() => {
+    join("ann")
+    (run, _) = dial_operator()
+    _ = send("ann", "frame 7 aa\nframe 8 bb\nframe 9 cc\n")
+
+    // All three were written to the old connection, but only the first got through.
+    expect dial_operator("{run} 1", "again").1
+      == "quiet\nplan 0\nframe 2 8 ann bb\nframe 3 9 ann cc\n"
+    expect receive("operator").ends_with("bye replaced\n")
+
+    // A serial that was never used is refused, and the session that's open carries on.
+    expect_goodbye("ahead", "operator operator-secret-token {run} 4\n", "bad_serial")
+    _ = send("ann", "frame 10 dd\n")
+    expect receive("again") == "frame 4 10 ann dd\n"
+  })
+}
+
+test "a serial from before a restart doesn't hide newer frames" {
+  with_relay(() => {
+    (run, _) = dial_operator()
+    kill()
+    start([])
+    join("ann")
+    _ = send("ann", "frame 7 aa\n")
+    expect dial_operator("{run} 1", "again").1 == "quiet\nplan 0\nframe 1 7 ann aa\n"
   })
 }

@@ -15,8 +15,13 @@ pub type Payload = List<u8> where 1 <= it.size <= max_payload_size
 // What the satellite sent. Two frames are the same only if their bytes match as well.
 pub data Frame { number: u64, payload: Payload }
 
+// The last report that the operator received, and the run of the relay that sent it.
+pub data Position { run: Size, serial: Size }
+
 // The first line of a connection.
-pub type Greeting = operator(token: Text) | station(token: Text, ability: Ability)
+pub type Greeting =
+  | operator(token: Text, position: Position?)
+  | station(token: Text, ability: Ability)
 
 // Every later line.
 pub type Request =
@@ -32,6 +37,7 @@ pub type Refusal =
   | bad_line
   | bad_token
   | try_later
+  | bad_serial
   | not_allowed
   | bad_window
   | too_many_windows
@@ -42,7 +48,9 @@ pub type Refusal =
 
 pub fn parse_greeting(line: [u8]) -> Greeting? {
   match (try line.utf8()).words().list() {
-    ["operator", token] => :operator(token)
+    ["operator", token] => :operator(token, none)
+    ["operator", token, run, serial] =>
+      :operator(token, Position { run: try parse_count(run), serial: try parse_count(serial) })
     ["station", token, ability] => :station(token, try Ability.from_name(ability))
     else => none
   }
@@ -61,13 +69,15 @@ pub fn parse_request(line: [u8], now: Time) -> Request? {
   }
 }
 
+fn parse_count(word: Str) -> Size? { Size.of(try word.to_u64()) }
+
 fn parse_payload(hex: Str) -> Payload? { Payload.of(try codec.from_hex(hex)) }
 
 // Reads milliseconds since 1970, or with a `+` in front, milliseconds from now.
 fn parse_time(word: Str, now: Time) -> Time? {
   origin = if word.starts_with("+") { now } else { 0 }
-  offset = Int.of(try word.trim_prefix("+").to_u64())
-  if offset is some(ms) and ms <= max_time - origin { origin + ms } else { none }
+  time = origin + try parse_count(word.trim_prefix("+"))
+  if time <= max_time { time } else { none }
 }
 
 expect parse_request("window 1500 +2000", 1000) == :window(1500, 3000)

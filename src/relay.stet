@@ -5,7 +5,7 @@ import shared_state { SharedState, Table, Tx, Visitor }
 import tasks
 import ./downlink { Downlink, Report }
 import ./plan { Time, Turn, Window }
-import ./protocol { Client, Frame, Payload, Refusal, Request }
+import ./protocol { Client, Frame, Payload, Position, Refusal, Request }
 import ./radio { Radio }
 import ./right
 import ./sessions { Outbox, SessionId, Sessions }
@@ -25,6 +25,7 @@ type Station { name: Text, can_transmit: Bool, windows: List<Window> = [] }
 
 // The uplink knows a station by its session's id, so one that dials in again starts afresh.
 pub type Relay {
+  run: Time,  // when the relay started, which tells its serials from those before a restart
   radio: Radio,
   sessions: Sessions = Sessions(),
   stations: Table<SessionId, Station> = Table(),
@@ -40,7 +41,7 @@ fn Relay.visit_tables(edit self, edit visitor: Visitor) {
 }
 
 pub fn new(now: Time, gap: Size, radio: Radio) -> SharedState<Relay> {
-  shared_state.new(Relay { radio, uplink: Uplink(now, gap) }, Relay.visit_tables)
+  shared_state.new(Relay { run: now, radio, uplink: Uplink(now, gap) }, Relay.visit_tables)
 }
 
 pub fn Relay.advance(edit self, edit tx: Tx, now: Time) {
@@ -49,10 +50,18 @@ pub fn Relay.advance(edit self, edit tx: Tx, now: Time) {
   @announce_handover(edit tx, previous)
 }
 
-pub fn Relay.sign_in_operator(edit self, edit tx: Tx, now: Time) -> SessionId {
+pub fn Relay.sign_in_operator(edit self, edit tx: Tx, now: Time, position: Position?) -> SessionId
+    fails Refusal {
   @advance(edit tx, now)
   id = @sessions.add(edit tx, :operator)
-  @sessions.tell(edit tx, id, "welcome operator\n{@link_line()}")
+  @sessions.tell(edit tx, id, "welcome operator {@run}\n{@link_line()}")
+  if position is some(Position { run, serial }) {
+    last = if run == @run { serial } else { 0 }
+    if last >= @downlink.next { fail Refusal.bad_serial }
+    missed = @downlink.resume_after(last)
+    if missed > 0 { @sessions.tell(edit tx, id, "missed {missed}") }
+  }
+
   @is_plan_unsent = true
   id
 }

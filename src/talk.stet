@@ -33,26 +33,38 @@ pub fn handle_connection(
   // A bad first line closes the connection, since the client may be speaking some other protocol.
   greeting = protocol.parse_greeting(connection.read_line(max_line_size))
     else return connection.send("bye bad_line\n")
-  client = tokens.identify(connection.socket, greeting) catch refusal {
+  session = sign_in(edit connection, tokens, station_timeout, greeting) catch refusal {
     return connection.send("bye {refusal.name}\n")
   }
 
-  id = match client {
-    :operator => {
+  serve_session(edit connection, session)
+}
+
+fn sign_in(
+  edit connection: listener.Connection,
+  tokens: access.Tokens,
+  station_timeout: Duration,
+  greeting: protocol.Greeting,
+) -> SignedIn {
+  id = match greeting {
+    :operator(token, position) => {
+      tokens.check_operator(connection.socket, token)
       connection.idle_timeout = forever  // It may only listen for hours. TCP keepalive still runs.
-      shared_state.change(Shared, (state, tx) => state.sign_in_operator(edit tx, timer.now()))
+      shared_state.change(Shared, (state, tx) => {
+        state.sign_in_operator(edit tx, timer.now(), position)
+      })
     }
-    :station(name) => {
+    :station(token, ability) => {
+      name = tokens.station_name(connection.socket, token)
       connection.idle_timeout = station_timeout
       connection.write_timeout = station_timeout
-      can_transmit = greeting is :station(_, :transmit)
       shared_state.change(Shared, (state, tx) => {
-        state.sign_in_station(edit tx, timer.now(), name, can_transmit)
+        state.sign_in_station(edit tx, timer.now(), name, ability is :transmit)
       })
     }
   }
 
-  serve_session(edit connection, SignedIn { id })
+  SignedIn { id }
 }
 
 fn serve_session(edit connection: listener.Connection, session: SignedIn) {
