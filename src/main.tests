@@ -392,3 +392,21 @@ test "a serial from before a restart doesn't hide newer frames" {
     expect dial_operator("{run} 1", "again").1 == "quiet\nplan 0\nframe 1 7 ann aa\n"
   })
 }
+
+test "the list of stations shows their credits, and when they're next in view" {
+  with_relay(() => {
+    join("cy")
+    join("bob", "listen")
+    join("ann")
+    _ = send("bob", "window @70 @80\nwindow @40 @50\nwindow @10 @20\n")
+    _ = send("bob", "frame 7 aa\nframe 8 bb\nframe 7 aa\n")
+    _ = send("cy", "frame 7 aa\n")
+    close("cy")
+    _ = dial_operator()
+    wait_until(30s)
+    expect send("operator", "stations\n")
+      == "station ann 0 transmit\nstation bob 2 listen @40 @50\nstation cy 1 away\nok\n"
+    join("cy")
+    expect send("cy", "stations\n").ends_with("station cy 1 transmit\nok\n")
+  })
+}

@@ -27,6 +27,7 @@ pub type Greeting =
 pub type Request =
   | ping
   | plan
+  | stations
   | window(start: Time, end: Time)
   | clear
   | send(Payload)
@@ -60,6 +61,7 @@ pub fn parse_request(line: [u8], now: Time) -> Request? {
   match (try line.utf8()).words().list() {
     ["ping"] => :ping
     ["plan"] => :plan
+    ["stations"] => :stations
     ["window", start, end] => :window(try parse_time(start, now), try parse_time(end, now))
     ["clear"] => :clear
     ["frame", number, hex] =>

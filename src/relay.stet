@@ -29,6 +29,7 @@ pub type Relay {
   radio: Radio,
   sessions: Sessions = Sessions(),
   stations: Table<SessionId, Station> = Table(),
+  credits: Table<Text, Int> = Table(),  // the frames heard by each station that has ever signed in
   pub readonly uplink: Uplink,
   downlink: Downlink = Downlink(max_reports),
   is_plan_unsent: Bool = false,  // An operator that's behind gets only the latest of several plans.
@@ -37,6 +38,7 @@ pub type Relay {
 fn Relay.visit_tables(edit self, edit visitor: Visitor) {
   @sessions.visit_tables(edit visitor)
   @stations.visit(edit visitor)
+  @credits.visit(edit visitor)
   @downlink.visit_tables(edit visitor)
 }
 
@@ -77,6 +79,7 @@ pub fn Relay.sign_in_station(
   if @sessions.find(:station(name)) is some(previous) { @drop_station(edit tx, previous) }
   id = @sessions.add(edit tx, :station(name))
   @stations.put(id, Station { name, can_transmit })
+  if not @credits.has(name) { @credits.put(name, 0) }
   @sessions.tell(edit tx, id, "welcome {name}")
   @sessions.tell_operator(edit tx, "joined {name}")
   id
@@ -104,6 +107,7 @@ pub fn Relay.handle(edit self, edit tx: Tx, now: Time, id: SessionId, request: R
   reply = match request {
     :ping => "ok {now}"
     :plan => "{@plan_lines()}\nok"
+    :stations => (@credits.keys().sorted().map(name => @station_line(name)) + ["ok"]).join("\n")
     :window(start, end) => {
       @add_window(edit tx, id, start, end)
       "ok"
@@ -126,7 +130,7 @@ pub fn Relay.handle(edit self, edit tx: Tx, now: Time, id: SessionId, request: R
 }
 
 table may_request(client: Client, request: Request) -> Bool {
-  _           | :ping or :plan                       => true
+  _           | :ping or :plan or :stations          => true
   :station(_) | :window(_, _) or :clear or :frame(_) => true
   :operator   | :send(_)                             => true
   _           | _                                    => false
@@ -145,8 +149,11 @@ fn Relay.send_command(edit self, edit tx: Tx, command: Payload) -> right.Slot fa
 }
 
 fn Relay.hear(edit self, edit tx: Tx, id: SessionId, frame: Frame) fails Refusal {
-  is_news = @downlink.hear(@stations.at(id).name, frame) catch _ { fail Refusal.backlog_full }
-  if is_news { @wake_operator(edit tx) }
+  name = @stations.at(id).name
+  is_news = @downlink.hear(name, frame) catch _ { fail Refusal.backlog_full }
+  if not is_news { return }
+  @credits.at_to_edit(name) += 1
+  @wake_operator(edit tx)
 }
 
 fn Relay.add_window(edit self, edit tx: Tx, id: SessionId, start: Time, end: Time) fails Refusal {
@@ -197,6 +204,17 @@ fn Relay.plan_lines(self) -> Text {
   var text = "plan {shown.size}"
   for turn in shown { text.add("\nturn {@describe(turn)}") }
   text
+}
+
+// Ends with the station's current or next window, if it has one.
+fn Relay.station_line(self, name: Str) -> Text {
+  start = "station {name} {@credits.at(name)}"
+  id = @sessions.find(:station(name)) else return "{start} away"
+  station = @stations.at(id)
+  ability = if station.can_transmit { "transmit" } else { "listen" }
+  to_come = station.windows.filter(window => window.end > @uplink.right.now)
+  next = to_come.min_by(window => window.start) else return "{start} {ability}"
+  "{start} {ability} {next.start} {next.end}"
 }
 
 fn Relay.describe(self, turn: Turn) -> Text {
