@@ -170,6 +170,8 @@ fn Relay.set_windows(edit self, edit tx: Tx, id: SessionId, windows: [Window]) {
   if not station.can_transmit { return }
 
   previous = @uplink
+
+  // allow(slow-guard): it checks only this station's windows, and the replan visits everyone's.
   @uplink.set_windows(id, windows)
   @announce_handover(edit tx, previous.right.holder)
   if @uplink.turns() != previous.turns() {

@@ -13,7 +13,8 @@ import ./timer
 pub const options: listener.Options = listener.Options {
   shutdown_timeout: 4s,
   files_per_connection: 0,
-  limits: tasks.Limits { cpu: :per_slice(10s), memory: 64 << 20 },
+  // A replan copies everyone's windows a few times, and that counts against the connection.
+  limits: tasks.Limits { cpu: :per_slice(10s), memory: 256 << 20 },
 }
 
 // However the connection ends, even in a panic, this is dropped, and that signs the client out.

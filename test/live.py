@@ -1,0 +1,195 @@
+#!/usr/bin/env python3
+"""Tries the built relay on real sockets and a real clock, and at its largest sizes.
+
+An argument sets how many stations fill their quota of windows. 500 take about a minute.
+"""
+import contextlib
+import os
+import random
+import resource
+import socket
+import subprocess
+import sys
+import threading
+import time
+
+PORT = int(os.environ["PORT"])
+HOUR = 3_600_000
+
+
+def now():
+    return time.time_ns() // 1_000_000
+
+
+def token(name):
+    return f"secret-token-of-{name}"
+
+
+@contextlib.contextmanager
+def relay(names, *flags):
+    env = dict(
+        os.environ,
+        OPERATOR_TOKEN=token("operator"),
+        STATION_TOKENS=",".join(f"{name}:{token(name)}" for name in names),
+    )
+    command = [os.environ["PROGRAM"], "--listen", f"127.0.0.1:{PORT}", *flags]
+    server = subprocess.Popen(command, env=env, stdout=subprocess.PIPE)
+    try:
+        assert server.stdout.readline().startswith(b"listening on")
+        yield
+        server.terminate()
+        assert server.wait(20) == 0
+    finally:
+        server.kill()
+        server.wait()
+
+
+class Client:
+    def __init__(self, greeting):
+        self.socket = socket.create_connection(("127.0.0.1", PORT), timeout=60)
+        self.file = self.socket.makefile()
+        self.notices = []
+        self.send([greeting])
+        self.welcome = self.read()
+        assert self.welcome[0] == "welcome", self.welcome
+
+    def send(self, lines):
+        self.socket.sendall("".join(f"{line}\n" for line in lines).encode())
+
+    def read(self):
+        words = self.file.readline().split()
+        assert words, "the relay hung up"
+        return words
+
+    def reply(self):
+        while (words := self.read())[0] not in ("ok", "error"):
+            self.notices.append(words)
+        return words
+
+    def ask(self, *lines):
+        self.send(lines)
+        return [self.reply() for _ in lines]
+
+    def received(self, kind):
+        return [words[1:] for words in self.notices if words[0] == kind]
+
+    def close(self):
+        self.file.close()
+        self.socket.close()
+
+
+def station(name):
+    return Client(f"station {token(name)} transmit")
+
+
+def operator(position=""):
+    return Client(f"operator {token('operator')} {position}")
+
+
+def commands_stay_apart_through_handovers():
+    """The operator sends all the time, while stations come into view, leave it and drop out."""
+    names, gap = [f"s{i}" for i in range(8)], 40
+    with relay(names, "--gap", f"{gap}ms", "--lead", "5ms", "--overhead", "0s", "--bit-rate", "8000"):
+        boss, stations = operator(), {name: station(name) for name in names}
+        start = now() + 500
+        windows = {name: (start + 400 * i, start + 400 * i + 1000) for i, name in enumerate(names)}
+        for name, (opens, closes) in windows.items():
+            assert stations[name].ask(f"window {opens} {closes}") == [["ok"]]
+
+        accepted, dropped, rng = [], None, random.Random(1)
+        while now() < start + 3900:
+            command = rng.randbytes(rng.randint(1, 30))
+            [reply] = boss.ask(f"send {command.hex()}")
+            time.sleep(0.01)
+            if reply[0] == "error":
+                assert reply[1] in ("no_link", "no_time"), reply
+                continue
+            name, begins, ends = reply[1], int(reply[2]), int(reply[3])
+            assert ends - begins == len(command)
+            assert windows[name][0] <= begins and ends <= windows[name][1]
+            accepted.append((name, begins, ends, command.hex()))
+            if dropped is None and len(accepted) == 10:
+                dropped = stations[name]
+                dropped.ask("ping")
+                dropped.close()
+
+        assert len({name for name, *_ in accepted}) >= 3
+        for (one, _, ends, _), (other, begins, _, _) in zip(accepted, accepted[1:]):
+            assert ends + (0 if one == other else gap) <= begins
+        for name, client in stations.items():
+            if client is not dropped:
+                client.ask("ping")
+            assert client.received("transmit") == [
+                [str(begins), str(ends), hex] for to, begins, ends, hex in accepted if to == name
+            ]
+
+
+def the_backlog_fills_and_none_of_it_is_lost():
+    """Four stations report the largest frames at once, while the operator is away."""
+    names, limit = ["a", "b", "c", "d"], 100_000
+    with relay(names):
+        boss = operator()
+        run = boss.welcome[2]
+        boss.socket.shutdown(socket.SHUT_WR)
+        boss.file.read()  # until the relay has seen the operator go
+        stations, done = [station(name) for name in names], []
+
+        def report(client):
+            for first in range(0, limit // 4, 500):
+                frames = [f"frame {n} {n:01024x}" for n in range(first, first + 500)]
+                assert client.ask(*frames) == [["ok"]] * 500
+            done.append(client)
+
+        threads = [threading.Thread(target=report, args=[client]) for client in stations]
+        for thread in threads:
+            thread.start()
+        for thread in threads:
+            thread.join()
+        assert len(done) == 4
+        assert stations[0].ask(f"frame {limit} ff") == [["error", "backlog_full"]]
+
+        # The operator hangs up after each batch, with more reports on their way to it.
+        reports = []
+        while len(reports) < limit:
+            boss, goal = operator(f"{run} {len(reports)}"), len(reports) + 20_000
+            while len(reports) < goal:
+                if (words := boss.read())[0] in ("frame", "credit"):
+                    reports.append(words)
+            boss.close()
+        assert [int(words[1]) for words in reports] == list(range(1, limit + 1))
+        frames = [words for words in reports if words[0] == "frame"]
+        assert sorted(int(words[2]) for words in frames) == list(range(limit // 4))
+        assert all(int(words[4], 16) == int(words[2]) for words in frames)
+        assert len({(words[2], words[3]) for words in reports}) == limit
+
+        assert stations[0].ask(f"frame {limit} ff") == [["ok"]]
+        boss = operator(f"{run} 0")
+        assert [boss.read(), boss.read()] == [["quiet"], ["missed", "1"]]
+
+
+def every_station_fills_its_quota_of_windows(count):
+    """No two windows overlap, so each becomes a turn."""
+    names = [f"s{i}" for i in range(count)]
+    with relay(names, "--station-timeout", "1h"):
+        stations, start = [station(name) for name in names], now() + HOUR
+        for i, client in enumerate(stations):
+            opens = [start + (n * count + i) * 10_000 for n in range(100)]
+            assert client.ask(*[f"window {t} {t + 5000}" for t in opens]) == [["ok"]] * 100
+        boss = operator()
+        boss.ask("ping")
+        boss.notices.clear()
+        boss.ask("plan", "stations")
+        assert [turn[0] for turn in boss.received("turn")[-500:]] == (names * 100)[:500]
+        assert len(boss.received("station")) == count
+
+
+_, most_files = resource.getrlimit(resource.RLIMIT_NOFILE)
+resource.setrlimit(resource.RLIMIT_NOFILE, (min(most_files, 8192), most_files))
+for check, *arguments in [
+    (commands_stay_apart_through_handovers,),
+    (the_backlog_fills_and_none_of_it_is_lost,),
+    (every_station_fills_its_quota_of_windows, int(sys.argv[1]) if sys.argv[1:] else 100),
+]:
+    began = time.monotonic()
+    check(*arguments)
+    print(f"{check.__name__}: {time.monotonic() - began:.1f} s", flush=True)
