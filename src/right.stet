@@ -97,6 +97,9 @@ pub fn Right.extend(edit self, end: Time) {
 // Ends the current turn early. A station that has been cut off may still send the commands that it
 // was given, so the gap starts after those.
 pub fn Right.revoke(edit self) {
+  claim @holder is none
+  claim if old @holder is not none { @free_at == max(@now, @busy_until) + @gap }
+
   turn = @holder else return
   end = max(@now, @busy_until)
   @past_turns = proof_only(@past_turns + [Turn { ..turn, end }])

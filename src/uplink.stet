@@ -77,6 +77,11 @@ pub fn Uplink.set_windows(edit self, station: StationId, windows: [Window]) {
 
 // Finds a slot for a command, or returns none if it doesn't fit in the current turn.
 pub fn Uplink.book(edit self, radio: Radio, byte_count: Size) -> Slot? {
+  // A command is refused only if there's no room for it.
+  claim if @right.holder is some(turn) and result is none {
+    max(@right.now + radio.lead, @right.busy_until) + radio.airtime(byte_count) > turn.end
+  }
+
   // The station can see the satellite until the last bit is out.
   claim if result is some(slot) {
     any window in @windows.value {
