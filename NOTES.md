@@ -22,3 +22,20 @@
 5. A frame that the relay accepted reaches me once, however many stations heard it.
 6. Each station that heard a frame is credited for it once.
 7. Only the operator can send a command, and nobody can act in a station's name without its token.
+
+## Other rules that a user would notice
+- A station keeps its turn to the end of its window, even if a better one turns up.
+- Of stations that would last equally long, the one whose window opened first gets the turn.
+- A station's windows that overlap or touch count as one. A window may be of any length.
+- A station's windows end with its connection, so it has to declare them again when it dials back in.
+- When the holder drops or clears its windows, the gap starts only after the last slot that it was
+  given, since it may still be transmitting. Those commands aren't sent again.
+- Nobody gets a turn during the first gap after the relay starts.
+- If the relay's clock is set back, turns wait until it has caught up. A restart ends that wait.
+- A frame is accepted from any station at any time, whatever its windows say.
+- The relay keeps the latest 100,000 reports, counting frames and credits alike. A copy of a frame
+  whose first report is older than that is taken for a new frame.
+- An operator who resumes with the RUN from before a restart gets this run's reports from the start.
+- Only frames and credits wait for an operator who is away. Other notices are dropped.
+- A client with over 256 KB of unsent replies and notices is disconnected. So is an operator who
+  leaves its output blocked for a minute, and a station that does so for its timeout.

@@ -1,3 +1,115 @@
 # Ground station handover relay
 
-A TCP server that keeps one operator linked to a satellite through a succession of volunteer stations.
+A TCP server that keeps one operator linked to a satellite through a succession of volunteer
+stations. Stations declare when they can see the satellite. The relay plans a chain of turns with the
+fewest handovers, leaves a quiet gap after each, and replans when a station drops. It passes the
+operator's commands to the station whose turn it is, and merges the frames that all of them hear.
+
+## Running it
+
+    stet build
+    export OPERATOR_TOKEN=change-me-operator
+    export STATION_TOKENS=ann:change-me-ann-please,bob:change-me-bob-please
+    tmp/main --listen 127.0.0.1:9000
+
+Make each real token from 16 random bytes. A station's name has up to 32 letters, digits, dashes or
+slashes. Traffic isn't encrypted, so use a tunnel or a VPN between machines. Nothing is saved: after
+a restart, stations have to declare their windows again, and frames that were waiting are gone.
+
+| Option | Default | Meaning |
+|-|-|-|
+| `--gap` | 2s | The silence after each turn |
+| `--bit-rate` | 1200 | The uplink's bits each second |
+| `--overhead` | 300ms | The airtime that each command needs beyond its own bits, for keying up and framing |
+| `--lead` | 250ms | The time allowed for a command to reach the station |
+| `--station-timeout` | 30s | How long a station may be silent before it's dropped |
+
+## A session
+
+Clients send lines of text, marked `>` here. The times are shortened.
+
+    Ann                                        The operator
+                                               > operator change-me-operator
+                                               welcome operator 1000
+                                               quiet
+                                               plan 0
+    > station change-me-ann-please transmit
+    welcome ann                                joined ann
+    > window +0 +300000
+    grant 5000 305000                          link ann 5000 305000
+    ok                                         plan 1
+                                               turn ann 5000 305000
+                                               > send c0ffee
+    transmit 9250 9570 c0ffee                  ok ann 9250 9570
+    > frame 7 beef
+    ok                                         frame 1 7 ann beef
+
+## The protocol
+
+A time is in milliseconds since 1970, and in a request `+N` means N milliseconds from now. A period
+includes its start but not its end. HEX is 1 to 512 bytes, and a line has at most 2,048.
+
+The first line is `station TOKEN transmit`, `station TOKEN listen` or `operator TOKEN`. The answer is
+`welcome NAME` or `welcome operator RUN`. Signing in again replaces the earlier session.
+
+Each later line gets one reply, which starts with `ok` or `error`. Notices may come before it.
+
+| Request | From | Reply |
+|-|-|-|
+| `window START END` | a station | `ok`, or `error bad_window` if it's empty or over, or `error too_many_windows` past 100 |
+| `clear` | a station | `ok`. It withdraws all of the station's windows, and ends its turn |
+| `frame NUMBER HEX` | a station | `ok`, or `error backlog_full` if 100,000 reports are waiting for the operator |
+| `send HEX` | the operator | `ok NAME START END`, with its slot. Or `error no_link` between turns, `error no_time` if it doesn't fit, or `error station_busy` if the station isn't reading |
+| `plan` | anyone | `plan COUNT`, that many of `turn NAME START END` (the next 500 at most), and `ok` |
+| `stations` | anyone | For each, `station NAME FRAMES_HEARD transmit\|listen\|away` with the `START END` of its current or next window, and then `ok` |
+| `ping` | anyone | `ok TIME`, by the relay's clock |
+
+Anything else gets `error bad_line` or `error not_allowed`.
+
+| Notice | To | Meaning |
+|-|-|-|
+| `grant START END` | a station | It has the right to transmit. This comes again if it extends its window |
+| `transmit START END HEX` | a station | Send this command in this slot |
+| `release` | a station | Its turn is over |
+| `link NAME START END`, `quiet` | the operator | Who has the right now |
+| `plan COUNT` and its turns | the operator | The plan has changed |
+| `joined NAME`, `left NAME` | the operator | A station signed in, or dropped |
+| `frame SERIAL NUMBER NAME HEX` | the operator | A new frame, and who reported it first |
+| `credit SERIAL NUMBER NAME FIRST` | the operator | NAME also heard the frame whose serial is FIRST |
+| `missed COUNT` | the operator | It resumed too late for that many reports |
+| `bye REASON` | anyone | The connection ends: `bad_line`, `bad_token`, `try_later`, `bad_serial`, `replaced`, `silent`, `too_slow`, `too_long`, `full` or `shutdown` |
+
+**A station has to** keep its clock well within a gap of the relay's, and send something, such as
+`ping`, within each timeout. It transmits only in the slots that it's given, and skips one that it's
+too late for. It stops at `release`, or when it loses its connection. The relay can't see a radio, so
+the `ok` to a command says that it was passed on, and not that it went on the air.
+
+**An operator who loses the connection** signs in with `operator TOKEN RUN SERIAL`, giving the RUN of
+its last welcome and the last serial that it received. It then gets every later report once. Without
+those, it gets only the reports that the relay hasn't written to any connection.
+
+## What's proved, and what's tested
+
+These are proved for all inputs, of the code that makes the decisions:
+- No two turns overlap, and a full gap separates them, through any drops and changes of the clock.
+- A command's slot has time for all of its bits, and lies in the holder's turn and in one of its
+  windows. No two slots overlap, and those of different stations are a gap apart. A command that fits
+  gets a slot.
+- The plan always keeps to the windows that the planner was given. From when the transmitter is next
+  free, each moment in any of them is in a turn or in the gap after one. No plan that does the same
+  has fewer turns. Merging a station's windows neither adds nor loses any time to come.
+- A frame that's accepted has a report in that station's name. Reports are handed out in order, and
+  none is dropped before that. As long as a frame's first report is among the latest 100,000, there's
+  no second one with its bytes, and no station is credited for it twice.
+
+The rest is only tested: sign-in and who may do what, reading and writing lines, keeping listeners
+out of the plan, noticing a drop, acting on time, the totals in `stations`, and getting each line to
+the right client. The tests run the whole relay on a simulated network and clock. test/live.py runs
+the built program with a full backlog of the largest frames, which takes about 130 MB, and with
+10,000 windows. Overflow and lookups by id are checked at run time.
+
+## The code
+
+In src/, plan.stet makes a plan, right.stet guards the right to transmit, and uplink.stet keeps the
+two in step. downlink.stet merges frames. relay.stet carries out requests on all of that, talk.stet
+handles a connection, and timer.stet starts and ends turns.
