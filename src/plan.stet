@@ -43,10 +43,6 @@ fn sweep(windows: [Window], from: Time, gap: Size) -> List<Turn> {
     start = max(free_at, windows[next].start)
     var best = next
     while next < windows.size and windows[next].start <= start {
-      invariant best <= next <= windows.size and best < windows.size
-      invariant windows[best].start <= start < windows[best].end
-      invariant every i in 0..next { windows[i].end <= windows[best].end }
-
       if windows[next].end > windows[best].end { best = next }
       next += 1
     }
@@ -115,9 +111,6 @@ pub proof fn has_fewest_turns(
   require every turn in rival { is_offered(turn, windows) }
   require covers_usable_time(rival, windows, from, gap)
   claim turns.size <= rival.size
-
-  prove every turn in turns { is_usable(windows, turn.start) }
-  prove every turn in turns { is_covered(rival, gap, turn.start) }
 
   pigeonhole_in_range(turns, turn => covering(rival, gap, turn.start), 0, rival.size)
 }

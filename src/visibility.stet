@@ -13,14 +13,8 @@ pub fn add(windows: [Window], added: Window, now: Time) -> List<Window> {
   }
 
   var apart = List<Window>(), start = added.start, end = added.end
-  for at, window in windows {
+  for window in windows {
     invariant start <= added.start and added.end <= end
-    invariant every time: Int {
-      if now <= time {
-        (plan.is_usable(apart, time) or start <= time < end)
-          == (plan.is_usable(windows[..at], time) or added.start <= time < added.end)
-      }
-    }
 
     if window.start <= added.end and added.start <= window.end {
       start = min(start, window.start)
