@@ -122,6 +122,42 @@ test "a silent station is dropped, but a silent operator isn't" {
   })
 }
 
+// Asks for more than the network can hold, and reads none of it.
+fn block_output(connection: Str) { _ = write_bytes(connection, "plan\n".repeat(200), 0s) }
+
+// Ann holds the right for an hour, and the plan is long, at about 3 KB.
+fn declare_long_plan() {
+  join("ann")
+  windows = List.filled_by(99, i => "window @{10 * i + 4000} @{10 * i + 4005}\n").join("")
+  expect send("ann", "window @0 @3600\n{windows}").ends_with("ok\n".repeat(100))
+}
+
+test "a station that leaves its output blocked is dropped after its timeout" {
+  timeout = each(10, 90)  // either side of the minute that an operator has
+  with_relay(flags: ["--station-timeout", "{timeout}s"], () => {
+    declare_long_plan()
+    _ = dial_operator()
+    wait_until(5s)
+    block_output("ann")
+    wait_until(Duration.from_seconds(timeout) + 4s)
+    expect receive("operator") == ""
+    wait(2s)
+    expect receive("operator") == "left ann\nquiet\nplan 0\n"
+  })
+}
+
+test "an operator who leaves its output blocked is dropped after a minute" {
+  with_relay(() => {
+    declare_long_plan()
+    _ = dial_operator()
+    wait_until(5s)
+    block_output("operator")
+    is_late = each(false, true)
+    wait_until(if is_late { 66s } else { 64s })
+    expect write_bytes("operator", "", 1s).is_closed() == is_late
+  })
+}
+
 test "a shutdown doesn't wait for an idle client" {
   with_relay(() => {
     join_operator()
@@ -173,6 +209,20 @@ test "the right passes from station to station, with a quiet gap between" {
     expect receive("cy") == "grant @102 @200\nrelease\n"
     expect receive("bob") == ""
     expect receive("operator") == "link ann @10 @100\nquiet\nlink cy @102 @200\nquiet\n"
+  })
+}
+
+test "with no gap, a station is still released when the next turn starts" {
+  with_relay(flags: ["--station-timeout", "1h", "--gap", "0s"], () => {
+    for name in ["ann", "bob", "cy"] { join(name) }
+    _ = send("ann", "window @10 @20\n")
+    _ = send("bob", "window @15 @40\n")
+    _ = send("cy", "window @25 @35\n")
+    wait_until(21s)
+    expect receive("ann") == "grant @10 @20\nrelease\n"
+    wait_until(30s)
+    expect send("bob", "clear\n") == "grant @20 @40\nrelease\nok\n"
+    expect receive("cy") == "grant @30 @35\n"
   })
 }
 
@@ -279,6 +329,21 @@ test "a command goes to the holder alone, and only if it fits in the rest of its
     expect send("operator", "send C0FFEE\n") == "link cy @102 @200\nok cy @103.25 @103.57\n"
     expect receive("cy") == "grant @102 @200\ntransmit @103.25 @103.57 c0ffee\n"
     expect receive("ann") == "release\n" and receive("bob") == ""
+  })
+}
+
+// The timer last woke at @99, and by that time this command would still have fitted.
+test "a command is judged by the time at which it arrives" {
+  with_relay(() => {
+    declare_pass()
+    wait_until(50s)
+    _ = receive("operator")
+    wait_until(50.6s)
+    expect send("operator", "send c0ffee\n") == "ok ann @50.85 @51.17\n"
+    wait_until(99.6s)
+    expect send("operator", "send c0ffee\n") == "error no_time\n"
+    wait_until(100s)
+    expect receive("ann") == "grant @10 @100\ntransmit @50.85 @51.17 c0ffee\nrelease\n"
   })
 }
 
