@@ -4,6 +4,7 @@ import tasks
 import server/scenarios {
   checkpoint, close, kill, move_clock, send_sigterm, start, wait, write_bytes,
 }
+import ./witness { Witness }
 
 with scenarios
 
@@ -473,5 +474,125 @@ test "the list of stations shows their credits, and when they're next in view" {
       == "station ann 0 transmit\nstation bob 2 listen @40 @50\nstation cy 1 away\nok\n"
     join("cy")
     expect send("cy", "stations\n").ends_with("station cy 1 transmit\nok\n")
+  })
+}
+
+// In a drawn run, windows, gaps and commands are whole ticks, and each tick has one step. A step
+// comes early in its tick, and the clients read later in it, when no turn can start or end.
+const tick = 4000
+const lead = 100
+
+type Who = ann | bob | cy
+type Soon = Int where 0 <= it <= 3
+type Length = Int where 1 <= it <= 5
+type ByteCount = Int where 1 <= it <= 3
+
+type Action =
+  | declare(Who, after: Soon, length: Length)
+  | command(ByteCount)
+  | leave(Who, Departure)
+  | idle
+
+type Departure = clear | hang_up | dial_again | dial_to_listen
+
+// If the clock jumps to a step's time, the request gets there before the timer does.
+data Step { action: Action, is_jump: Bool }
+
+type Steps = List<Step> where it.size <= 40
+
+data Caller { connection: Text, can_transmit: Bool }
+
+type Run { witness: Witness, callers: Map<Text, Caller> = Map(), call_count: Int = 0 }
+
+fn post(connection: Str, line: Str) -> Text {
+  write_bytes(connection, "{line}\n", 200ms).bytes().utf8_lossy()
+}
+
+fn collect(connection: Str) -> Text { write_bytes(connection, "", 5ms).bytes().utf8_lossy() }
+
+fn Run.dial(edit self, name: Str, ability: Str) {
+  @call_count += 1
+  connection = "call {@call_count}"
+  expect post(connection, "station {name}-secret-token-1 {ability}") == "welcome {name}\n"
+  @callers[name] = Caller { connection, can_transmit: ability == "transmit" }
+}
+
+// Takes the step in the tick that begins at `start`, and checks all that anyone is told.
+fn Run.take_step(edit self, step: Step, start: Int) {
+  delay = Moment.from_ms(start + 300) - Clock.now()
+  if step.is_jump { move_clock(delay) } else { wait(delay) }
+  @witness.begin_step(Clock.now().ms(), step.is_jump)
+
+  var told = Map<Text, Text>(), operator_told = "", hex = "", airtime = 0
+  var replaced: (Text, Text)? = none
+  match step.action {
+    :declare(who, after, length) => {
+      (opens, closes) = (start + after * tick, start + (after + length) * tick)
+      caller = @callers[who.name]
+      told[who.name] = post(caller.connection, "window {opens} {closes}")
+      if caller.can_transmit { @witness.offer(who.name, opens, closes) }
+    }
+    :command(byte_count) => {
+      hex = (start / tick % 256).hex(2).repeat(byte_count)
+      airtime = byte_count * tick
+      operator_told = post("operator", "send {hex}")
+    }
+    :leave(who, departure) => {
+      connection = @callers[who.name].connection
+      @witness.withdraw(who.name)
+      match departure {
+        :clear => told[who.name] = post(connection, "clear")
+        :hang_up => close(connection)
+        :dial_again => @dial(who.name, "transmit")
+        :dial_to_listen => @dial(who.name, "listen")
+      }
+
+      if departure is not :clear { replaced = (who.name, connection) }
+    }
+    :idle => {}
+  }
+
+  wait(Moment.from_ms(start + 2000) - Clock.now())
+  operator_told.add(collect("operator"))
+  @witness.check_operator(operator_told.lines(), hex, airtime)
+  expect operator_told.lines().count(line => is_reply(line)) == Int(step.action is :command(_))
+
+  if replaced is some((name, connection)) {
+    notices = @witness.take_notices(name)
+    if step.action is :leave(_, :hang_up) {
+      @dial(name, "transmit")
+    } else {
+      expect collect(connection) == (notices + ["bye replaced\n"]).join("\n")
+    }
+  }
+
+  for name, caller in @callers {
+    text = (told.get(name) else "") + collect(caller.connection)
+    expect text.lines().filter(line => is_reply(line)).join("") == "ok".repeat(Int(told.has(name)))
+    expect text.lines().filter(line => not is_reply(line)).join("\n")
+      == @witness.take_notices(name).join("\n")
+  }
+}
+
+fn is_reply(line: Str) -> Bool { line.starts_with("ok") or line.starts_with("error") }
+
+test "what the clients are told keeps the rules, whatever they do" (steps: Steps, has_gap: Bool) {
+  gap = if has_gap { tick } else { 0 }
+  flags = [
+    "--station-timeout=1h",
+    "--gap={gap}ms",
+    "--lead={lead}ms",
+    "--overhead=0s",
+    "--bit-rate={8000 / tick}",
+  ]
+  with_relay(flags: flags.map(flag => flag[..]), () => {
+    var run = Run { witness: Witness(origin, gap, lead) }
+    for who in Who.all { run.dial(who.name, "transmit") }
+    join_operator()
+
+    // The idle steps at the end let every turn run out.
+    for i, step in steps + List.filled(8, Step { action: :idle, is_jump: false }) {
+      run.take_step(step, origin + (i + 1) * tick)
+    }
   })
 }
