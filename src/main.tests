@@ -491,6 +491,7 @@ type Action =
   | declare(Who, after: Soon, length: Length)
   | command(ByteCount)
   | leave(Who, Departure)
+  | hear(Who, is_second: Bool, is_damaged: Bool)
   | idle
 
 type Departure = clear | hang_up | dial_again | dial_to_listen
@@ -549,6 +550,11 @@ fn Run.take_step(edit self, step: Step, start: Int) {
 
       if departure is not :clear { replaced = (who.name, connection) }
     }
+    :hear(who, is_second, is_damaged) => {
+      (number, bytes) = (Int(is_second), if is_damaged { "00" } else { "ab" })
+      told[who.name] = post(@callers[who.name].connection, "frame {number} {bytes}")
+      @witness.hear(who.name, number, bytes)
+    }
     :idle => {}
   }
 
@@ -561,6 +567,7 @@ fn Run.take_step(edit self, step: Step, start: Int) {
     notices = @witness.take_notices(name)
     if step.action is :leave(_, :hang_up) {
       @dial(name, "transmit")
+      expect collect("operator") == "joined {name}\n"
     } else {
       expect collect(connection) == (notices + ["bye replaced\n"]).join("\n")
     }
@@ -571,6 +578,12 @@ fn Run.take_step(edit self, step: Step, start: Int) {
     expect text.lines().filter(line => is_reply(line)).join("") == "ok".repeat(Int(told.has(name)))
     expect text.lines().filter(line => not is_reply(line)).join("\n")
       == @witness.take_notices(name).join("\n")
+  }
+
+  @witness.check_plan(post("operator", "plan").lines(), tick)
+  listed = post("operator", "stations")
+  for name, _ in @callers {
+    expect listed.contains("station {name} {@witness.credits(name)} ")
   }
 }
 

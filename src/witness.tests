@@ -9,6 +9,8 @@ data Offer { name: Text, start: Int, end: Int }
 
 data Held { name: Text, start: Int, end: Int }
 
+data Hearing { name: Text, number: Int, hex: Text }
+
 pub type Witness {
   gap: Int,
   lead: Int,
@@ -20,6 +22,8 @@ pub type Witness {
   holder: Held? = none,  // as the operator was last told
   leaving: Text? = none,  // who gave up its windows in the latest request
   owed: Map<Text, List<Text>> = Map(),  // the notices that each station should get next
+  hearings: List<Hearing> = [],
+  reports_owed: List<Text> = [],
 }
 
 pub fn Witness.new(now: Int, gap: Int, lead: Int) -> Witness {
@@ -37,21 +41,40 @@ pub fn Witness.offer(edit self, name: Str, start: Int, end: Int) {
 
 pub fn Witness.withdraw(edit self, name: Str) { @leaving = Text(name) }
 
+pub fn Witness.hear(edit self, name: Str, number: Int, hex: Str) {
+  hearing = Hearing { name, number, hex }
+  if @hearings.has(hearing) { return }
+  @hearings.push(hearing)
+  serial = @hearings.size
+  first = 1 + (@hearings.find_where(it => it.number == number and it.hex == hex) else panic("lost"))
+  @reports_owed.push(
+    if first == serial {
+      "frame {serial} {number} {name} {hex}"
+    } else {
+      "credit {serial} {number} {name} {first}"
+    }
+  )
+}
+
+pub fn Witness.credits(self, name: Str) -> Int { @hearings.count(it => it.name == name) }
+
 // The operator hears of every turn and slot in order, so the rules are checked on its lines, and
 // each station's notices then have to match. `command` is what it has just sent, if anything.
 pub fn Witness.check_operator(edit self, lines: [Str], command: Str, airtime: Int) {
   for line in lines {
     match line.words().list() {
-      ["link", name, start, end] => @link(Held { name, start: number(start), end: number(end) })
+      ["link", name, start, end] => @link(Held { name, start: time_of(start), end: time_of(end) })
       ["quiet"] => @end_turn()
       ["ok", name, start, end] => {
-        @slot(name, number(start), number(end), airtime)
+        @slot(name, time_of(start), time_of(end), airtime)
         @owe(name, "transmit {start} {end} {command}")
       }
+      ["frame" | "credit", ..] => expect @reports_owed.pop() == line
       else => {}
     }
   }
 
+  expect @reports_owed.is_empty()
   if @leaving.take() is some(name) { @offers.retain(offer => offer.name != name) }
 
   // A command is refused only for a true reason, and a turn lasts as long as its station's offer.
@@ -100,8 +123,47 @@ fn Witness.earliest_slot(self) -> Int { max(@now + @lead, @busy_until) }
 
 // Nobody has had the right since the last gap, so nobody may have been able to use it.
 fn Witness.check_unusable_before(self, time: Int) {
-  from = max(@free_at, @excused_until)
-  expect @offers.all(offer => min(offer.end, time) <= max(offer.start, from) + slack)
+  if @next_usable(max(@free_at, @excused_until)) is some(usable) { expect time <= usable + slack }
+}
+
+// Checks a reply to `plan` against the windows as they were declared. They all end on a `tick`.
+pub fn Witness.check_plan(self, lines: [Str], tick: Int) {
+  var turns = lines.filter_map(line => parse_turn(line)), from = max(@now, @free_at)
+  expect lines[0] == "plan {turns.size}" and lines.size == turns.size + 2
+  if @holder is some(turn) {
+    expect turns.remove(0) == turn
+    from = turn.end + @gap
+  }
+
+  expect turns.size == @fewest_turns(from, tick)
+  for turn in turns {
+    expect @next_usable(from) is some(time) and time <= turn.start <= time + slack
+    expect turn.start < turn.end <= @in_view_until(turn.name, turn.start)
+    from = turn.end + @gap
+  }
+
+  expect @next_usable(from) is none
+}
+
+fn parse_turn(line: Str) -> Held? {
+  ["turn", name, start, end] = line.words().list() else return none
+  Held { name, start: time_of(start), end: time_of(end) }
+}
+
+// Tries every tick on which some station's turn could end.
+fn Witness.fewest_turns(self, from: Int, tick: Int) -> Int {
+  start = @next_usable(from) else return 0
+  latest = @offers.map(offer => @in_view_until(offer.name, start)).max() else panic("no offers")
+  var counts = List<Int>()
+  for end in (start + 1).round_up(tick)..=latest by tick {
+    counts.push(1 + @fewest_turns(end + @gap, tick))
+  }
+
+  counts.min() else panic("a window is open")
+}
+
+fn Witness.next_usable(self, from: Int) -> Int? {
+  @offers.filter(offer => from < offer.end).map(offer => max(offer.start, from)).min()
 }
 
 // The first moment, from `time` on, that's in none of a station's windows.
@@ -114,4 +176,4 @@ fn Witness.in_view_until(self, name: Str, time: Int) -> Int {
   until
 }
 
-fn number(word: Str) -> Int { word.to_int() else panic("not a number") }
+fn time_of(word: Str) -> Int { word.to_int() else panic("not a time") }
