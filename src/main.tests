@@ -300,6 +300,21 @@ test "a change to the clock is noticed within a second, and doesn't bring a turn
   })
 }
 
+test "the operator is sent the new plan if a late start changes it" {
+  with_relay(() => {
+    for name in ["ann", "bob", "cy"] { join(name) }
+    _ = send("ann", "window @10 @100\n")
+    _ = send("bob", "window @20 @150\n")
+    _ = send("cy", "window @101 @200\n")
+    expect dial_operator().1 == "quiet\nplan 2\nturn ann @10 @100\nturn cy @102 @200\n"
+    wait_until(5s)
+    move_clock(25s)
+    expect send("bob", "ping\n") == "grant @30 @150\nok @30\n"
+    expect receive("operator")
+      == "link bob @30 @150\nplan 2\nturn bob @30 @150\nturn cy @152 @200\n"
+  })
+}
+
 // `simulate` runs this many times. With `only: []` just the order of the relay's tasks changes.
 test "of stations that offer the same time at once, only one gets the right" {
   with_relay(() => {
@@ -496,8 +511,9 @@ type Action =
 
 type Departure = clear | hang_up | dial_again | dial_to_listen
 
-// If the clock jumps to a step's time, the request gets there before the timer does.
-data Step { action: Action, is_jump: Bool }
+// The clock may jump to a step's time, and over some more ticks. The request then gets there before
+// the timer does.
+data Step { action: Action, skipped_ticks: Soon? }
 
 type Steps = List<Step> where it.size <= 40
 
@@ -521,8 +537,9 @@ fn Run.dial(edit self, name: Str, ability: Str) {
 // Takes the step in the tick that begins at `start`, and checks all that anyone is told.
 fn Run.take_step(edit self, step: Step, start: Int) {
   delay = Moment.from_ms(start + 300) - Clock.now()
-  if step.is_jump { move_clock(delay) } else { wait(delay) }
-  @witness.begin_step(Clock.now().ms(), step.is_jump)
+  is_jump = step.skipped_ticks is not none
+  if is_jump { move_clock(delay) } else { wait(delay) }
+  @witness.begin_step(Clock.now().ms(), is_jump)
 
   var told = Map<Text, Text>(), operator_told = "", hex = "", airtime = 0
   var replaced: (Text, Text)? = none
@@ -604,8 +621,10 @@ test "what the clients are told keeps the rules, whatever they do" (steps: Steps
     join_operator()
 
     // The idle steps at the end let every turn run out.
-    for i, step in steps + List.filled(8, Step { action: :idle, is_jump: false }) {
-      run.take_step(step, origin + (i + 1) * tick)
+    var start = origin
+    for step in steps + List.filled(8, Step { action: :idle, skipped_ticks: none }) {
+      start += (1 + (step.skipped_ticks else 0)) * tick
+      run.take_step(step, start)
     }
   })
 }

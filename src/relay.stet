@@ -48,8 +48,15 @@ pub fn new(now: Time, gap: Size, radio: Radio) -> SharedState<Relay> {
 
 pub fn Relay.advance(edit self, edit tx: Tx, now: Time) {
   previous = @uplink.right.holder
+  planned = @uplink.upcoming.value.first()
   @uplink.advance(now)
   @announce_handover(edit tx, previous)
+
+  // If the relay is late for a turn, it may miss it, or find a better station in view by then.
+  if planned is some(turn) and turn.start <= @uplink.right.now {
+    holder = @uplink.right.holder
+    if holder?.station != turn.station or holder?.end != turn.end { @announce_plan(edit tx) }
+  }
 }
 
 pub fn Relay.sign_in_operator(edit self, edit tx: Tx, now: Time, position: Position?) -> SessionId
@@ -174,11 +181,13 @@ fn Relay.set_windows(edit self, edit tx: Tx, id: SessionId, windows: [Window]) {
   // allow(slow-guard): it checks only this station's windows, and the replan visits everyone's.
   @uplink.set_windows(id, windows)
   @announce_handover(edit tx, previous.right.holder)
-  if @uplink.turns() != previous.turns() {
-    @is_plan_unsent = true
-    @wake_operator(edit tx)
-    tx.wake_all(replanned)
-  }
+  if @uplink.turns() != previous.turns() { @announce_plan(edit tx) }
+}
+
+fn Relay.announce_plan(edit self, edit tx: Tx) {
+  @is_plan_unsent = true
+  @wake_operator(edit tx)
+  tx.wake_all(replanned)
 }
 
 // Tells those concerned if the current turn has ended, started or been extended.

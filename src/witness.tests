@@ -22,6 +22,7 @@ pub type Witness {
   holder: Held? = none,  // as the operator was last told
   leaving: Text? = none,  // who gave up its windows in the latest request
   owed: Map<Text, List<Text>> = Map(),  // the notices that each station should get next
+  planned: List<Held> = [],  // the last plan that the operator was sent without asking
   hearings: List<Hearing> = [],
   reports_owed: List<Text> = [],
 }
@@ -69,6 +70,8 @@ pub fn Witness.check_operator(edit self, lines: [Str], command: Str, airtime: In
         @slot(name, time_of(start), time_of(end), airtime)
         @owe(name, "transmit {start} {end} {command}")
       }
+      ["plan", _] => @planned.clear()
+      ["turn", ..] => @planned.push(parse_turn(line) else panic("not a turn"))
       ["frame" | "credit", ..] => expect @reports_owed.pop() == line
       else => {}
     }
@@ -130,6 +133,11 @@ fn Witness.check_unusable_before(self, time: Int) {
 pub fn Witness.check_plan(self, lines: [Str], tick: Int) {
   var turns = lines.filter_map(line => parse_turn(line)), from = max(@now, @free_at)
   expect lines[0] == "plan {turns.size}" and lines.size == turns.size + 2
+
+  // The operator already knew this plan, though a turn may have started late.
+  expect @planned.last_items(turns.size).map(turn => (turn.name, turn.end))
+    == turns.map(turn => (turn.name, turn.end))
+
   if @holder is some(turn) {
     expect turns.remove(0) == turn
     from = turn.end + @gap
