@@ -34,6 +34,26 @@ pub type Relay {
   downlink: Downlink = Downlink(max_reports),
   is_plan_unsent: Bool = false,  // An operator that's behind gets only the latest of several plans.
 }
+  // The planner has the windows of the stations that are signed in to transmit, and no others.
+  claim every window in @uplink.windows.value {
+    @stations.get(window.station) is some(station)
+      and station.can_transmit
+      and station.windows.has(window)
+  }
+
+  // It has all of those that aren't over, and each station's are merged.
+  claim every id: SessionId {
+    if @stations.get(id) is some(station) {
+      id <= @sessions.last_id
+        and visibility.are_apart(station.windows)
+        and every window in station.windows {
+          window.station == id
+            and if station.can_transmit and @uplink.right.now < window.end {
+              @uplink.windows.value.has(window)
+            }
+        }
+    }
+  }
 
 fn Relay.visit_tables(edit self, edit visitor: Visitor) {
   @sessions.visit_tables(edit visitor)
@@ -164,6 +184,24 @@ fn Relay.hear(edit self, edit tx: Tx, id: SessionId, frame: Frame) fails Refusal
 }
 
 fn Relay.add_window(edit self, edit tx: Tx, id: SessionId, start: Time, end: Time) fails Refusal {
+  // The station gains the time that it declared, and keeps the rest.
+  claim if succeeds {
+    every time: Int {
+      if @uplink.right.now <= time {
+        @is_offering(id, time) == ((old self).is_offering(id, time) or start <= time < end)
+      }
+    }
+  }
+
+  claim if fails {
+    end <= max(start, @uplink.right.now) or @stations.at(id).windows.size >= max_windows
+  }
+
+  // Nobody loses a turn, or any of one, when a window is declared.
+  claim if old @uplink.right.holder is some(turn) {
+    @uplink.right.holder is some(held) and right.is_same_turn(held, turn) and turn.end <= held.end
+  }
+
   now = @uplink.right.now
   if end <= max(start, now) { fail Refusal.bad_window }
   windows = visibility.add(@stations.at(id).windows, Window { station: id, start, end }, now)
@@ -171,14 +209,19 @@ fn Relay.add_window(edit self, edit tx: Tx, id: SessionId, start: Time, end: Tim
   @set_windows(edit tx, id, windows)
 }
 
+spec fn Relay.is_offering(self, id: SessionId, time: Int) -> Bool {
+  @stations.get(id) is some(station) and plan.is_usable(station.windows, time)
+}
+
 fn Relay.set_windows(edit self, edit tx: Tx, id: SessionId, windows: [Window]) {
+  proved require every window in windows { window.station == id }
+  proved require visibility.are_apart(windows)
+
   edit station = @stations.at_to_edit(id)
   station.windows = windows
   if not station.can_transmit { return }
 
   previous = @uplink
-
-  // allow(slow-guard): it checks only this station's windows, and the replan visits everyone's.
   @uplink.set_windows(id, windows)
   @announce_handover(edit tx, previous.right.holder)
   if @uplink.turns() != previous.turns() { @announce_plan(edit tx) }

@@ -17,7 +17,7 @@ type Session { client: Client, outbox: Outbox = Outbox {} }
 pub type Sessions {
   open: Table<SessionId, Session> = Table(),
   signed_in: Table<Client, SessionId> = Table(),  // leaves out a session that has been replaced
-  last_id: SessionId = 0,
+  pub readonly last_id: SessionId = 0,
 }
 
 pub fn Sessions.new() -> Sessions { Sessions {} }

@@ -2,6 +2,7 @@
 import ./plan { StationId, Time, Turn, Window }
 import ./radio { Radio }
 import ./right { Right, Slot }
+import ./visibility
 
 // The lists are frozen because each change to the relay copies this record.
 pub type Uplink {
@@ -10,7 +11,13 @@ pub type Uplink {
   pub readonly upcoming: Frozen<List<Turn>>,  // the turns that haven't started yet
 }
   claim if @right.holder is some(turn) { plan.is_offered(turn, @windows.value) }
+  claim visibility.are_apart(@windows.value)
   claim plan.is_best(@upcoming.value, @windows.value, max(@right.now, @right.free_at), @right.gap)
+
+  // The current turn lasts for as long as its station stays in view.
+  claim if @right.holder is some(turn) {
+    not visibility.sees(@windows.value, turn.station, turn.end)
+  }
 
   // A turn that's due has been granted.
   claim every turn in @upcoming.value { @right.now < turn.start }
@@ -47,7 +54,8 @@ pub fn Uplink.advance(edit self, now: Time) {
 // Replaces all of one station's windows. The holder keeps its turn for as long as it still offers
 // it, since leaving early could never save a handover.
 pub fn Uplink.set_windows(edit self, station: StationId, windows: [Window]) {
-  require windows.all(window => window.station == station)
+  proved require every window in windows { window.station == station }
+  proved require visibility.are_apart(windows)
 
   // The station's windows are the given ones, and no other station loses any time to come.
   claim every window in @windows.value {
@@ -61,6 +69,13 @@ pub fn Uplink.set_windows(edit self, station: StationId, windows: [Window]) {
 
   // One station can't end another's turn.
   claim if old @right.holder is some(turn) and turn.station != station { @right.holder == turn }
+
+  // The holder keeps a turn that it still offers.
+  claim if old @right.holder is some(turn) and plan.is_offered(turn, windows) {
+    @right.holder is some(held) and right.is_same_turn(held, turn) and turn.end <= held.end
+  }
+
+  claim @right.now == old @right.now
 
   if @right.holder is some(turn) and turn.station == station {
     match windows.first_where(window => window.start <= turn.start and turn.end <= window.end) {
@@ -108,12 +123,22 @@ fn replan(edit right: Right, windows: [Window]) -> List<Turn> {
 }
 
 // At every moment, no rival has fewer handovers still to come. That includes one that takes the
-// right from its holder early, and so has its next turn from an earlier time.
+// right from its holder early, and so has its next turn from an earlier time, and one whose turns
+// run on from one of a station's windows into another.
 pub proof fn has_fewest_handovers(uplink: Uplink, rival: [Turn], from: Int) {
   require from <= max(uplink.right.now, uplink.right.free_at)
-  require every turn in rival { plan.is_offered(turn, uplink.windows.value) }
+  require every turn in rival {
+    plan.is_offered(turn, uplink.windows.value) or visibility.is_in_view(turn, uplink.windows.value)
+  }
+
   require plan.covers_usable_time(rival, uplink.windows.value, from, uplink.right.gap)
   claim uplink.upcoming.value.size <= rival.size
+
+  prove every turn in rival { plan.is_offered(turn, uplink.windows.value) } by {
+    if visibility.is_in_view(turn, uplink.windows.value) {
+      visibility.is_in_one_window(turn, uplink.windows.value)
+    }
+  }
 
   plan.has_fewest_turns(
     uplink.upcoming.value,

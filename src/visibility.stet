@@ -1,9 +1,21 @@
 // Keeps one station's windows.
-import ./plan { Time, Window }
+import ./plan { Time, Turn, Window }
 
 // Adds a window, and forgets those that are over. Windows that overlap or touch become one, so that
 // a station never hands over to itself in the middle of a pass.
 pub fn add(windows: [Window], added: Window, now: Time) -> List<Window> {
+  proved require are_apart(windows)
+  proved require every window in windows { window.station == added.station }
+  claim are_apart(result) and result.size <= windows.size + 1
+  claim every window in result { window.station == added.station }
+
+  // A window that isn't over may grow, but it's never cut or split.
+  claim every window in windows {
+    if now < window.end {
+      any kept in result { kept.start <= window.start and window.end <= kept.end }
+    }
+  }
+
   // No time is made up, and no time to come is lost.
   claim every time: Int {
     if now <= time {
@@ -15,6 +27,13 @@ pub fn add(windows: [Window], added: Window, now: Time) -> List<Window> {
   var apart = List<Window>(), start = added.start, end = added.end
   for window in windows {
     invariant start <= added.start and added.end <= end
+    invariant every kept in apart {
+      windows.has(kept) and not touches(kept, added.start, added.end)
+    }
+
+    invariant every other in windows {
+      touches(other, start, end) == touches(other, added.start, added.end)
+    }
 
     if window.start <= added.end and added.start <= window.end {
       start = min(start, window.start)
@@ -25,6 +44,43 @@ pub fn add(windows: [Window], added: Window, now: Time) -> List<Window> {
   }
 
   apart + [Window { ..added, start, end }]
+}
+
+// No two windows of one station overlap or touch.
+pub spec fn are_apart(windows: [Window]) -> Bool {
+  every one in windows {
+    every other in windows {
+      if one.station == other.station and touches(one, other.start, other.end) { one == other }
+    }
+  }
+}
+
+spec fn touches(window: Window, start: Int, end: Int) -> Bool {
+  window.start <= end and start <= window.end
+}
+
+// The station offered each moment of the turn, though perhaps not all of them in one window.
+pub spec fn is_in_view(turn: Turn, windows: [Window]) -> Bool {
+  turn.start < turn.end and every time in turn.start..turn.end { sees(windows, turn.station, time) }
+}
+
+pub spec fn sees(windows: [Window], station: Int, time: Int) -> Bool {
+  any window in windows {
+    window.station == station and window.start <= time < window.end
+  }
+}
+
+// So the planner, which gives each turn a single window, overlooks no turn that's possible.
+pub proof fn is_in_one_window(turn: Turn, windows: [Window]) {
+  require are_apart(windows), is_in_view(turn, windows)
+  claim plan.is_offered(turn, windows)
+
+  prove sees(windows, turn.station, turn.start)
+  prove every window in windows {
+    if window.station == turn.station and window.start <= turn.start < window.end {
+      not sees(windows, turn.station, window.end) and turn.end <= window.end
+    }
+  }
 }
 
 fn after_adding(periods: [(Time, Time)], now: Time) -> List<(Time, Time)> {
