@@ -4,6 +4,7 @@ import codec
 import shared_state { SharedState, Table, Tx, Visitor }
 import tasks
 import ./downlink { Downlink, Report }
+import ./orders { Orders }
 import ./plan { Time, Turn, Window }
 import ./protocol { Client, Frame, Payload, Position, Refusal, Request }
 import ./radio { Radio }
@@ -31,9 +32,14 @@ pub type Relay {
   stations: Table<SessionId, Station> = Table(),
   credits: Table<Text, Int> = Table(),  // the frames heard by each station that has ever signed in
   pub readonly uplink: Uplink,
+  orders: Orders = Orders(),
   downlink: Downlink = Downlink(max_reports),
   is_plan_unsent: Bool = false,  // An operator that's behind gets only the latest of several plans.
 }
+  // The stations are told of every turn and every slot, and of no others.
+  claim @orders.agree_with(@uplink.right.holder)
+  claim @orders.slots == @uplink.right.slots
+
   // The planner has the windows of the stations that are signed in to transmit, and no others.
   claim every window in @uplink.windows.value {
     @stations.get(window.station) is some(station)
@@ -70,7 +76,8 @@ pub fn Relay.advance(edit self, edit tx: Tx, now: Time) {
   previous = @uplink.right.holder
   planned = @uplink.upcoming.value.first()
   @uplink.advance(now)
-  @announce_handover(edit tx, previous)
+  @orders.hand_over(edit @sessions, edit tx, previous, @uplink.right.holder)
+  @announce_link(edit tx, previous)
 
   // If the relay is late for a turn, it may miss it, or find a better station in view by then.
   if planned is some(turn) and turn.start <= @uplink.right.now {
@@ -171,7 +178,7 @@ fn Relay.send_command(edit self, edit tx: Tx, command: Payload) -> right.Slot fa
   holder = @uplink.right.holder else fail Refusal.no_link
   if @sessions.is_behind(holder.station) { fail Refusal.station_busy }
   slot = @uplink.book(@radio, command.size) else fail Refusal.no_time
-  @sessions.tell(edit tx, slot.station, "transmit {slot.start} {slot.end} {codec.hex(command)}")
+  @orders.transmit(edit @sessions, edit tx, slot, command)
   slot
 }
 
@@ -223,7 +230,8 @@ fn Relay.set_windows(edit self, edit tx: Tx, id: SessionId, windows: [Window]) {
 
   previous = @uplink
   @uplink.set_windows(id, windows)
-  @announce_handover(edit tx, previous.right.holder)
+  @orders.hand_over(edit @sessions, edit tx, previous.right.holder, @uplink.right.holder)
+  @announce_link(edit tx, previous.right.holder)
   if @uplink.turns() != previous.turns() { @announce_plan(edit tx) }
 }
 
@@ -233,19 +241,8 @@ fn Relay.announce_plan(edit self, edit tx: Tx) {
   tx.wake_all(replanned)
 }
 
-// Tells those concerned if the current turn has ended, started or been extended.
-fn Relay.announce_handover(edit self, edit tx: Tx, previous: Turn?) {
-  holder = @uplink.right.holder
-  if holder == previous { return }
-  if previous is some(turn) and not right.is_same_turn(holder, turn) {
-    @sessions.tell(edit tx, turn.station, "release")
-  }
-
-  if holder is some(turn) {
-    @sessions.tell(edit tx, turn.station, "grant {turn.start} {turn.end}")
-  }
-
-  @sessions.tell_operator(edit tx, @link_line())
+fn Relay.announce_link(edit self, edit tx: Tx, previous: Turn?) {
+  if @uplink.right.holder != previous { @sessions.tell_operator(edit tx, @link_line()) }
 }
 
 fn Relay.link_line(self) -> Text {

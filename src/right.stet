@@ -11,7 +11,7 @@ pub type Right {
   pub readonly free_at: Time,     // the earliest time at which the next turn may start
   pub readonly busy_until: Time,  // when the last command that was booked is over
   past_turns: ProofOnly<List<Turn>> = proof_only([]),
-  slots: ProofOnly<List<Slot>> = proof_only([]),  // every one that was ever booked
+  pub readonly slots: ProofOnly<List<Slot>> = proof_only([]),  // every one that was ever booked
 }
   claim if @holder is some(turn) {
     turn.start <= @now < turn.end and @free_at == turn.end + @gap

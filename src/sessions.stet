@@ -55,7 +55,18 @@ pub fn Sessions.is_behind(self, id: SessionId) -> Bool {
   outbox.is_last or outbox.text.size > max_outbox_size / 2
 }
 
+pub spec fn Sessions.unsent(self, id: SessionId) -> Text { @open.get(id)?.outbox.text else "" }
+
+// The line comes after all that was waiting, unless the client has been told `bye`.
+pub spec fn Sessions.was_told(self, before: Sessions, id: SessionId, line: Str) -> Bool {
+  @open.get(id) is some(session)
+    and (session.outbox.is_last or session.outbox.text == "{before.unsent(id)}{line}\n")
+}
+
 pub fn Sessions.tell(edit self, edit tx: Tx, id: SessionId, line: Str) {
+  claim @was_told(old self, id, line)
+  claim every other: SessionId { other == id or @unsent(other) == (old self).unsent(other) }
+
   edit outbox = @open.at_to_edit(id).outbox
   if outbox.is_last { return }
   if outbox.text.size > max_outbox_size { return @dismiss(edit tx, id, "too_slow") }
