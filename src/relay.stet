@@ -40,6 +40,10 @@ pub type Relay {
   claim @orders.agree_with(@uplink.right.holder)
   claim @orders.slots == @uplink.right.slots
 
+  // There's no other way to give out a slot.
+  claim every method except [handle, send_command] { @orders.slots == old @orders.slots }
+  claim every method { @radio == old @radio }
+
   // The planner has the windows of the stations that are signed in to transmit, and no others.
   claim every window in @uplink.windows.value {
     @stations.get(window.station) is some(station)
@@ -135,6 +139,30 @@ fn Relay.drop_station(edit self, edit tx: Tx, id: SessionId) {
 // Carries out a request, and adds the reply to the session's outbox.
 pub fn Relay.handle(edit self, edit tx: Tx, now: Time, id: SessionId, request: Request)
     fails Refusal {
+  spec sender = old @sessions.client(id)
+
+  // Only the operator's `send` gives out a slot. It has the operator's command, and it's judged by
+  // the time of the request, however long ago the timer last woke.
+  claim if succeeds and sender == :operator and request is :send(command) {
+    @orders.commands == old @orders.commands + [command]
+      and @orders.slots.size == old @orders.slots.size + 1
+      and @orders.slots.last() is some(slot)
+      and @can_send(slot, command, now)
+  } else {
+    @orders.commands == old @orders.commands and @orders.slots == old @orders.slots
+  }
+
+  // A command is refused only if there's no holder, it's behind, or the command doesn't fit.
+  claim if fails and sender == :operator and request is :send(command) {
+    @uplink.right.now == max(old @uplink.right.now, now)
+      and if @uplink.right.holder is some(turn) {
+        @sessions.is_behind(turn.station)
+          or max(@uplink.right.now + @radio.lead, @uplink.right.busy_until)
+              + @radio.airtime(command.size)
+            > turn.end
+      }
+  }
+
   client = @sessions.client(id) else return
   if not may_request(client, request) { fail Refusal.not_allowed }
   @advance(edit tx, now)
@@ -161,6 +189,15 @@ pub fn Relay.handle(edit self, edit tx: Tx, now: Time, id: SessionId, request: R
   }
 
   @sessions.tell(edit tx, id, reply)
+}
+
+// The station has time to get the command, and offered to transmit until the last bit is out.
+spec fn Relay.can_send(self, slot: right.Slot, command: Payload, now: Int) -> Bool {
+  now + @radio.lead <= slot.start
+    and (slot.end - slot.start - @radio.overhead) * @radio.bit_rate >= command.size * 8 * 1000
+    and @stations.get(slot.station) is some(station)
+    and station.can_transmit
+    and any window in station.windows { window.start <= slot.start and slot.end <= window.end }
 }
 
 table may_request(client: Client, request: Request) -> Bool {

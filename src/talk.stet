@@ -89,6 +89,11 @@ fn serve_session(edit connection: listener.Connection, session: SignedIn) {
 }
 
 fn answer(id: SessionId, line: [u8]) {
+  // A request is carried out for the session that sent it, at a time that has just been read.
+  claim before relay.Relay.handle(now: time, id: sender) {
+    sender == id and last timer.now returned time
+  }
+
   now = timer.now()
   request = protocol.parse_request(line, now) else fail protocol.Refusal.bad_line
   shared_state.change(Shared, (state, tx) => state.handle(edit tx, now, id, request))
