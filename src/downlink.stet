@@ -66,6 +66,12 @@ spec fn is_report_of(found: Report?, station: Str, frame: Frame) -> Bool {
   found is some(report) and report.station == station and report.frame == frame
 }
 
+pub spec fn Downlink.has_report(self, station: Str, frame: Frame) -> Bool {
+  any serial in @oldest..@next { is_report_of(@reports.get(serial), station, frame) }
+}
+
+pub spec fn Downlink.is_full(self) -> Bool { @next - @unsent == @capacity }
+
 pub fn Downlink.new(capacity: Capacity) -> Downlink { Downlink { capacity } }
 
 pub fn Downlink.visit_tables(edit self, edit visitor: Visitor) {
@@ -75,10 +81,13 @@ pub fn Downlink.visit_tables(edit self, edit visitor: Visitor) {
 
 // Adds a report, unless this station has already reported this frame. Returns whether it did.
 pub fn Downlink.hear(edit self, station: Str, frame: Frame) -> Bool fails BacklogFull {
-  claim if succeeds {
-    any serial in @oldest..@next { is_report_of(@reports.get(serial), station, frame) }
+  claim if succeeds { @has_report(station, frame) } else { @is_full() }
+
+  // The result says whether there's a new report, and that's the only one.
+  claim if succeeds and result {
+    @next == old @next + 1 and is_report_of(@reports.get(old @next), station, frame)
   } else {
-    @next - @unsent == @capacity
+    identical(self, old self)
   }
 
   claim @unsent == old @unsent and @oldest <= max(old @oldest, @next - @capacity)
@@ -122,6 +131,7 @@ pub fn Downlink.has_unsent(self) -> Bool { @unsent < @next }
 pub fn Downlink.take_unsent(edit self) -> Report? {
   claim (result is not none) == (old self).has_unsent()
   claim if result is some(report) { report.serial == old @unsent and @unsent == old @unsent + 1 }
+  claim result is none or result == @reports.get(old @unsent)
 
   if not @has_unsent() { return none }
   @unsent += 1

@@ -44,6 +44,16 @@ pub type Relay {
   claim every method except [handle, send_command] { @orders.slots == old @orders.slots }
   claim every method { @radio == old @radio }
 
+  // Nothing else changes who is signed in.
+  claim every method except [sign_in_operator, sign_in_station, sign_out] {
+    every client: Client { @sessions.find(client) == (old @sessions).find(client) }
+  }
+
+  // A station has one session at a time, so one that has been replaced has no windows or turns.
+  claim every id: SessionId {
+    if @stations.get(id) is some(station) { @sessions.find(:station(station.name)) == id }
+  }
+
   // The planner has the windows of the stations that are signed in to transmit, and no others.
   claim every window in @uplink.windows.value {
     @stations.get(window.station) is some(station)
@@ -131,6 +141,8 @@ pub fn Relay.sign_out(edit self, edit tx: Tx, now: Time, id: SessionId) {
 }
 
 fn Relay.drop_station(edit self, edit tx: Tx, id: SessionId) {
+  claim not @stations.has(id)
+
   @sessions.tell_operator(edit tx, "left {@stations.at(id).name}")
   @set_windows(edit tx, id, [])
   @stations.remove(id)
@@ -162,6 +174,28 @@ pub fn Relay.handle(edit self, edit tx: Tx, now: Time, id: SessionId, request: R
             > turn.end
       }
   }
+
+  // A frame is reported in the name of the station that sent it, unless the backlog is full.
+  claim if sender is some(:station(name)) and request is :frame(frame) {
+    if succeeds { @downlink.has_report(name, frame) } else { @downlink.is_full() }
+  } else {
+    identical(@downlink, old @downlink)
+  }
+
+  // Its sender gets a credit for each new report, and nobody else gets any.
+  claim every name: Text {
+    if (old @credits).get(name) is some(before) {
+      gained = if sender == :station(name) { @downlink.next - old @downlink.next } else { 0 }
+      @credits.get(name) is some(after) and after == before + gained
+    }
+  }
+
+  // A client can change no windows but its own, and one that has been replaced can do nothing.
+  claim every other: SessionId {
+    other == id or @stations.get(other) == (old @stations).get(other)
+  }
+
+  claim if sender is none { identical(self, old self) }
 
   client = @sessions.client(id) else return
   if not may_request(client, request) { fail Refusal.not_allowed }
@@ -242,15 +276,17 @@ fn Relay.add_window(edit self, edit tx: Tx, id: SessionId, start: Time, end: Tim
   }
 
   // Nobody loses a turn, or any of one, when a window is declared.
-  claim if old @uplink.right.holder is some(turn) {
-    @uplink.right.holder is some(held) and right.is_same_turn(held, turn) and turn.end <= held.end
-  }
+  claim if old @uplink.right.holder is some(turn) { @keeps_turn(turn) }
 
   now = @uplink.right.now
   if end <= max(start, now) { fail Refusal.bad_window }
   windows = visibility.add(@stations.at(id).windows, Window { station: id, start, end }, now)
   if windows.size > max_windows { fail Refusal.too_many_windows }
   @set_windows(edit tx, id, windows)
+}
+
+spec fn Relay.keeps_turn(self, turn: Turn) -> Bool {
+  @uplink.right.holder is some(held) and right.is_same_turn(held, turn) and turn.end <= held.end
 }
 
 spec fn Relay.is_offering(self, id: SessionId, time: Int) -> Bool {
@@ -260,6 +296,18 @@ spec fn Relay.is_offering(self, id: SessionId, time: Int) -> Bool {
 fn Relay.set_windows(edit self, edit tx: Tx, id: SessionId, windows: [Window]) {
   proved require every window in windows { window.station == id }
   proved require visibility.are_apart(windows)
+  claim @stations.get(id) is some(station)
+    and station.windows == windows
+    and (old @stations).get(id) is some(before)
+    and station.name == before.name
+  claim every other: SessionId {
+    other == id or @stations.get(other) == (old @stations).get(other)
+  }
+
+  claim @uplink.right.now == old @uplink.right.now
+  claim if old @uplink.right.holder is some(turn) {
+    if turn.station != id or plan.is_offered(turn, windows) { @keeps_turn(turn) }
+  }
 
   edit station = @stations.at_to_edit(id)
   station.windows = windows

@@ -19,6 +19,14 @@ pub type Sessions {
   signed_in: Table<Client, SessionId> = Table(),  // leaves out a session that has been replaced
   pub readonly last_id: SessionId = 0,
 }
+  // A session belongs to one client, and an id is never used again.
+  claim every client: Client {
+    if @signed_in.get(client) is some(id) { @open.get(id)?.client == client }
+  }
+
+  claim every id: SessionId {
+    if @open.has(id) { id <= @last_id }
+  }
 
 pub fn Sessions.new() -> Sessions { Sessions {} }
 
@@ -29,6 +37,9 @@ pub fn Sessions.visit_tables(edit self, edit visitor: Visitor) {
 
 // A client's new session replaces its old one, whose connection may have died unnoticed.
 pub fn Sessions.add(edit self, edit tx: Tx, client: Client) -> SessionId {
+  claim result > old @last_id and @find(client) == result
+  claim every other: Client { other == client or @find(other) == (old self).find(other) }
+
   if @find(client) is some(previous) { @dismiss(edit tx, previous, "replaced") }
   @last_id += 1
   @open.put(@last_id, Session { client })
