@@ -135,6 +135,8 @@ pub fn Relay.sign_in_station(
 
 // Forgets a session whose connection has ended.
 pub fn Relay.sign_out(edit self, edit tx: Tx, now: Time, id: SessionId) {
+  claim not @stations.has(id)
+
   @advance(edit tx, now)
   if @stations.has(id) { @drop_station(edit tx, id) }
   @sessions.remove(id)
@@ -173,6 +175,19 @@ pub fn Relay.handle(edit self, edit tx: Tx, now: Time, id: SessionId, request: R
               + @radio.airtime(command.size)
             > turn.end
       }
+  }
+
+  // The only request that cuts a turn short is its holder's `clear`.
+  claim if old @uplink.right.holder is some(turn) and now < turn.end {
+    @keeps_turn(turn) or (request is :clear and turn.station == id)
+  }
+
+  claim if succeeds and sender is not none and request is :window(start, end) {
+    every time in max(start, @uplink.right.now)..end { @is_offering(id, time) }
+  }
+
+  claim if succeeds and sender is not none and request is :clear {
+    @stations.get(id) is some(station) and station.windows.is_empty()
   }
 
   // A frame is reported in the name of the station that sent it, unless the backlog is full.
