@@ -35,10 +35,22 @@ expect is_station_name("PA/G0XYZ-7")
 expect not is_station_name(each("", "two words", "a\nb", "a".repeat(33)))
 
 pub fn Tokens.check_operator(self, socket: net.Conn, token: Str) fails Refusal {
+  claim if succeeds {
+    any auth_throttle.verify_token_text(_, given, tokens) returned :valid(_) {
+      given == token and identical(tokens, @operator)
+    }
+  }
+
   _ = owner_of(socket, token, @operator)
 }
 
 pub fn Tokens.station_name(self, socket: net.Conn, token: Str) -> Text fails Refusal {
+  claim if succeeds {
+    any auth_throttle.verify_token_text(_, given, tokens) returned :valid(name) {
+      given == token and identical(tokens, @stations) and name == result
+    }
+  }
+
   owner_of(socket, token, @stations)
 }
 

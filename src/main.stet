@@ -15,6 +15,11 @@ import ./relay { Shared }
 import ./talk
 import ./timer
 
+// Every sign-in and every request goes through the function whose claims cover it.
+claim never uses relay.Relay.sign_in_operator except [talk.sign_in]
+claim never uses relay.Relay.sign_in_station except [talk.sign_in]
+claim never uses relay.Relay.handle except [talk.answer]
+
 data Options is cli.Cli {
   listen: net.Address,              // where stations and the operator connect
   gap: Duration = 2s,               // the silence at each handover

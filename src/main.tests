@@ -99,6 +99,48 @@ test "a wrong token, or a token for the other role, closes the connection" {
   })
 }
 
+test "a near miss is refused like any other guess, and doesn't disturb whoever is signed in" {
+  with_relay(() => {
+    join("ann")
+    _ = send("ann", "window @0 @100\n")
+    _ = dial_operator()
+    guess = each(
+      "station ann transmit",
+      "station ann-secret-token- transmit",
+      "station ann-secret-token-11 transmit",
+      "station ANN-SECRET-TOKEN-1 transmit",
+      "station ann:ann-secret-token-1 transmit",
+      "operator operator",
+      "operator operator-secret-toke 0 99",
+    )
+    expect_goodbye("stranger", "{guess}\nclear\nsend c0ffee\n", "bad_token")
+    expect receive("ann") == "" and receive("operator") == ""
+  })
+}
+
+test "no token is logged, or shown to any client" {
+  with_relay(() => {
+    since = checkpoint()
+    requests = "window @0 @100\nframe 7 ab\nsend c0ffee\nplan\nstations\nann-secret-token-1\n"
+    var told = ""
+    for connection, greeting in [
+      "station ann-secret-token-1 transmit",
+      "operator operator-secret-token",
+      "station bob-secret-token-1 listen",
+      "station bob-secret-token-1 transmit",
+      "station operator-secret-token transmit",
+      "operator ann-secret-token-1",
+      "operator operator-secret-token one two",
+    ] {
+      told.add(send("{connection}", "{greeting}\n{requests}"))
+    }
+
+    for connection in 0..4 { told.add(receive("{connection}")) }
+    expect told.contains("\ntransmit ") and told.contains("bye replaced")
+    expect not told.contains("secret") and since.places_reached("secret") == []
+  })
+}
+
 test "signing in again replaces the old session" {
   with_relay(() => {
     join("ann")
@@ -173,6 +215,7 @@ test "a shutdown doesn't wait for an idle client" {
 test "the relay doesn't start with a bad setting" {
   bad = each(
     "STATION_TOKENS=ann:operator-secret-token",
+    "STATION_TOKENS=ann:ann-secret-token-1,bob:ann-secret-token-1",
     "STATION_TOKENS=ann smith:ann-secret-token-1",
     "--station-timeout=0s",
     "--gap=-1s",

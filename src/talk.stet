@@ -29,6 +29,11 @@ pub fn handle_connection(
   tokens: access.Tokens,
   station_timeout: Duration,
 ) {
+  // A connection makes requests only for the session that it signed in to.
+  claim before answer(id, _) {
+    any sign_in returned session { session.id == id }
+  }
+
   connection.mark_idle()
 
   // A bad first line closes the connection, since the client may be speaking some other protocol.
@@ -47,6 +52,24 @@ fn sign_in(
   station_timeout: Duration,
   greeting: protocol.Greeting,
 ) -> SignedIn {
+  // Nobody is signed in until its token has been checked, and then only as that token's owner.
+  claim before relay.Relay.sign_in_operator {
+    greeting is :operator(token, _) and access.Tokens.check_operator(token: token) returned _
+  }
+
+  claim before relay.Relay.sign_in_station(name: name, can_transmit: can_transmit) {
+    greeting is :station(token, ability)
+      and can_transmit == (ability is :transmit)
+      and any access.Tokens.station_name(token: given) returned owner {
+        given == token and owner == name
+      }
+  }
+
+  claim if succeeds {
+    relay.Relay.sign_in_operator returned result.id
+      or relay.Relay.sign_in_station returned result.id
+  }
+
   id = match greeting {
     :operator(token, position) => {
       tokens.check_operator(connection.socket, token)
