@@ -1,5 +1,6 @@
 // These tests run the real main on a simulated network and clock, so a wait takes no time and a
 // race can be repeated.
+import sim
 import tasks
 import server/scenarios {
   checkpoint, close, kill, move_clock, send_sigterm, start, wait, write_bytes,
@@ -256,6 +257,28 @@ test "the right passes from station to station, with a quiet gap between" {
   })
 }
 
+test "a turn starts and ends on time, even if that's before the timer was going to wake" {
+  with_relay(() => {
+    join("ann")
+    wait_until(5.1s)
+    expect send("ann", "window @5.4 @5.7\n") == "ok\n"
+    wait_until(5.7s)
+    expect receive("ann") == "grant @5.4 @5.7\nrelease\n"
+  })
+}
+
+test "after a restart, nobody gets a turn during the first gap" {
+  with_relay(() => {
+    wait_until(10s)
+    kill()
+    start([])
+    join("ann")
+    expect send("ann", "window @0 @100\n") == "ok\n"
+    wait_until(12s)
+    expect receive("ann") == "grant @12 @100\n"
+  })
+}
+
 test "with no gap, a station is still released when the next turn starts" {
   with_relay(flags: ["--station-timeout", "1h", "--gap", "0s"], () => {
     for name in ["ann", "bob", "cy"] { join(name) }
@@ -343,6 +366,15 @@ test "a change to the clock is noticed within a second, and doesn't bring a turn
   })
 }
 
+test "an operator who signs in before the timer notices a jump is told who has the right" {
+  with_relay(() => {
+    join("ann")
+    _ = send("ann", "window @10 @100\n")
+    move_clock(30s)
+    expect dial_operator().1.starts_with("link ann @30")
+  })
+}
+
 test "the operator is sent the new plan if a late start changes it" {
   with_relay(() => {
     for name in ["ann", "bob", "cy"] { join(name) }
@@ -413,6 +445,28 @@ test "the next station waits for the commands of one that dropped" {
     expect send("operator", "send {command}\n".repeat(2)).ends_with("ok ann @31.55 @32.85\n")
     close("ann")
     expect receive("operator") == "left ann\nquiet\nplan 2\nturn bob @34.85 @95\nturn cy @97 @200\n"
+  })
+}
+
+test "a command that races the holder's withdrawal is refused, or holds back the next turn" {
+  with_relay(() => {
+    declare_pass()
+    wait_until(30s)
+    for connection in ["ann", "operator"] { _ = receive(connection) }
+    wait_until(40s)
+    sim.set_max_delay(0s)
+    (ann, operator) = simulate(only: [], () => {
+      tasks.all(() => send("ann", "clear\n"), () => send("operator", "send {command}\n"))
+    })
+
+    wait_until(45s)
+    if operator.contains("error no_link\n") {
+      expect ann == "release\nok\n" and receive("bob") == "grant @42 @95\n"
+    } else {
+      expect operator.starts_with("ok ann @40.25 @41.55\n")
+      expect ann == "transmit @40.25 @41.55 {command}\nrelease\nok\n"
+      expect receive("bob") == "grant @43.55 @95\n"
+    }
   })
 }
 
