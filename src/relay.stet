@@ -383,6 +383,9 @@ pub fn Relay.has_output(self, id: SessionId) -> Bool {
 
 // Reports wait in the downlink and not in an outbox, so that they outlast the operator's session.
 pub fn Relay.take_output(edit self, id: SessionId) -> Outbox {
+  // They're only handed to the operator's session, and not once it has been told `bye`.
+  claim if result.is_last or @sessions.find(:operator) != id { identical(@downlink, old @downlink) }
+
   var output = @sessions.take_output(id)
   if output.is_last or @sessions.find(:operator) != id { return output }
   if replace(edit @is_plan_unsent, false) { output.text.add("{@plan_lines()}\n") }

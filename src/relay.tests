@@ -1,0 +1,59 @@
+// These tests call the relay directly, to reach limits that a scene would take too long over.
+
+fn with_backlog_of(capacity: downlink.Capacity) -> Relay {
+  Relay {
+    run: 0,
+    radio: Radio { bit_rate: 1200, overhead: 0, lead: 0 },
+    uplink: Uplink(0, 0),
+    downlink: Downlink(capacity),
+  }
+}
+
+fn frame(number: Int, size: Size = 1) -> Request {
+  :frame(Frame { number: u64(number), payload: List.filled(size, u8(0xab)) })
+}
+
+fn Relay.drain(edit self, id: SessionId) -> Text {
+  var text = ""
+  while @has_output(id) { text.add(@take_output(id).text) }
+  text
+}
+
+test "a long backlog of the largest frames reaches the operator whole and in order" {
+  var relay = with_backlog_of(200), tx = Tx.for_test()
+  ann = relay.sign_in_station(edit tx, 0, "ann", false)
+  for number in 1..=200 { relay.handle(edit tx, 0, ann, frame(number, 512)) }
+  expect relay.handle(edit tx, 0, ann, frame(201)) fails :backlog_full
+
+  operator = relay.sign_in_operator(edit tx, 0, none)
+  reports = List.filled_by(200, i => "frame {i + 1} {i + 1} ann {"ab".repeat(512)}\n")
+  expect relay.drain(operator) == "welcome operator 0\nquiet\nplan 0\n{reports.join("")}"
+}
+
+test "an operator who resumes too late is told how many reports it missed" {
+  var relay = with_backlog_of(2), tx = Tx.for_test()
+  ann = relay.sign_in_station(edit tx, 0, "ann", false)
+  operator = relay.sign_in_operator(edit tx, 0, none)
+  for number in 1..=4 {
+    relay.handle(edit tx, 0, ann, frame(number))
+    _ = relay.drain(operator)
+  }
+
+  (serial, missed) = each((0, "missed 2\n"), (1, "missed 1\n"), (2, ""))
+  again = relay.sign_in_operator(edit tx, 0, Position { run: 0, serial })
+  expect relay.drain(again)
+    == "welcome operator 0\nquiet\n{missed}plan 0\nframe 3 3 ann ab\nframe 4 4 ann ab\n"
+}
+
+test "reports outlast an operator who is dismissed for falling behind" {
+  var relay = with_backlog_of(2), tx = Tx.for_test()
+  ann = relay.sign_in_station(edit tx, 0, "ann", false)
+  operator = relay.sign_in_operator(edit tx, 0, none)
+  relay.handle(edit tx, 0, ann, frame(7))
+  for _ in 0..300 { relay.sessions.tell_operator(edit tx, "x".repeat(1023)) }
+  expect relay.take_output(operator).text.ends_with("bye too_slow\n")
+
+  relay.sign_out(edit tx, 0, operator)
+  again = relay.sign_in_operator(edit tx, 0, none)
+  expect relay.drain(again) == "welcome operator 0\nquiet\nplan 0\nframe 1 7 ann ab\n"
+}
