@@ -123,6 +123,11 @@ pub fn Relay.sign_in_station(
   name: Str,
   can_transmit: Bool,
 ) -> SessionId {
+  claim @stations.get(result) is some(station)
+    and station.name == name
+    and station.can_transmit == can_transmit
+    and station.windows.is_empty()
+
   @advance(edit tx, now)
   if @sessions.find(:station(name)) is some(previous) { @drop_station(edit tx, previous) }
   id = @sessions.add(edit tx, :station(name))
@@ -182,12 +187,13 @@ pub fn Relay.handle(edit self, edit tx: Tx, now: Time, id: SessionId, request: R
     @keeps_turn(turn) or (request is :clear and turn.station == id)
   }
 
+  // A station's windows hold all the time that it has declared and not cleared, and no more.
   claim if succeeds and sender is not none and request is :window(start, end) {
-    every time in max(start, @uplink.right.now)..end { @is_offering(id, time) }
-  }
-
-  claim if succeeds and sender is not none and request is :clear {
+    @has_gained(old self, id, start, end)
+  } else if succeeds and sender is not none and request is :clear {
     @stations.get(id) is some(station) and station.windows.is_empty()
+  } else {
+    @stations.get(id) == (old @stations).get(id)
   }
 
   // A frame is reported in the name of the station that sent it, unless the backlog is full.
@@ -277,15 +283,7 @@ fn Relay.hear(edit self, edit tx: Tx, id: SessionId, frame: Frame) fails Refusal
 }
 
 fn Relay.add_window(edit self, edit tx: Tx, id: SessionId, start: Time, end: Time) fails Refusal {
-  // The station gains the time that it declared, and keeps the rest.
-  claim if succeeds {
-    every time: Int {
-      if @uplink.right.now <= time {
-        @is_offering(id, time) == ((old self).is_offering(id, time) or start <= time < end)
-      }
-    }
-  }
-
+  claim if succeeds { @has_gained(old self, id, start, end) }
   claim if fails {
     end <= max(start, @uplink.right.now) or @stations.at(id).windows.size >= max_windows
   }
@@ -304,6 +302,15 @@ spec fn Relay.keeps_turn(self, turn: Turn) -> Bool {
   @uplink.right.holder is some(held) and right.is_same_turn(held, turn) and turn.end <= held.end
 }
 
+// From now on, the station offers what it did before, and the period from `start` to `end`.
+spec fn Relay.has_gained(self, before: Relay, id: SessionId, start: Int, end: Int) -> Bool {
+  every time: Int {
+    if @uplink.right.now <= time {
+      @is_offering(id, time) == (before.is_offering(id, time) or start <= time < end)
+    }
+  }
+}
+
 spec fn Relay.is_offering(self, id: SessionId, time: Int) -> Bool {
   @stations.get(id) is some(station) and plan.is_usable(station.windows, time)
 }
@@ -315,6 +322,7 @@ fn Relay.set_windows(edit self, edit tx: Tx, id: SessionId, windows: [Window]) {
     and station.windows == windows
     and (old @stations).get(id) is some(before)
     and station.name == before.name
+    and station.can_transmit == before.can_transmit
   claim every other: SessionId {
     other == id or @stations.get(other) == (old @stations).get(other)
   }
