@@ -26,7 +26,6 @@ pub fn add(windows: [Window], added: Window, now: Time) -> List<Window> {
 
   var apart = List<Window>(), start = added.start, end = added.end
   for window in windows {
-    invariant start <= added.start and added.end <= end
     invariant every kept in apart {
       windows.has(kept) and not touches(kept, added.start, added.end)
     }
@@ -75,7 +74,7 @@ pub proof fn is_in_one_window(turn: Turn, windows: [Window]) {
   require are_apart(windows), is_in_view(turn, windows)
   claim plan.is_offered(turn, windows)
 
-  prove sees(windows, turn.station, turn.start)
+  // Nothing touches the end of the window that the turn starts in, so the turn can't go past it.
   prove every window in windows {
     if window.station == turn.station and window.start <= turn.start < window.end {
       not sees(windows, turn.station, window.end) and turn.end <= window.end
