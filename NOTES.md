@@ -10,7 +10,9 @@
   since a command that goes out later than the operator expects could do harm.
 - **Are two frames with one number but different bytes the same frame?** Taken as no, and both reach
   the operator. The relay can't tell which is damaged, and a bad copy mustn't hide a good one.
-- **Does anything have to survive a restart?** Taken as no.
+- **Does anything have to survive a restart?** Taken as no. So if the relay's machine fails, a station
+  that hasn't noticed may still send the commands that it was given, after the restarted relay has
+  granted a turn to another. Ruling that out needs saved slots, or a limit on how far ahead they go.
 
 ## Rules that must always hold
 1. Only one station has the right to transmit at any moment, and there's a quiet gap at each
@@ -31,6 +33,8 @@
 - When the holder drops or clears its windows, the gap starts only after the last slot that it was
   given, since it may still be transmitting. Those commands aren't sent again.
 - Nobody gets a turn during the first gap after the relay starts.
+- If the relay is late for a turn, as after a jump of its clock, it plans afresh from that moment. The
+  operator is sent the plan again unless the turn still has the same station and end.
 - If the relay's clock is set back, turns wait until it has caught up. A restart ends that wait.
 - A frame is accepted from any station at any time, whatever its windows say.
 - The relay keeps the latest 100,000 reports, counting frames and credits alike. A copy of a frame

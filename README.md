@@ -90,26 +90,56 @@ those, it gets only the reports that the relay hasn't written to any connection.
 
 ## What's proved, and what's tested
 
-These are proved for all inputs, of the code that makes the decisions:
-- No two turns overlap, and a full gap separates them, through any drops and changes of the clock.
-- A command's slot has time for all of its bits, and lies in the holder's turn and in one of its
-  windows. No two slots overlap, and those of different stations are a gap apart. A command that fits
-  gets a slot.
-- The plan always keeps to the windows that the planner was given. From when the transmitter is next
-  free, each moment in any of them is in a turn or in the gap after one. No plan that does the same
-  has fewer turns. Merging a station's windows neither adds nor loses any time to come.
-- A frame that's accepted has a report in that station's name. Reports are handed out in order, and
-  none is dropped before that. As long as a frame's first report is among the latest 100,000, there's
-  no second one with its bytes, and no station is credited for it twice.
+These are proved for any run of sign-ins, requests, drops and changes of the clock. Under each is
+where its proof stops, and what lies beyond that is only tested.
 
-The rest is only tested: sign-in and who may do what, reading and writing lines, keeping listeners
-out of the plan, noticing a drop, acting on time, the totals in `stations`, and getting each line to
-the right client. The tests run the whole relay on a simulated network and clock. test/live.py runs
-the built program with a full backlog of the largest frames, which takes about 130 MB, and with
-10,000 windows. Overflow and lookups by id are checked at run time.
+**One station at a time.** No two turns overlap, and a full gap separates them. Stations are told of
+those turns and no others, and one is released before the next is granted the right.
+- A notice is proved to be queued for its station, unless that station has been told `bye`. Sending
+  it, and what the operator is told, are tested.
+- The proof is about one run. After a restart the relay waits one gap, but it doesn't know what slots
+  it gave out before.
+
+**Commands.** Only the operator's `send` gives out a slot, and the holder is told of it, with those
+bytes. It starts at least `--lead` after the clock was read for that request, has time for every bit,
+and lies in the holder's grant and in one of its windows. No two slots overlap, and those of different
+stations are a gap apart. A command is refused only if there's no holder, the holder isn't reading or
+the command doesn't fit.
+- What counts as not reading is tested.
+
+**Windows.** From now on, a station's windows hold just the time that it has declared since it signed
+in or last cleared them, and those that overlap or touch are one. The planner has the windows of the
+stations that are signed in to transmit, and no others. A turn lasts until its station's windows run
+out, and the only request that cuts it short is the holder's own `clear`.
+- That a good window is accepted, and that a lost connection is noticed, are tested.
+
+**The plan.** It keeps to those windows. From when the transmitter is next free, each moment in any of
+them is in a turn or in the gap after one. No plan that does the same has fewer turns, even if its
+turns run from one declared window into another.
+- That the timer starts and ends turns on time is tested. A turn that starts late loses that time.
+
+**Frames.** A station's frame gets a report in that station's name, unless the backlog is full. Each
+new report adds one to that station's total, and to nobody else's. Reports are handed out in order, to
+the operator's session alone, and none is dropped before that. As long as a frame's first report is
+among the latest 100,000, there's no second one with its bytes, and no station is credited for it twice.
+- Writing reports as lines, resuming, and keeping the totals between sessions are tested.
+
+**Signing in.** Nobody is signed in until its token has passed the check for that role, and a station
+then has the name that goes with its token. A connection makes requests only for its own session. A
+request changes no other station's windows, and one from a replaced session does nothing.
+- The check itself is the library's. That no token reaches a client or the log is tested.
+
+Reading the options, and parsing and wording lines, are only tested too. Overflow and lookups by id
+are checked at run time.
+
+src/main.tests runs the whole relay on a simulated network and clock. One of its tests draws runs of
+sign-ins, windows, drops, commands, frames and jumps of the clock, and src/witness.tests checks the
+rules on what the clients were told. test/live.py runs the built program with a full backlog of the
+largest frames, which takes about 130 MB, and with 10,000 windows.
 
 ## The code
 
 In src/, plan.stet makes a plan, right.stet guards the right to transmit, and uplink.stet keeps the
-two in step. downlink.stet merges frames. relay.stet carries out requests on all of that, talk.stet
-handles a connection, and timer.stet starts and ends turns.
+two in step. visibility.stet merges a station's windows, orders.stet tells stations when to transmit,
+and downlink.stet merges frames. relay.stet carries out requests on all of that, talk.stet handles a
+connection, and timer.stet starts and ends turns.
