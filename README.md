@@ -107,7 +107,7 @@ stations are a gap apart. A command is refused only if there's no holder, the ho
 the command doesn't fit.
 - What counts as not reading is tested.
 
-**Windows.** From now on, a station's windows hold just the time that it has declared since it signed
+**Windows.** Of the time to come, a station's windows hold just what it has declared since it signed
 in or last cleared them, and those that overlap or touch are one. The planner has the windows of the
 stations that are signed in to transmit, and no others. A turn lasts until its station's windows run
 out, and the only request that cuts it short is the holder's own `clear`.

@@ -44,6 +44,19 @@ pub type Relay {
   claim every method except [handle, send_command] { @orders.slots == old @orders.slots }
   claim every method { @radio == old @radio }
 
+  // Nothing else counts a report as sent, or changes the windows of a station that stays.
+  claim every method except [take_output, sign_in_operator] {
+    @downlink.unsent == old @downlink.unsent
+  }
+
+  claim every method except [handle, add_window, set_windows] {
+    every id: SessionId {
+      if @stations.has(id) and (old @stations).has(id) {
+        @stations.get(id) == (old @stations).get(id)
+      }
+    }
+  }
+
   // Nothing else changes who is signed in.
   claim every method except [sign_in_operator, sign_in_station, sign_out] {
     every client: Client { @sessions.find(client) == (old @sessions).find(client) }
