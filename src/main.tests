@@ -571,6 +571,17 @@ test "a serial from before a restart doesn't hide newer frames" {
   })
 }
 
+test "a serial that the operator can't have received doesn't make the relay skip frames" {
+  with_relay(() => {
+    (run, _) = dial_operator()
+    close("operator")
+    join("ann")
+    _ = send("ann", "frame 7 aa\nframe 8 bb\n")
+    expect_goodbye("ahead", "operator operator-secret-token {run} {each(1, 2)}\n", "bad_serial")
+    expect dial_operator("{run} 0").1 == "quiet\nplan 0\nframe 1 7 ann aa\nframe 2 8 ann bb\n"
+  })
+}
+
 test "the list of stations shows their credits, and when they're next in view" {
   with_relay(() => {
     join("cy")
