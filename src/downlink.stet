@@ -20,11 +20,14 @@ pub type Downlink {
   reports: Table<Serial, Report> = Table(),
   heard: Table<Frame, Heard> = Table(),
   pub readonly oldest: Serial = 1,
-  pub readonly unsent: Serial = 1,  // the next one for the operator
+  pub readonly unsent: Serial = 1,      // the next one for the operator
+  pub readonly never_sent: Serial = 1,  // the first that has never been handed out
   pub readonly next: Serial = 1,
 }
-  // A report isn't dropped before it has been sent.
-  claim 1 <= @oldest <= @unsent <= @next and @next - @oldest <= @capacity
+  // A report isn't dropped or passed over before it has been handed out.
+  claim 1 <= @oldest <= @unsent <= @never_sent <= @next and @next - @oldest <= @capacity
+  claim every method except [take_unsent] { @never_sent == old @never_sent }
+
   claim every serial in @oldest..@next {
     @reports.get(serial) is some(report)
       and report.serial == serial
@@ -132,8 +135,10 @@ pub fn Downlink.take_unsent(edit self) -> Report? {
   claim (result is not none) == (old self).has_unsent()
   claim if result is some(report) { report.serial == old @unsent and @unsent == old @unsent + 1 }
   claim result is none or result == @reports.get(old @unsent)
+  claim @never_sent == max(old @never_sent, @unsent)
 
   if not @has_unsent() { return none }
   @unsent += 1
+  @never_sent = max(@never_sent, @unsent)
   @reports.at(@unsent - 1)
 }

@@ -45,6 +45,7 @@ pub type Relay {
   claim every method { @radio == old @radio }
 
   // Nothing else counts a report as sent, or changes the windows of a station that stays.
+  claim every method except [take_output] { @downlink.never_sent == old @downlink.never_sent }
   claim every method except [take_output, sign_in_operator] {
     @downlink.unsent == old @downlink.unsent
   }
