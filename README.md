@@ -84,9 +84,11 @@ Anything else gets `error bad_line` or `error not_allowed`.
 too late for. It stops at `release`, or when it loses its connection. The relay can't see a radio, so
 the `ok` to a command says that it was passed on, and not that it went on the air.
 
-**An operator who loses the connection** signs in with `operator TOKEN RUN SERIAL`, giving the RUN of
-its last welcome and the last serial that it received. It then gets every later report once. Without
-those, it gets only the reports that the relay hasn't written to any connection.
+**An operator who loses the connection** signs in with `operator TOKEN RUN SERIAL`, and then gets
+every later report once. SERIAL is the last one that it received, and RUN is from the welcome *before
+that report*, since serials start again when the relay does. If it has received none, it gives any RUN
+and 0. A serial that the relay has never sent gets `bye bad_serial`. Without RUN and SERIAL, the relay
+goes on from where it left off, so reports that were lost with a connection aren't sent again.
 
 ## What's proved, and what's tested
 

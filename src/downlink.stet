@@ -120,7 +120,7 @@ pub fn Downlink.hear(edit self, station: Str, frame: Frame) -> Bool fails Backlo
 // Goes on from the last report that reached the operator, since some that were sent may have been
 // lost with a connection. Returns how many of the later ones have been dropped in the meantime.
 pub fn Downlink.resume_after(edit self, last: Serial) -> Size {
-  require 0 <= last < @next
+  proved require 0 <= last < @never_sent
   claim @unsent == last + 1 + result
   claim result == 0 or @unsent == @oldest
 

@@ -582,6 +582,19 @@ test "a serial that the operator can't have received doesn't make the relay skip
   })
 }
 
+test "an operator who resumes from an early serial, and drops, can still resume from a later one" {
+  with_relay(() => {
+    join("ann")
+    (run, _) = dial_operator()
+    _ = send("ann", List.filled_by(500, i => "frame {i} {"ab".repeat(512)}\n").join(""))
+    expect receive("operator").count("frame ") == 500
+    _ = write_bytes("early", "operator operator-secret-token {run} 0\n", 0s)
+    wait(1s)
+    expect dial_operator("{run} 499", "again").1
+      == "quiet\nplan 0\nframe 500 499 ann {"ab".repeat(512)}\n"
+  })
+}
+
 test "the list of stations shows their credits, and when they're next in view" {
   with_relay(() => {
     join("cy")

@@ -121,7 +121,7 @@ pub fn Relay.sign_in_operator(edit self, edit tx: Tx, now: Time, position: Posit
   @sessions.tell(edit tx, id, "welcome operator {@run}\n{@link_line()}")
   if position is some(Position { run, serial }) {
     last = if run == @run { serial } else { 0 }
-    if last >= @downlink.next { fail Refusal.bad_serial }
+    if last >= @downlink.never_sent { fail Refusal.bad_serial }
     missed = @downlink.resume_after(last)
     if missed > 0 { @sessions.tell(edit tx, id, "missed {missed}") }
   }
