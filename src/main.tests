@@ -202,6 +202,26 @@ test "an operator who leaves its output blocked is dropped after a minute" {
   })
 }
 
+test "an operator who is dismissed for falling behind is told of every command that went out" {
+  with_relay(() => {
+    declare_long_plan()
+    _ = dial_operator()
+    _ = write_bytes("operator", "plan\nsend c0ffee\n".repeat(100), 0s)
+
+    // The operator's output is blocked, and each of these adds a notice to it.
+    var ann_told = receive("ann")
+    for batch in 0..8 {
+      ends = List.filled_by(1000, i => origin + 3_600_001 + 1000 * batch + i)
+      ann_told.add(post("ann", ends.map(end => "window 0 {end}").join("\n")))
+    }
+
+    operator_told = collect("operator")
+    ann_told.add(collect("ann"))
+    expect operator_told.ends_with("bye too_slow\n")
+    expect 0 < operator_told.count("\nok ann ") == ann_told.count("transmit ")
+  })
+}
+
 test "a shutdown doesn't wait for an idle client" {
   with_relay(() => {
     join_operator()
