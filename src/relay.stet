@@ -185,6 +185,17 @@ pub fn Relay.handle(edit self, edit tx: Tx, now: Time, id: SessionId, request: R
     @orders.commands == old @orders.commands and @orders.slots == old @orders.slots
   }
 
+  // A request that changes something is answered, however far behind its sender is.
+  claim if succeeds and sender is not none {
+    match request {
+      :send(_) => @orders.slots.last() is some(slot)
+        and @stations.get(slot.station) is some(station)
+        and @sessions.unsent(id).ends_with("ok {station.name} {slot.start} {slot.end}\n")
+      :window(_, _) | :clear | :frame(_) => @sessions.unsent(id).ends_with("ok\n")
+      :ping | :plan | :stations => true
+    }
+  }
+
   // A command is refused only if there's no holder, it's behind, or the command doesn't fit.
   claim if fails and sender == :operator and request is :send(command) {
     @uplink.right.now == max(old @uplink.right.now, now)
@@ -405,7 +416,9 @@ pub fn Relay.has_output(self, id: SessionId) -> Bool {
 
 // Reports wait in the downlink and not in an outbox, so that they outlast the operator's session.
 pub fn Relay.take_output(edit self, id: SessionId) -> Outbox {
-  // They're only handed to the operator's session, and not once it has been told `bye`.
+  claim result.text.starts_with((old @sessions).unsent(id))
+
+  // Reports are only handed to the operator's session, and not once it has been told `bye`.
   claim if result.is_last or @sessions.find(:operator) != id { identical(@downlink, old @downlink) }
 
   var output = @sessions.take_output(id)
