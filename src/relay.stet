@@ -268,7 +268,7 @@ pub fn Relay.handle(edit self, edit tx: Tx, now: Time, id: SessionId, request: R
     }
   }
 
-  @sessions.tell(edit tx, id, reply)
+  @sessions.reply(id, reply)
 }
 
 // The station has time to get the command, and offered to transmit until the last bit is out.
@@ -287,8 +287,8 @@ table may_request(client: Client, request: Request) -> Bool {
   _           | _                                    => false
 }
 
-pub fn Relay.refuse(edit self, edit tx: Tx, id: SessionId, refusal: Refusal) {
-  @sessions.tell(edit tx, id, "error {refusal.name}")
+pub fn Relay.refuse(edit self, id: SessionId, refusal: Refusal) {
+  @sessions.reply(id, "error {refusal.name}")
 }
 
 fn Relay.send_command(edit self, edit tx: Tx, command: Payload) -> right.Slot fails Refusal {

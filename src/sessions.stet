@@ -12,7 +12,8 @@ pub type SessionId = Int
 // What a client has yet to be sent. If `is_last` is set, its connection ends after that.
 pub data Outbox { text: Text = "", is_last: Bool = false }
 
-type Session { client: Client, outbox: Outbox = Outbox {} }
+// The goodbye is kept apart from the outbox, so that a last reply can still go before it.
+type Session { client: Client, outbox: Outbox = Outbox {}, goodbye: Text = "" }
 
 pub type Sessions {
   open: Table<SessionId, Session> = Table(),
@@ -74,6 +75,7 @@ pub spec fn Sessions.was_told(self, before: Sessions, id: SessionId, line: Str) 
     and (session.outbox.is_last or session.outbox.text == "{before.unsent(id)}{line}\n")
 }
 
+// Sends a notice, or dismisses the client if it has fallen too far behind.
 pub fn Sessions.tell(edit self, edit tx: Tx, id: SessionId, line: Str) {
   claim @was_told(old self, id, line)
   claim every other: SessionId { other == id or @unsent(other) == (old self).unsent(other) }
@@ -85,25 +87,37 @@ pub fn Sessions.tell(edit self, edit tx: Tx, id: SessionId, line: Str) {
   tx.wake_all(output_notify(id))
 }
 
+// A reply is never dropped, or the client couldn't tell whether its request was carried out. They
+// don't pile up, since a connection takes its output before it reads another request.
+pub fn Sessions.reply(edit self, id: SessionId, line: Str) {
+  claim @unsent(id) == "{(old self).unsent(id)}{line}\n"
+
+  @open.at_to_edit(id).outbox.text.add("{line}\n")
+}
+
 // If the operator is away, the line is dropped.
 pub fn Sessions.tell_operator(edit self, edit tx: Tx, line: Str) {
   if @find(:operator) is some(id) { @tell(edit tx, id, line) }
 }
 
 fn Sessions.dismiss(edit self, edit tx: Tx, id: SessionId, reason: Str) {
-  edit outbox = @open.at_to_edit(id).outbox
-  if outbox.is_last { return }
-  outbox.text.add("bye {reason}\n")
-  outbox.is_last = true
+  edit session = @open.at_to_edit(id)
+  if session.outbox.is_last { return }
+  session.goodbye = "bye {reason}\n"
+  session.outbox.is_last = true
   tx.wake_all(output_notify(id))
 }
 
 // This is woken whenever the session may have more output.
 pub fn output_notify(id: SessionId) -> tasks.Notify { output_added.derive(id) }
 
-pub fn Sessions.has_output(self, id: SessionId) -> Bool { @open.at(id).outbox.text != "" }
+pub fn Sessions.has_output(self, id: SessionId) -> Bool {
+  session = @open.at(id)
+  session.outbox.text != "" or session.goodbye != ""
+}
 
 pub fn Sessions.take_output(edit self, id: SessionId) -> Outbox {
-  edit outbox = @open.at_to_edit(id).outbox
-  Outbox { text: replace(edit outbox.text, ""), is_last: outbox.is_last }
+  edit session = @open.at_to_edit(id)
+  text = replace(edit session.outbox.text, "") + replace(edit session.goodbye, "")
+  Outbox { text, is_last: session.outbox.is_last }
 }

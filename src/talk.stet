@@ -106,7 +106,7 @@ fn serve_session(edit connection: listener.Connection, session: SignedIn) {
     ) else continue
 
     answer(id, line) catch refusal {
-      shared_state.change(Shared, (state, tx) => state.refuse(edit tx, id, refusal))
+      shared_state.change(Shared, (state, _) => state.refuse(id, refusal))
     }
   }
 }
