@@ -167,20 +167,42 @@ def the_backlog_fills_and_none_of_it_is_lost():
         assert [boss.read(), boss.read()] == [["quiet"], ["missed", "1"]]
 
 
+def fill_quotas(names):
+    """Returns the stations. No two of their windows overlap, so each becomes a turn."""
+    stations, start = [station(name) for name in names], now() + HOUR
+    for i, client in enumerate(stations):
+        opens = [start + (n * len(names) + i) * 10_000 for n in range(100)]
+        assert client.ask(*[f"window {t} {t + 5000}" for t in opens]) == [["ok"]] * 100
+    return stations
+
+
 def every_station_fills_its_quota_of_windows(count):
-    """No two windows overlap, so each becomes a turn."""
     names = [f"s{i}" for i in range(count)]
     with relay(names, "--station-timeout", "1h"):
-        stations, start = [station(name) for name in names], now() + HOUR
-        for i, client in enumerate(stations):
-            opens = [start + (n * count + i) * 10_000 for n in range(100)]
-            assert client.ask(*[f"window {t} {t + 5000}" for t in opens]) == [["ok"]] * 100
-        boss = operator()
+        _stations, boss = fill_quotas(names), operator()
         boss.ask("ping")
         boss.notices.clear()
         boss.ask("plan", "stations")
         assert [turn[0] for turn in boss.received("turn")[-500:]] == (names * 100)[:500]
         assert len(boss.received("station")) == count
+
+
+def a_command_reaches_a_busy_holder_in_time():
+    """The holder has sent a few seconds' worth of requests. A scene can't show this, since work takes
+    no time there."""
+    names = [f"s{i}" for i in range(100)]
+    with relay(["ann", *names], "--station-timeout", "1h", "--gap", "0s", "--lead", "500ms"):
+        _stations, ann, boss = fill_quotas(names), station("ann"), operator()
+        assert ann.ask("window +0 +600000") == [["ok"]]
+        ann.send(["window 0 +9999"] * 10_000)
+        for _ in range(1000):  # by when the relay is reading them in its largest batches
+            assert ann.reply() == ["ok"]
+        [[_, _, begins, ends]] = boss.ask("send c0ffee")
+        while (words := ann.read()) == ["ok"]:
+            pass
+        assert words == ["transmit", begins, ends, "c0ffee"]
+        assert now() < int(begins), f"it came {now() - int(begins)} ms after its slot began"
+        ann.close()
 
 
 _, most_files = resource.getrlimit(resource.RLIMIT_NOFILE)
@@ -189,6 +211,7 @@ for check, *arguments in [
     (commands_stay_apart_through_handovers,),
     (the_backlog_fills_and_none_of_it_is_lost,),
     (every_station_fills_its_quota_of_windows, int(sys.argv[1]) if sys.argv[1:] else 100),
+    (a_command_reaches_a_busy_holder_in_time,),
 ]:
     began = time.monotonic()
     check(*arguments)
