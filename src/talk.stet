@@ -96,6 +96,7 @@ fn serve_session(edit connection: listener.Connection, session: SignedIn) {
   loop {
     output = shared_state.change(Shared, (state, _) => state.take_output(id))
     connection.send(output.text)
+    connection.flush()  // or a command would wait for all the requests that have already arrived
     if output.is_last { return }
 
     connection.mark_idle()
