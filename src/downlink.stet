@@ -25,8 +25,12 @@ pub type Downlink {
   pub readonly next: Serial = 1,
 }
   // A report isn't dropped or passed over before it has been handed out.
-  claim 1 <= @oldest <= @unsent <= @never_sent <= @next and @next - @oldest <= @capacity
+  claim 1 <= @oldest <= @unsent <= @never_sent <= @next
   claim every method except [take_unsent] { @never_sent == old @never_sent }
+
+  // Nor is it dropped while it's among the latest, since a late copy would then pass for new.
+  claim @oldest == max(1, @next - @capacity)
+  claim every method { @capacity == old @capacity }
 
   claim every serial in @oldest..@next {
     @reports.get(serial) is some(report)
@@ -93,7 +97,7 @@ pub fn Downlink.hear(edit self, station: Str, frame: Frame) -> Bool fails Backlo
     identical(self, old self)
   }
 
-  claim @unsent == old @unsent and @oldest <= max(old @oldest, @next - @capacity)
+  claim @unsent == old @unsent
   claim every serial in @oldest..old @next {
     @reports.get(serial) == (old self).reports.get(serial)
   }
