@@ -52,6 +52,19 @@ pub type Right {
   }
   claim every method { @gap == old @gap and @now >= old @now }
 
+  // Nothing holds up the next turn but the gap after the last, or a command but those before it.
+  claim every method {
+    if @holder is none {
+      @free_at
+        == if old @holder is some(turn) {
+          min(turn.end, max(@now, @busy_until)) + @gap
+        } else {
+          old @free_at
+        }
+    }
+  }
+  claim every method except [book] { @busy_until == old @busy_until }
+
 spec fn is_clear_of(earlier: Slot, station: Int, start: Int, gap: Int) -> Bool {
   earlier.end + (if earlier.station == station { 0 } else { gap }) <= start
 }
@@ -67,6 +80,8 @@ pub fn is_same_turn(one: Turn?, other: Turn) -> Bool {
 
 // This starts with a gap, since a station may have been transmitting until the relay restarted.
 pub fn Right.new(now: Time, gap: Size) -> Right {
+  claim result.gap == gap and result.free_at == now + gap and result.busy_until == now
+
   Right { gap, now, free_at: now + gap, busy_until: now }
 }
 
@@ -113,7 +128,8 @@ pub fn Right.book(edit self, lead: Size, airtime: Size) -> Slot? {
     == (@holder is some(turn) and max(@now + lead, old @busy_until) + airtime <= turn.end)
   claim if result is some(slot) {
     slot.end - slot.start == airtime
-      and @now + lead <= slot.start
+      and slot.start == max(@now + lead, old @busy_until)
+      and @busy_until == slot.end
       and @slots == old @slots + [slot]
       and @holder is some(turn)
       and slot.station == turn.station
