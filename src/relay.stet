@@ -63,6 +63,22 @@ pub type Relay {
     every client: Client { @sessions.find(client) == (old @sessions).find(client) }
   }
 
+  // Nothing else adds or drops a station, or changes whose turn it is.
+  claim every method except [sign_in_station, sign_out, drop_station] {
+    every id: SessionId { @stations.has(id) == (old @stations).has(id) }
+  }
+
+  claim every method except [
+    advance,
+    sign_in_operator,
+    sign_in_station,
+    sign_out,
+    drop_station,
+    handle,
+    add_window,
+    set_windows,
+  ] { @uplink.right.holder == old @uplink.right.holder }
+
   // A station has one session at a time, so one that has been replaced has no windows or turns.
   claim every id: SessionId {
     if @stations.get(id) is some(station) { @sessions.find(:station(station.name)) == id }
@@ -101,6 +117,8 @@ pub fn new(now: Time, gap: Size, radio: Radio) -> SharedState<Relay> {
 }
 
 pub fn Relay.advance(edit self, edit tx: Tx, now: Time) {
+  claim if old @uplink.right.holder is some(turn) and now < turn.end { @keeps_turn(turn) }
+
   previous = @uplink.right.holder
   planned = @uplink.upcoming.value.first()
   @uplink.advance(now)
@@ -116,6 +134,8 @@ pub fn Relay.advance(edit self, edit tx: Tx, now: Time) {
 
 pub fn Relay.sign_in_operator(edit self, edit tx: Tx, now: Time, position: Position?) -> SessionId
     fails Refusal {
+  claim if old @uplink.right.holder is some(turn) and now < turn.end { @keeps_turn(turn) }
+
   @advance(edit tx, now)
   id = @sessions.add(edit tx, :operator)
   @sessions.tell(edit tx, id, "welcome operator {@run}\n{@link_line()}")
@@ -141,6 +161,7 @@ pub fn Relay.sign_in_station(
     and station.name == name
     and station.can_transmit == can_transmit
     and station.windows.is_empty()
+  claim @spares_others(old self, (old @sessions).find(:station(name)), now)
 
   @advance(edit tx, now)
   if @sessions.find(:station(name)) is some(previous) { @drop_station(edit tx, previous) }
@@ -154,15 +175,25 @@ pub fn Relay.sign_in_station(
 
 // Forgets a session whose connection has ended.
 pub fn Relay.sign_out(edit self, edit tx: Tx, now: Time, id: SessionId) {
-  claim not @stations.has(id)
+  claim not @stations.has(id) and @spares_others(old self, id, now)
 
   @advance(edit tx, now)
   if @stations.has(id) { @drop_station(edit tx, id) }
   @sessions.remove(id)
 }
 
+// Every station but the one that's leaving keeps its windows, and its turn.
+spec fn Relay.spares_others(self, before: Relay, leaving: SessionId?, now: Int) -> Bool {
+  (every id: SessionId {
+    if before.stations.has(id) and leaving != id { @stations.get(id) == before.stations.get(id) }
+  })
+    and if before.uplink.right.holder is some(turn) and leaving != turn.station and now < turn.end {
+      @keeps_turn(turn)
+    }
+}
+
 fn Relay.drop_station(edit self, edit tx: Tx, id: SessionId) {
-  claim not @stations.has(id)
+  claim not @stations.has(id) and @spares_others(old self, id, old @uplink.right.now)
 
   @sessions.tell_operator(edit tx, "left {@stations.at(id).name}")
   @set_windows(edit tx, id, [])
