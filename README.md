@@ -12,9 +12,10 @@ operator's commands to the station whose turn it is, and merges the frames that 
     export STATION_TOKENS=ann:change-me-ann-please,bob:change-me-bob-please
     tmp/main --listen 127.0.0.1:9000
 
-Make each real token from 16 random bytes. A station's name has up to 32 letters, digits, dashes or
-slashes. Traffic isn't encrypted, so use a tunnel or a VPN between machines. Nothing is saved: after
-a restart, stations have to declare their windows again, and frames that were waiting are gone.
+Make each real token from 16 random bytes, written in hex. One with a space in it can't sign in. A
+station's name has up to 32 letters, digits, dashes or slashes. Traffic isn't encrypted, so use a
+tunnel or a VPN between machines. Nothing is saved: after a restart, stations have to declare their
+windows again, and frames that were waiting are gone.
 
 | Option | Default | Meaning |
 |-|-|-|
@@ -59,7 +60,7 @@ Each later line gets one reply, which starts with `ok` or `error`. Notices may c
 | `window START END` | a station | `ok`, or `error bad_window` if it's empty or over, or `error too_many_windows` past 100 |
 | `clear` | a station | `ok`. It withdraws all of the station's windows, and ends its turn |
 | `frame NUMBER HEX` | a station | `ok`, or `error backlog_full` if 100,000 reports are waiting for the operator |
-| `send HEX` | the operator | `ok NAME START END`, with its slot. Or `error no_link` between turns, `error no_time` if it doesn't fit, or `error station_busy` if the station isn't reading |
+| `send HEX` | the operator | `ok NAME START END`, with its slot. Or `error no_link` between turns, `error no_time` if it doesn't fit, or `error station_busy` if over 128 KB is waiting to be written to the station |
 | `plan` | anyone | `plan COUNT`, that many of `turn NAME START END` (the next 500 at most), and `ok` |
 | `stations` | anyone | For each, `station NAME FRAMES_HEARD transmit\|listen\|away` with the `START END` of its current or next window, and then `ok` |
 | `ping` | anyone | `ok TIME`, by the relay's clock |
@@ -82,7 +83,8 @@ Anything else gets `error bad_line` or `error not_allowed`.
 **A station has to** keep its clock well within a gap of the relay's, and send something, such as
 `ping`, within each timeout. It transmits only in the slots that it's given, and skips one that it's
 too late for. It stops at `release`, or when it loses its connection. The relay can't see a radio, so
-the `ok` to a command says that it was passed on, and not that it went on the air.
+the `ok` to a command says that it was queued for the station, and not that it arrived or went on the
+air. A holder that has hung or lost its network is still given commands until it's dropped.
 
 **An operator who loses the connection** signs in with `operator TOKEN RUN SERIAL`, and then gets
 every later report once. SERIAL is the last one that it received, and RUN is from the welcome *before
@@ -105,19 +107,19 @@ those turns and no others, and one is released before the next is granted the ri
 **Commands.** Only the operator's `send` gives out a slot, and the holder is told of it, with those
 bytes. It starts at least `--lead` after the clock was read for that request, has time for every bit,
 and lies in the holder's grant and in one of its windows. No two slots overlap, and those of different
-stations are a gap apart. A command is refused only if there's no holder, the holder isn't reading or
-the command doesn't fit.
-- What counts as not reading is tested.
+stations are a gap apart. A command is refused only if there's no holder, the holder is behind with
+its reading, or the command doesn't fit after those that are already booked.
+- What counts as behind is tested, and so is that a command reaches a busy holder before its slot.
 
 **Windows.** Of the time to come, a station's windows hold just what it has declared since it signed
 in or last cleared them, and those that overlap or touch are one. The planner has the windows of the
 stations that are signed in to transmit, and no others. A turn lasts until its station's windows run
-out, and the only request that cuts it short is the holder's own `clear`.
+out, unless that station clears them, drops or signs in again.
 - That a good window is accepted, and that a lost connection is noticed, are tested.
 
-**The plan.** It keeps to those windows. From when the transmitter is next free, each moment in any of
-them is in a turn or in the gap after one. No plan that does the same has fewer turns, even if its
-turns run from one declared window into another.
+**The plan.** It keeps to those windows. The transmitter is free one gap after the last turn and its
+commands are over. From then on, each moment in any window is in a turn or in the gap after one. No
+plan that does the same has fewer turns, even if its turns run from one declared window into another.
 - That the timer starts and ends turns on time is tested. A turn that starts late loses that time.
 
 **Frames.** A station's frame gets a report in that station's name, unless the backlog is full. Each
