@@ -4,15 +4,33 @@
 - **What is "usable time", given that handovers are quiet?** Taken as every moment in a transmitting
   station's window, apart from the one quiet gap after each turn. So a station gets even a very short
   turn if, without it, the link would be silent for longer than a gap while that station could send.
+  That can cost both a handover and time on the air. With Ann in view from 0 to 100 s, Bob until 102.1
+  and Cy from 102.5, Bob gets 0.1 s, which is too short for any command, and Cy waits until 104.1. The
+  alternative is to plan for the most time on the air, and only then for the fewest handovers.
 - **What counts as a handover?** Taken as every new turn, even after a spell with nobody in view, and
   even if it goes to the station that had the last one. So the fewest handovers are the fewest turns.
 - **What happens to a command that doesn't fit?** It's refused, and not kept for the next station,
   since a command that goes out later than the operator expects could do harm.
 - **Are two frames with one number but different bytes the same frame?** Taken as no, and both reach
   the operator. The relay can't tell which is damaged, and a bad copy mustn't hide a good one.
+- **Does the satellite ever use a number again?** Taken as no. If its counter wraps or restarts, a new
+  frame with the number and bytes of a remembered one is taken for a copy, and isn't delivered. The
+  alternative is to forget a frame after some time, and so deliver a very late copy twice.
+- **How far ahead may commands be booked?** Taken as up to the end of the turn. If the holder then
+  drops, nobody transmits until its last slot is over, which can be minutes. A limit would shorten
+  that silence, but would refuse commands that fit.
+- **Is a station with a token trusted?** Taken as yes. So one that's faulty or hostile can hold the
+  right for years with one window, or fill the backlog while the operator is away, so that the others'
+  frames are refused. With thousands of requests, it can get an operator on a slow link disconnected
+  as `too_slow`. The only remedy is a restart without its token. The alternatives are a longest window
+  and quotas for each station, or a request with which the operator removes one.
+- **Can the relay's clock be trusted?** Taken as yes. If it's wrongly put a day ahead and then set
+  right, there's no link for that day unless the relay is restarted. The alternative is to follow the
+  clock back, and wait only for the slots that were given out.
 - **Does anything have to survive a restart?** Taken as no. So if the relay's machine fails, a station
   that hasn't noticed may still send the commands that it was given, after the restarted relay has
-  granted a turn to another. Ruling that out needs saved slots, or a limit on how far ahead they go.
+  granted a turn to another, which breaks rule 1. Ruling that out needs saved slots, or a limit on how
+  far ahead they go and a wait of that length at each start.
 
 ## Rules that must always hold
 1. Only one station has the right to transmit at any moment, and there's a quiet gap at each
@@ -35,7 +53,8 @@
 - Nobody gets a turn during the first gap after the relay starts.
 - If the relay is late for a turn, as after a jump of its clock, it plans afresh from that moment. The
   operator is sent the plan again unless the turn still has the same station and end.
-- If the relay's clock is set back, turns wait until it has caught up. A restart ends that wait.
+- If the relay's clock is set back, turns wait until it has caught up, and a window that ends before
+  then is refused. A restart ends that wait.
 - A frame is accepted from any station at any time, whatever its windows say.
 - The relay keeps the latest 100,000 reports, counting frames and credits alike. A copy of a frame
   whose first report is older than that is taken for a new frame.
