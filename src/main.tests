@@ -468,6 +468,37 @@ test "the next station waits for the commands of one that dropped" {
   })
 }
 
+// This is the largest command, and takes 3,714 ms.
+const large = "ab".repeat(512)
+
+// Ann has a long turn, Bob is in view, and two large commands are sent at about `@30`. Returns the
+// exact time of the first request.
+fn book_two_large() -> Int {
+  for name in ["ann", "bob"] { join(name) }
+  _ = send("ann", "window @10 @300\n")
+  _ = send("bob", "window @20 @290\n")
+  wait_until(20s)
+  _ = dial_operator()
+  wait_until(30s)
+  replies = post("operator", "send {large}\nsend {large}")
+  sent = (replies.words().get(2)?.to_int() else panic("no slot")) - 250
+  slots = ["{sent + 250} {sent + 3964}", "{sent + 3964} {sent + 7678}"]
+  expect replies == "ok ann {slots[0]}\nok ann {slots[1]}\n"
+  expect collect("ann").ends_with("transmit {slots[0]} {large}\ntransmit {slots[1]} {large}\n")
+  sent
+}
+
+test "the silence after a holder clears is short, however many commands were sent" {
+  with_relay(() => {
+    sent = book_two_large()
+    replies = send("operator", "send {large}\n".repeat(48))
+    wait_until(31s)
+    ann_told = send("ann", "clear\n")
+    expect collect("operator") == "quiet\nplan 1\nturn bob {sent + 9678} {origin + 290_000}\n"
+    expect replies == "error queue_full\n".repeat(48) and ann_told == "release\nok\n"
+  })
+}
+
 test "a command that races the holder's withdrawal is refused, or holds back the next turn" {
   with_relay(() => {
     declare_pass()
