@@ -23,6 +23,7 @@ claim never uses relay.Relay.handle except [talk.answer]
 data Options is cli.Cli {
   listen: net.Address,              // where stations and the operator connect
   gap: Duration = 2s,               // the silence at each handover
+  horizon: Duration = 10s,          // how far ahead a command may be booked
   bit_rate: BitRate = 1200,         // the uplink's bits each second
   overhead: Duration = 300ms,       // the airtime that each command needs beyond its own bits
   lead: Duration = 250ms,           // the time allowed for a command to reach the station
@@ -44,8 +45,9 @@ fn main() {
     lead: milliseconds("--lead", options.lead),
   }
 
+  horizon = milliseconds("--horizon", options.horizon)
   tokens = access.read_tokens()
-  with Shared = relay.new(timer.now(), gap, radio) {
+  with Shared = relay.new(timer.now(), gap, horizon, radio) {
     has_listened = listener.serve(
       options.listen.host,
       options.listen.port,

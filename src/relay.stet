@@ -112,8 +112,8 @@ fn Relay.visit_tables(edit self, edit visitor: Visitor) {
   @downlink.visit_tables(edit visitor)
 }
 
-pub fn new(now: Time, gap: Size, radio: Radio) -> SharedState<Relay> {
-  shared_state.new(Relay { run: now, radio, uplink: Uplink(now, gap) }, Relay.visit_tables)
+pub fn new(now: Time, gap: Size, horizon: Size, radio: Radio) -> SharedState<Relay> {
+  shared_state.new(Relay { run: now, radio, uplink: Uplink(now, gap, horizon) }, Relay.visit_tables)
 }
 
 pub fn Relay.advance(edit self, edit tx: Tx, now: Time) {

@@ -4,7 +4,7 @@ fn with_backlog_of(capacity: downlink.Capacity) -> Relay {
   Relay {
     run: 0,
     radio: Radio { bit_rate: 1200, overhead: 0, lead: 0 },
-    uplink: Uplink(0, 0),
+    uplink: Uplink(0, 0, 0),
     downlink: Downlink(capacity),
   }
 }

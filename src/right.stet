@@ -6,6 +6,7 @@ pub data Slot { station: StationId, start: Time, end: Time }
 
 pub type Right {
   pub readonly gap: Size,
+  pub readonly horizon: Size,  // how far ahead a command may be booked
   pub readonly now: Time,
   pub readonly holder: Turn? = none,
   pub readonly free_at: Time,     // the earliest time at which the next turn may start
@@ -18,6 +19,9 @@ pub type Right {
   }
 
   claim @busy_until + @gap <= @free_at
+
+  // However a turn ended, the transmitter is free within a horizon and a gap.
+  claim if @holder is none { @free_at <= @now + @horizon + @gap }
 
   // No two turns, past or present, overlap or are closer together than the gap.
   claim every i in 0..@past_turns.size {
@@ -50,7 +54,9 @@ pub type Right {
   claim every method {
     only_grew(old @past_turns, @past_turns) and only_grew(old @slots, @slots)
   }
-  claim every method { @gap == old @gap and @now >= old @now }
+  claim every method {
+    @gap == old @gap and @horizon == old @horizon and @now >= old @now
+  }
 
   // Nothing holds up the next turn but the gap after the last, or a command but those before it.
   claim every method {
@@ -79,10 +85,10 @@ pub fn is_same_turn(one: Turn?, other: Turn) -> Bool {
 }
 
 // This starts with a gap, since a station may have been transmitting until the relay restarted.
-pub fn Right.new(now: Time, gap: Size) -> Right {
+pub fn Right.new(now: Time, gap: Size, horizon: Size) -> Right {
   claim result.gap == gap and result.free_at == now + gap and result.busy_until == now
 
-  Right { gap, now, free_at: now + gap, busy_until: now }
+  Right { gap, horizon, now, free_at: now + gap, busy_until: now }
 }
 
 // If the clock is set back, time stands still here until it has caught up.

@@ -22,9 +22,9 @@ pub type Uplink {
   // A turn that's due has been granted.
   claim every turn in @upcoming.value { @right.now < turn.start }
 
-pub fn Uplink.new(now: Time, gap: Size) -> Uplink {
+pub fn Uplink.new(now: Time, gap: Size, horizon: Size) -> Uplink {
   Uplink {
-    right: Right(now, gap),
+    right: Right(now, gap, horizon),
     windows: Frozen.of(List<Window>()),
     upcoming: Frozen.of(List<Turn>()),
   }

@@ -4,7 +4,7 @@ const cy = 3
 
 // The gap is 5, and the one at the start is over by the time 0.
 fn uplink_with(periods: [(StationId, Time, Time)]) -> Uplink {
-  var uplink = Uplink(-5, 5)
+  var uplink = Uplink(-5, 5, 100)
   for (station, start, end) in periods { uplink.offer(station, start, end) }
   uplink.advance(0)
   uplink
@@ -33,7 +33,7 @@ test "the right passes along the plan, and nobody has it during the gap" {
 }
 
 test "nobody has the right during the first gap" {
-  var uplink = Uplink(0, 5)
+  var uplink = Uplink(0, 5, 20)
   uplink.offer(ann, 0, 100)
   expect uplink.holder_at(4) is none and uplink.holder_at(5) == ann
 }
