@@ -16,9 +16,6 @@
 - **Does the satellite ever use a number again?** Taken as no. If its counter wraps or restarts, a new
   frame with the number and bytes of a remembered one is taken for a copy, and isn't delivered. The
   alternative is to forget a frame after some time, and so deliver a very late copy twice.
-- **How far ahead may commands be booked?** Taken as up to the end of the turn. If the holder then
-  drops, nobody transmits until its last slot is over, which can be minutes. A limit would shorten
-  that silence, but would refuse commands that fit.
 - **Is a station with a token trusted?** Taken as yes. So one that's faulty or hostile can hold the
   right for years with one window, or fill the backlog while the operator is away, so that the others'
   frames are refused. With thousands of requests, it can get an operator on a slow link disconnected
@@ -42,6 +39,7 @@
 5. A frame that the relay accepted reaches me once, however many stations heard it.
 6. Each station that heard a frame is credited for it once.
 7. Only the operator can send a command, and nobody can act in a station's name without its token.
+8. When the holder drops or clears, the transmitter is free within one horizon plus one gap.
 
 ## Other rules that a user would notice
 - A station keeps its turn to the end of its window, even if a better one turns up.
@@ -54,7 +52,8 @@
 - If the relay is late for a turn, as after a jump of its clock, it plans afresh from that moment. The
   operator is sent the plan again unless the turn still has the same station and end.
 - If the relay's clock is set back, turns wait until it has caught up, and a window that ends before
-  then is refused. A restart ends that wait.
+  then is refused. Slots wait too, but the horizon is counted from what the clock says, so a command
+  may get `queue_full` with nothing booked. A restart ends that wait.
 - A frame is accepted from any station at any time, whatever its windows say.
 - The relay keeps the latest 100,000 reports, counting frames and credits alike. A copy of a frame
   whose first report is older than that is taken for a new frame.

@@ -20,6 +20,7 @@ windows again, and frames that were waiting are gone.
 | Option | Default | Meaning |
 |-|-|-|
 | `--gap` | 2s | The silence after each turn |
+| `--horizon` | 10s | How long after a `send` its slot may end, in whole milliseconds |
 | `--bit-rate` | 1200 | The uplink's bits each second |
 | `--overhead` | 300ms | The airtime that each command needs beyond its own bits, for keying up and framing |
 | `--lead` | 250ms | The time allowed for a command to reach the station |
@@ -60,7 +61,7 @@ Each later line gets one reply, which starts with `ok` or `error`. Notices may c
 | `window START END` | a station | `ok`, or `error bad_window` if it's empty or over, or `error too_many_windows` past 100 |
 | `clear` | a station | `ok`. It withdraws all of the station's windows, and ends its turn |
 | `frame NUMBER HEX` | a station | `ok`, or `error backlog_full` if 100,000 reports are waiting for the operator |
-| `send HEX` | the operator | `ok NAME START END`, with its slot. Or `error no_link` between turns, `error no_time` if it doesn't fit, or `error station_busy` if over 128 KB is waiting to be written to the station |
+| `send HEX` | the operator | `ok NAME START END`, with its slot. Or `error no_link` between turns, `error station_busy` if over 128 KB is waiting to be written to the station, `error no_time` if it doesn't fit in the turn, or else `error queue_full` if it would end more than a horizon from now. A refused command isn't kept |
 | `plan` | anyone | `plan COUNT`, that many of `turn NAME START END` (the next 500 at most), and `ok` |
 | `stations` | anyone | For each, `station NAME FRAMES_HEARD transmit\|listen\|away` with the `START END` of its current or next window, and then `ok` |
 | `ping` | anyone | `ok TIME`, by the relay's clock |

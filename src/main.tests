@@ -203,7 +203,7 @@ test "an operator who leaves its output blocked is dropped after a minute" {
 }
 
 test "an operator who is dismissed for falling behind is told of every command that went out" {
-  with_relay(() => {
+  with_relay(flags: ["--station-timeout", "1h", "--horizon", "1m"], () => {
     declare_long_plan()
     _ = dial_operator()
     _ = write_bytes("operator", "plan\nsend c0ffee\n".repeat(100), 0s)
@@ -668,15 +668,17 @@ test "the list of stations shows their credits, and when they're next in view" {
 // comes early in its tick, and the clients read later in it, when no turn can start or end.
 const tick = 4000
 const lead = 100
+const bytes_per_tick = 170
+const horizon = 3 * tick + 1000
 
 type Who = ann | bob | cy
 type Soon = Int where 0 <= it <= 3
-type Length = Int where 1 <= it <= 5
-type ByteCount = Int where 1 <= it <= 3
+type Length = Int where 1 <= it <= 7
+type Airtime = Int where 1 <= it <= 3
 
 type Action =
   | declare(Who, after: Soon, length: Length)
-  | command(ByteCount)
+  | command(Airtime)
   | leave(Who, Departure)
   | hear(Who, is_second: Bool, is_damaged: Bool)
   | idle
@@ -722,9 +724,9 @@ fn Run.take_step(edit self, step: Step, start: Int) {
       told[who.name] = post(caller.connection, "window {opens} {closes}")
       if caller.can_transmit { @witness.offer(who.name, opens, closes) }
     }
-    :command(byte_count) => {
-      hex = (start / tick % 256).hex(2).repeat(byte_count)
-      airtime = byte_count * tick
+    :command(ticks) => {
+      hex = (start / tick % 256).hex(2).repeat(ticks * bytes_per_tick)
+      airtime = ticks * tick
       operator_told = post("operator", "send {hex}")
     }
     :leave(who, departure) => {
@@ -785,16 +787,17 @@ test "what the clients are told keeps the rules, whatever they do" (steps: Steps
     "--gap={gap}ms",
     "--lead={lead}ms",
     "--overhead=0s",
-    "--bit-rate={8000 / tick}",
+    "--bit-rate={bytes_per_tick * 8000 / tick}",
+    "--horizon={horizon}ms",
   ]
   with_relay(flags: flags.map(flag => flag[..]), () => {
-    var run = Run { witness: Witness(origin, gap, lead) }
+    var run = Run { witness: Witness(origin, gap, lead, horizon) }
     for who in Who.all { run.dial(who.name, "transmit") }
     join_operator()
 
     // The idle steps at the end let every turn run out.
     var start = origin
-    for step in steps + List.filled(8, Step { action: :idle, skipped_ticks: none }) {
+    for step in steps + List.filled(10, Step { action: :idle, skipped_ticks: none }) {
       start += (1 + (step.skipped_ticks else 0)) * tick
       run.take_step(step, start)
     }

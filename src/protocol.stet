@@ -45,6 +45,7 @@ pub type Refusal =
   | no_link
   | no_time
   | station_busy
+  | queue_full
   | backlog_full
 
 pub fn parse_greeting(line: [u8]) -> Greeting? {

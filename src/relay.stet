@@ -227,14 +227,15 @@ pub fn Relay.handle(edit self, edit tx: Tx, now: Time, id: SessionId, request: R
     }
   }
 
-  // A command is refused only if there's no holder, it's behind, or the command doesn't fit.
+  // A command is refused only if there's no holder, it's behind, or the command would end after
+  // the turn or the horizon.
   claim if fails and sender == :operator and request is :send(command) {
     @uplink.right.now == max(old @uplink.right.now, now)
       and if @uplink.right.holder is some(turn) {
         @sessions.is_behind(turn.station)
           or max(@uplink.right.now + @radio.lead, @uplink.right.busy_until)
               + @radio.airtime(command.size)
-            > turn.end
+            > min(turn.end, now + @uplink.right.horizon)
       }
   }
 
@@ -294,7 +295,7 @@ pub fn Relay.handle(edit self, edit tx: Tx, now: Time, id: SessionId, request: R
       "ok"
     }
     :send(command) => {
-      slot = @send_command(edit tx, command)
+      slot = @send_command(edit tx, now, command)
       "ok {@stations.at(slot.station).name} {slot.start} {slot.end}"
     }
   }
@@ -302,9 +303,11 @@ pub fn Relay.handle(edit self, edit tx: Tx, now: Time, id: SessionId, request: R
   @sessions.reply(id, reply)
 }
 
-// The station has time to get the command, and offered to transmit until the last bit is out.
+// The station has time to get the command, and offered to transmit until the last bit is out,
+// which is within the horizon.
 spec fn Relay.can_send(self, slot: right.Slot, command: Payload, now: Int) -> Bool {
   now + @radio.lead <= slot.start
+    and slot.end <= now + @uplink.right.horizon
     and (slot.end - slot.start - @radio.overhead) * @radio.bit_rate >= command.size * 8 * 1000
     and @stations.get(slot.station) is some(station)
     and station.can_transmit
@@ -322,10 +325,11 @@ pub fn Relay.refuse(edit self, id: SessionId, refusal: Refusal) {
   @sessions.reply(id, "error {refusal.name}")
 }
 
-fn Relay.send_command(edit self, edit tx: Tx, command: Payload) -> right.Slot fails Refusal {
+fn Relay.send_command(edit self, edit tx: Tx, now: Time, command: Payload) -> right.Slot
+    fails Refusal {
   holder = @uplink.right.holder else fail Refusal.no_link
   if @sessions.is_behind(holder.station) { fail Refusal.station_busy }
-  slot = @uplink.book(@radio, command.size) else fail Refusal.no_time
+  slot = @uplink.book(now, @radio, command.size)
   @orders.transmit(edit @sessions, edit tx, slot, command)
   slot
 }

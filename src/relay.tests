@@ -1,4 +1,5 @@
-// These tests call the relay directly, to reach limits that a scene would take too long over.
+// These tests call the relay directly, to check times to the millisecond, and to reach limits that
+// a scene would take too long over.
 
 fn with_backlog_of(capacity: downlink.Capacity) -> Relay {
   Relay {
@@ -56,4 +57,52 @@ test "reports outlast an operator who is dismissed for falling behind" {
   relay.sign_out(edit tx, 0, operator)
   again = relay.sign_in_operator(edit tx, 0, none)
   expect relay.drain(again) == "welcome operator 0\nquiet\nplan 0\nframe 1 7 ann ab\n"
+}
+
+// The options are the defaults, and Ann's turn is from the time 0. Returns her session and the
+// operator's too.
+fn with_turn_until(end: Time) -> (Relay, SessionId, SessionId) {
+  radio = Radio { bit_rate: 1200, overhead: 300, lead: 250 }
+  var relay = Relay { run: 0, radio, uplink: Uplink(-12_000, 2000, 10_000) }, tx = Tx.for_test()
+  ann = relay.sign_in_station(edit tx, 0, "ann", true)
+  expect relay.ask(0, ann, "window 0 {end}") == "welcome ann\ngrant 0 {end}\nok\n"
+  operator = relay.sign_in_operator(edit tx, 0, none)
+  _ = relay.drain(operator)
+  (relay, ann, operator)
+}
+
+fn Relay.ask(edit self, now: Time, id: SessionId, line: Str) -> Text {
+  var tx = Tx.for_test()
+  request = protocol.parse_request(line, now) else panic("not a request")
+  @handle(edit tx, now, id, request) catch refusal { @refuse(id, refusal) }
+  @drain(id)
+}
+
+const send_large = "send {"ab".repeat(512)}"
+
+test "a slot may end on the horizon, but no later" {
+  var (relay, ann, operator) = with_turn_until(300_000)
+  expect relay.ask(0, operator, send_large) == "ok ann 250 3964\n"
+  expect relay.ask(0, operator, send_large) == "ok ann 3964 7678\n"
+  _ = relay.drain(ann)
+  for now in [0, 1391] {
+    expect relay.ask(now, operator, send_large) == "error queue_full\n"
+  }
+
+  expect relay.drain(ann) == ""
+  expect relay.ask(1392, operator, send_large) == "ok ann 7678 11392\n"
+}
+
+test "a command that would end after both the turn and the horizon gets no_time" {
+  var (relay, _, operator) = with_turn_until(9000)
+  for _ in 0..2 { _ = relay.ask(0, operator, send_large) }
+  expect relay.ask(0, operator, send_large) == "error no_time\n"
+  expect relay.ask(0, operator, "send c0ffee") == "ok ann 7678 7998\n"
+}
+
+test "the horizon goes by the clock, even if that has been set back" {
+  var (relay, _, operator) = with_turn_until(300_000)
+  expect relay.ask(60_000, operator, "ping") == "ok 60000\n"
+  expect relay.ask(50_569, operator, "send c0ffee") == "error queue_full\n"
+  expect relay.ask(50_570, operator, "send c0ffee") == "ok ann 60250 60570\n"
 }

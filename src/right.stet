@@ -1,5 +1,6 @@
 // The right to transmit, which one station holds at a time, and the commands that are sent with it.
 import ./plan { StationId, Time, Turn }
+import ./protocol { Refusal }
 
 // The period in which a station transmits one command.
 pub data Slot { station: StationId, start: Time, end: Time }
@@ -19,6 +20,7 @@ pub type Right {
   }
 
   claim @busy_until + @gap <= @free_at
+  claim @busy_until <= @now + @horizon
 
   // However a turn ended, the transmitter is free within a horizon and a gap.
   claim if @holder is none { @free_at <= @now + @horizon + @gap }
@@ -128,27 +130,30 @@ pub fn Right.revoke(edit self) {
   @free_at = end + @gap
 }
 
-// Books the holder's earliest free slot that's at least `lead` from now, if one fits in its turn.
-pub fn Right.book(edit self, lead: Size, airtime: Size) -> Slot? {
-  claim (result is not none)
-    == (@holder is some(turn) and max(@now + lead, old @busy_until) + airtime <= turn.end)
-  claim if result is some(slot) {
-    slot.end - slot.start == airtime
-      and slot.start == max(@now + lead, old @busy_until)
-      and @busy_until == slot.end
-      and @slots == old @slots + [slot]
+// Books the holder's earliest free slot that's at least `lead` from now. It has to end in the turn,
+// and within a horizon of `asked_at`, which is before `@now` if the clock has been set back.
+pub fn Right.book(edit self, asked_at: Time, lead: Size, airtime: Size) -> Slot fails Refusal {
+  proved require asked_at <= @now
+  spec earliest_end = max(old @now + lead, old @busy_until) + airtime
+  claim succeeds == (@holder is some(turn) and earliest_end <= min(turn.end, asked_at + @horizon))
+  claim if succeeds {
+    result.end - result.start == airtime
+      and result.start == max(@now + lead, old @busy_until)
+      and @busy_until == result.end
+      and @slots == old @slots + [result]
       and @holder is some(turn)
-      and slot.station == turn.station
-      and turn.start <= slot.start
-      and slot.end <= turn.end
+      and result.station == turn.station
+      and turn.start <= result.start
+      and result.end <= turn.end
   } else {
     identical(self, old self)
   }
 
-  turn = try @holder
+  turn = @holder else fail Refusal.no_link
   start = max(@now + lead, @busy_until)
-  if start + airtime > turn.end { return none }
   slot = Slot { station: turn.station, start, end: start + airtime }
+  if slot.end > turn.end { fail Refusal.no_time }
+  if slot.end > asked_at + @horizon { fail Refusal.queue_full }
   @busy_until = slot.end
   @slots = proof_only(@slots + [slot])
   slot

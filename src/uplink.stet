@@ -1,5 +1,6 @@
 // Keeps the plan up to date as windows come and go, and passes the right to transmit along it.
 import ./plan { StationId, Time, Turn, Window }
+import ./protocol { Refusal }
 import ./radio { Radio }
 import ./right { Right, Slot }
 import ./visibility
@@ -90,25 +91,29 @@ pub fn Uplink.set_windows(edit self, station: StationId, windows: [Window]) {
   @upcoming = Frozen.of(replan(edit @right, @windows.value))
 }
 
-// Finds a slot for a command, or returns none if it doesn't fit in the current turn.
-pub fn Uplink.book(edit self, radio: Radio, byte_count: Size) -> Slot? {
+// Finds a slot for a command, in the current turn and within a horizon of `asked_at`.
+pub fn Uplink.book(edit self, asked_at: Time, radio: Radio, byte_count: Size) -> Slot
+    fails Refusal {
+  proved require asked_at <= @right.now
+
   // A command is refused only if there's no room for it.
-  claim if @right.holder is some(turn) and result is none {
-    max(@right.now + radio.lead, @right.busy_until) + radio.airtime(byte_count) > turn.end
+  claim if @right.holder is some(turn) and fails {
+    max(@right.now + radio.lead, @right.busy_until) + radio.airtime(byte_count)
+      > min(turn.end, asked_at + @right.horizon)
   }
 
   // The station can see the satellite until the last bit is out.
-  claim if result is some(slot) {
+  claim if succeeds {
     any window in @windows.value {
-      window.station == slot.station and window.start <= slot.start and slot.end <= window.end
+      window.station == result.station and window.start <= result.start and result.end <= window.end
     }
   }
 
-  claim if result is some(slot) {
-    (slot.end - slot.start - radio.overhead) * radio.bit_rate >= byte_count * 8 * 1000
+  claim if succeeds {
+    (result.end - result.start - radio.overhead) * radio.bit_rate >= byte_count * 8 * 1000
   }
 
-  @right.book(radio.lead, radio.airtime(byte_count))
+  @right.book(asked_at, radio.lead, radio.airtime(byte_count))
 }
 
 // Grants the turn that's due, if there is one, and returns the turns that come later.

@@ -63,19 +63,20 @@ test "a clock that jumps skips the turns that it missed, and never repeats one" 
 }
 
 // A byte takes a millisecond.
-fn Uplink.slot_for(edit self, byte_count: Size) -> (Time, Time)? {
-  slot = try @book(Radio { bit_rate: 8000, overhead: 2, lead: 1 }, byte_count)
+fn Uplink.slot_for(edit self, byte_count: Size) -> (Time, Time) {
+  radio = Radio { bit_rate: 8000, overhead: 2, lead: 1 }
+  slot = @book(@right.now, radio, byte_count)
   (slot.start, slot.end)
 }
 
 test "commands follow one another until the turn is full" {
   var uplink = uplink_with([(ann, 0, 100), (bob, 50, 500)])
   expect uplink.slot_for(47) == (1, 50)
-  expect uplink.slot_for(49) is none
+  expect uplink.slot_for(49) fails :no_time
   expect uplink.slot_for(48) == (50, 100)
-  expect uplink.slot_for(1) is none
+  expect uplink.slot_for(1) fails :no_time
   uplink.advance(104)
-  expect uplink.slot_for(1) is none
+  expect uplink.slot_for(1) fails :no_link
   uplink.advance(105)
   expect uplink.slot_for(1) == (106, 109)
 }

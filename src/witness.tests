@@ -14,6 +14,7 @@ data Hearing { name: Text, number: Int, hex: Text }
 pub type Witness {
   gap: Int,
   lead: Int,
+  horizon: Int,
   now: Int,  // when the latest request was sent
   free_at: Int,  // when the gap after the last turn is over
   excused_until: Int = 0,  // The relay may be this late with a turn, since its clock jumped.
@@ -27,8 +28,8 @@ pub type Witness {
   reports_owed: List<Text> = [],
 }
 
-pub fn Witness.new(now: Int, gap: Int, lead: Int) -> Witness {
-  Witness { gap, lead, now, free_at: now }
+pub fn Witness.new(now: Int, gap: Int, lead: Int, horizon: Int) -> Witness {
+  Witness { gap, lead, horizon, now, free_at: now }
 }
 
 pub fn Witness.begin_step(edit self, now: Int, has_jumped: Bool) {
@@ -85,8 +86,11 @@ pub fn Witness.check_operator(edit self, lines: [Str], command: Str, airtime: In
     expect @now < turn.end and turn.end == @in_view_until(turn.name, turn.start)
     if lines.has("error no_link") { expect @now < turn.start }
     if lines.has("error no_time") { expect @earliest_slot() + slack + airtime > turn.end }
+    if lines.has("error queue_full") {
+      expect @now + @horizon < @earliest_slot() + airtime <= turn.end
+    }
   } else {
-    expect not lines.has("error no_time")
+    expect not lines.has("error no_time") and not lines.has("error queue_full")
     @check_unusable_before(@now)
   }
 }
@@ -119,6 +123,7 @@ fn Witness.end_turn(edit self) {
 fn Witness.slot(edit self, name: Str, start: Int, end: Int, airtime: Int) {
   expect @holder is some(turn) and turn.name == name and turn.start <= start and end <= turn.end
   expect @earliest_slot() <= start <= @earliest_slot() + slack and end - start == airtime
+  expect end <= @now + @horizon
   @busy_until = end
 }
 
