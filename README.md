@@ -20,7 +20,7 @@ windows again, and frames that were waiting are gone.
 | Option | Default | Meaning |
 |-|-|-|
 | `--gap` | 2s | The silence after each turn |
-| `--horizon` | 10s | How long after a `send` its slot may end, in whole milliseconds |
+| `--horizon` | 10s | How long after a `send` its slot may end, in whole milliseconds. The relay exits with 2 if that's less than the lead plus the airtime of 512 bytes |
 | `--bit-rate` | 1200 | The uplink's bits each second |
 | `--overhead` | 300ms | The airtime that each command needs beyond its own bits, for keying up and framing |
 | `--lead` | 250ms | The time allowed for a command to reach the station |

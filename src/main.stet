@@ -10,6 +10,7 @@ import tasks
 import server/config
 import server/listener
 import ./access
+import ./protocol
 import ./radio { BitRate, Radio }
 import ./relay { Shared }
 import ./talk
@@ -43,6 +44,14 @@ fn main() {
     bit_rate: options.bit_rate,
     overhead: milliseconds("--overhead", options.overhead),
     lead: milliseconds("--lead", options.lead),
+  }
+
+  least_horizon = radio.lead + radio.airtime(protocol.max_payload_size)
+  if options.horizon.ms() < least_horizon {
+    fail config.invalid(
+      "--horizon",
+      "has to be at least {least_horizon}ms, for the largest command",
+    )
   }
 
   horizon = milliseconds("--horizon", options.horizon)

@@ -241,6 +241,7 @@ test "the relay doesn't start with a bad setting" {
     "--station-timeout=0s",
     "--gap=-1s",
     "--lead=0.5ms",
+    "--horizon=10000.5ms",
     "--bit-rate=0",
   )
   scenarios.run(main, autostart: false, settings: listen + tokens, () => {
@@ -496,6 +497,31 @@ test "the silence after a holder clears is short, however many commands were sen
     ann_told = send("ann", "clear\n")
     expect collect("operator") == "quiet\nplan 1\nturn bob {sent + 9678} {origin + 290_000}\n"
     expect replies == "error queue_full\n".repeat(48) and ann_told == "release\nok\n"
+  })
+}
+
+test "the shortest horizon has room for the largest command" {
+  with_relay(flags: ["--station-timeout", "1h", "--horizon", "3964ms"], () => {
+    join("ann")
+    _ = send("ann", "window @0 @100\n")
+    _ = dial_operator()
+    replies = send("operator", "send {large}\nsend c0ffee\n").lines()
+    expect replies[0].starts_with("ok ann ") and replies[1] == "error queue_full"
+  })
+}
+
+test "the relay doesn't start with too short a horizon, and says what would do" {
+  (flag, least) = each(
+    ("--horizon=3963ms", 3964),
+    ("--horizon=3963.5ms", 3964),
+    ("--horizon=0s", 3964),
+    ("--bit-rate=300", 14_204),
+    ("--lead=6287ms", 10_001),
+  )
+  scenarios.run(main, autostart: false, settings: tokens, () => {
+    ended = scenarios.run_command("{listen.join(" ")} {flag}")
+    expect ended.exit_code == 2
+    expect ended.stderr.contains("--horizon") and ended.stderr.contains("at least {least}ms")
   })
 }
 

@@ -3,7 +3,7 @@ import codec
 import ./plan { Time }
 
 pub const max_line_size = 2048
-const max_payload_size = 512
+pub const max_payload_size = 512
 const max_time = 253_402_300_800_000  // the end of the year 9999
 
 pub type Client = operator | station(name: Text)
