@@ -500,6 +500,22 @@ test "the silence after a holder clears is short, however many commands were sen
   })
 }
 
+test "after a restart, the next turn waits for the slots that were given out before" {
+  with_relay(() => {
+    sent = book_two_large()
+    kill()
+    start([])
+    close("bob")
+    join("bob")
+    expect send("bob", "window +0 @290\n") == "ok\n"
+    told = post("again", "operator operator-secret-token")
+    [started, _, turn_start, _] =
+      told.words().filter_map(word => word.to_int()) else panic("not one turn")
+    expect turn_start >= sent + 7678 + 2000
+    expect turn_start == started + 12_000
+  })
+}
+
 test "the shortest horizon has room for the largest command" {
   with_relay(flags: ["--station-timeout", "1h", "--horizon", "3964ms"], () => {
     join("ann")
