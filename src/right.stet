@@ -12,6 +12,7 @@ pub type Right {
   pub readonly holder: Turn? = none,
   pub readonly free_at: Time,     // the earliest time at which the next turn may start
   pub readonly busy_until: Time,  // when the last command that was booked is over
+  started: ProofOnly<Time>,
   past_turns: ProofOnly<List<Turn>> = proof_only([]),
   pub readonly slots: ProofOnly<List<Slot>> = proof_only([]),  // every one that was ever booked
 }
@@ -24,6 +25,11 @@ pub type Right {
 
   // However a turn ended, the transmitter is free within a horizon and a gap.
   claim if @holder is none { @free_at <= @now + @horizon + @gap }
+
+  // Nobody transmits until a gap after the last slot that an earlier run could have given out.
+  claim @started + @horizon + @gap <= if @holder is some(turn) { turn.start } else { @free_at }
+  claim every slot in @slots { @started + @horizon + @gap <= slot.start }
+  claim every method { @started == old @started }
 
   // No two turns, past or present, overlap or are closer together than the gap.
   claim every i in 0..@past_turns.size {
@@ -88,9 +94,10 @@ pub fn is_same_turn(one: Turn?, other: Turn) -> Bool {
 
 // This starts with a gap, since a station may have been transmitting until the relay restarted.
 pub fn Right.new(now: Time, gap: Size, horizon: Size) -> Right {
+  claim result.started == now and result.horizon == horizon
   claim result.gap == gap and result.free_at == now + gap and result.busy_until == now
 
-  Right { gap, horizon, now, free_at: now + gap, busy_until: now }
+  Right { gap, horizon, now, free_at: now + gap, busy_until: now, started: proof_only(now) }
 }
 
 // If the clock is set back, time stands still here until it has caught up.
@@ -157,4 +164,14 @@ pub fn Right.book(edit self, asked_at: Time, lead: Size, airtime: Size) -> Slot 
   @busy_until = slot.end
   @slots = proof_only(@slots + [slot])
   slot
+}
+
+// Whenever a run was killed, each of its slots is a gap before each slot of any later run, so long
+// as the options are the same and the clock hasn't gone back.
+pub proof fn is_safe_to_restart(killed: Right, restarted: Right) {
+  require killed.gap == restarted.gap, killed.horizon == restarted.horizon
+  require killed.now <= restarted.started
+  claim every earlier in killed.slots {
+    every later in restarted.slots { earlier.end + killed.gap <= later.start }
+  }
 }
