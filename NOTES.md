@@ -24,10 +24,6 @@
 - **Can the relay's clock be trusted?** Taken as yes. If it's wrongly put a day ahead and then set
   right, there's no link for that day unless the relay is restarted. The alternative is to follow the
   clock back, and wait only for the slots that were given out.
-- **Does anything have to survive a restart?** Taken as no. So if the relay's machine fails, a station
-  that hasn't noticed may still send the commands that it was given, after the restarted relay has
-  granted a turn to another, which breaks rule 1. Ruling that out needs saved slots, or a limit on how
-  far ahead they go and a wait of that length at each start.
 
 ## Rules that must always hold
 1. Only one station has the right to transmit at any moment, and there's a quiet gap at each
@@ -40,6 +36,8 @@
 6. Each station that heard a frame is credited for it once.
 7. Only the operator can send a command, and nobody can act in a station's name without its token.
 8. When the holder drops or clears, the transmitter is free within one horizon plus one gap.
+9. Two stations' slots are always a gap apart, even across a kill and a restart with the same options
+   and a true clock.
 
 ## Other rules that a user would notice
 - A station keeps its turn to the end of its window, even if a better one turns up.
@@ -48,7 +46,6 @@
 - A station's windows end with its connection, so it has to declare them again when it dials back in.
 - When the holder drops or clears its windows, the gap starts only after the last slot that it was
   given, since it may still be transmitting. Those commands aren't sent again.
-- Nobody gets a turn during the first gap after the relay starts.
 - If the relay is late for a turn, as after a jump of its clock, it plans afresh from that moment. The
   operator is sent the plan again unless the turn still has the same station and end.
 - If the relay's clock is set back, turns wait until it has caught up, and a window that ends before

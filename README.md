@@ -26,6 +26,10 @@ windows again, and frames that were waiting are gone.
 | `--lead` | 250ms | The time allowed for a command to reach the station |
 | `--station-timeout` | 30s | How long a station may be silent before it's dropped |
 
+After each start, nobody has a turn for one horizon plus one gap, since a station may still be sending
+what the last run gave it. Plans show that wait, and everything else works meanwhile. **If you restart
+with a shorter horizon or gap, you have to wait out the difference first,** with the relay stopped.
+
 ## A session
 
 Clients send lines of text, marked `>` here. The times are shortened.

@@ -288,15 +288,19 @@ test "a turn starts and ends on time, even if that's before the timer was going 
   })
 }
 
-test "after a restart, nobody gets a turn during the first gap" {
+test "after a restart, nobody gets a turn for a horizon and a gap, but all else works" {
   with_relay(() => {
     wait_until(10s)
     kill()
     start([])
     join("ann")
     expect send("ann", "window @0 @100\n") == "ok\n"
-    wait_until(12s)
-    expect receive("ann") == "grant @12 @100\n"
+    expect dial_operator().1 == "quiet\nplan 1\nturn ann @22 @100\n"
+    wait_until(15s)
+    expect send("ann", "frame 7 beef\n") == "ok\n"
+    expect send("operator", "send c0ffee\n") == "frame 1 7 ann beef\nerror no_link\n"
+    wait_until(22s)
+    expect receive("ann") == "grant @22 @100\n"
   })
 }
 

@@ -92,12 +92,19 @@ pub fn is_same_turn(one: Turn?, other: Turn) -> Bool {
   one is some(turn) and turn.station == other.station and turn.start == other.start
 }
 
-// This starts with a gap, since a station may have been transmitting until the relay restarted.
+// The first gap comes after a horizon, since a station may still have slots from before a restart.
 pub fn Right.new(now: Time, gap: Size, horizon: Size) -> Right {
-  claim result.started == now and result.horizon == horizon
-  claim result.gap == gap and result.free_at == now + gap and result.busy_until == now
+  claim result.gap == gap and result.horizon == horizon and result.started == now
+  claim result.free_at == now + horizon + gap and result.busy_until == now
 
-  Right { gap, horizon, now, free_at: now + gap, busy_until: now, started: proof_only(now) }
+  Right {
+    gap,
+    horizon,
+    now,
+    free_at: now + horizon + gap,
+    busy_until: now,
+    started: proof_only(now),
+  }
 }
 
 // If the clock is set back, time stands still here until it has caught up.

@@ -2,9 +2,9 @@ const ann = 1
 const bob = 2
 const cy = 3
 
-// The gap is 5, and the one at the start is over by the time 0.
+// The gap is 5, the horizon is 100, and the wait at the start is over by the time 0.
 fn uplink_with(periods: [(StationId, Time, Time)]) -> Uplink {
-  var uplink = Uplink(-5, 5, 100)
+  var uplink = Uplink(-105, 5, 100)
   for (station, start, end) in periods { uplink.offer(station, start, end) }
   uplink.advance(0)
   uplink
@@ -32,10 +32,10 @@ test "the right passes along the plan, and nobody has it during the gap" {
   expect uplink.holder_at(200) is none and uplink.next_change() is none
 }
 
-test "nobody has the right during the first gap" {
+test "nobody has the right during the first horizon and gap" {
   var uplink = Uplink(0, 5, 20)
   uplink.offer(ann, 0, 100)
-  expect uplink.holder_at(4) is none and uplink.holder_at(5) == ann
+  expect uplink.holder_at(24) is none and uplink.holder_at(25) == ann
 }
 
 test "when the holder drops, a spare station takes over after the gap" {

@@ -89,9 +89,10 @@ def operator(position=""):
 def commands_stay_apart_through_handovers():
     """The operator sends all the time, while stations come into view, leave it and drop out."""
     names, gap = [f"s{i}" for i in range(8)], 40
-    with relay(names, "--gap", f"{gap}ms", "--lead", "5ms", "--overhead", "0s", "--bit-rate", "8000"):
+    radio = ["--lead", "5ms", "--overhead", "0s", "--bit-rate", "8000"]
+    with relay(names, "--gap", f"{gap}ms", "--horizon", "1s", *radio):
         boss, stations = operator(), {name: station(name) for name in names}
-        start = now() + 500
+        start = now() + 1500
         windows = {name: (start + 400 * i, start + 400 * i + 1000) for i, name in enumerate(names)}
         for name, (opens, closes) in windows.items():
             assert stations[name].ask(f"window {opens} {closes}") == [["ok"]]
@@ -191,8 +192,11 @@ def a_command_reaches_a_busy_holder_in_time():
     """The holder has sent a few seconds' worth of requests. A scene can't show this, since work takes
     no time there."""
     names = [f"s{i}" for i in range(100)]
-    with relay(["ann", *names], "--station-timeout", "1h", "--gap", "0s", "--lead", "500ms"):
+    flags = ["--station-timeout", "1h", "--gap", "0s", "--lead", "500ms", "--horizon", "5s"]
+    with relay(["ann", *names], *flags):
         _stations, ann, boss = fill_quotas(names), station("ann"), operator()
+        while now() < int(boss.welcome[2]) + 5000:  # the wait at the start
+            time.sleep(0.05)
         assert ann.ask("window +0 +600000") == [["ok"]]
         ann.send(["window 0 +9999"] * 10_000)
         for _ in range(1000):  # by when the relay is reading them in its largest batches
