@@ -710,6 +710,31 @@ test "the list of stations shows their credits, and when they're next in view" {
   })
 }
 
+test "barring the holder drops it, and keeps it out until it's unbarred" {
+  with_relay(() => {
+    sent = book_two_large()
+    expect send("ann", "frame 7 beef\nwindow +0 +{origin}\n").ends_with("ok\n")
+    _ = receive("operator")
+    wait_until(31s)
+    expect post("operator", "bar ann")
+      == "left ann\nquiet\nok\nplan 1\nturn bob {sent + 9678} {origin + 290_000}\n"
+    last = write_bytes("ann", "", 1s)
+    expect last.bytes().utf8_lossy() == "release\nbye barred\n" and last.is_closed()
+
+    for ability in ["transmit", "listen"] {
+      expect_goodbye(ability, "station ann-secret-token-1 {ability}\nframe 8 ab\n", "barred")
+    }
+
+    bob = "station bob 0 transmit @20 @290\nok\n"
+    expect send("operator", "stations\n") == "station ann 1 barred\n{bob}"
+    expect send("operator", "unbar ann\nstations\n") == "ok\nstation ann 1 away\n{bob}"
+    expect send("again", "station ann-secret-token-1 transmit\nstations\n")
+      == "welcome ann\nstation ann 1 transmit\n{bob}"
+    wait_until(40s)
+    expect receive("bob") == "grant @39.68 @290\n"
+  })
+}
+
 // In a drawn run, windows, gaps and commands are whole ticks, and each tick has one step. A step
 // comes early in its tick, and the clients read later in it, when no turn can start or end.
 const tick = 4000
