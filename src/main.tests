@@ -752,6 +752,8 @@ type Action =
   | command(Airtime)
   | leave(Who, Departure)
   | hear(Who, is_second: Bool, is_damaged: Bool)
+  | bar(Who)
+  | unbar(Who)
   | idle
 
 type Departure = clear | hang_up | dial_again | dial_to_listen
@@ -764,6 +766,7 @@ type Steps = List<Step> where it.size <= 40
 
 data Caller { connection: Text, can_transmit: Bool }
 
+// Every station has a caller, unless it's barred.
 type Run { witness: Witness, callers: Map<Text, Caller> = Map(), call_count: Int = 0 }
 
 fn post(connection: Str, line: Str) -> Text {
@@ -787,8 +790,12 @@ fn Run.take_step(edit self, step: Step, start: Int) {
   @witness.begin_step(Clock.now().ms(), is_jump)
 
   var told = Map<Text, Text>(), operator_told = "", hex = "", airtime = 0
-  var replaced: (Text, Text)? = none
+  var ended: (Text, Text)? = none
   match step.action {
+    :declare(who, _, _) | :leave(who, _) | :hear(who, _, _) if not @callers.has(who.name) => {
+      attempt = "station {who.name}-secret-token-1 transmit\nwindow +0 +9000\nframe 9 ab"
+      expect post("barred at {start}", attempt) == "bye barred\n"
+    }
     :declare(who, after, length) => {
       (opens, closes) = (start + after * tick, start + (after + length) * tick)
       caller = @callers[who.name]
@@ -810,12 +817,21 @@ fn Run.take_step(edit self, step: Step, start: Int) {
         :dial_to_listen => @dial(who.name, "listen")
       }
 
-      if departure is not :clear { replaced = (who.name, connection) }
+      if departure is not :clear { ended = (who.name, connection) }
     }
     :hear(who, is_second, is_damaged) => {
       (number, bytes) = (Int(is_second), if is_damaged { "00" } else { "ab" })
       told[who.name] = post(@callers[who.name].connection, "frame {number} {bytes}")
       @witness.hear(who.name, number, bytes)
+    }
+    :bar(who) => {
+      operator_told = post("operator", "bar {who.name}")
+      @witness.withdraw(who.name)
+      if @callers.swap_remove(who.name) is some(caller) { ended = (who.name, caller.connection) }
+    }
+    :unbar(who) => {
+      operator_told = post("operator", "unbar {who.name}")
+      if not @callers.has(who.name) { @dial(who.name, "transmit") }
     }
     :idle => {}
   }
@@ -823,15 +839,21 @@ fn Run.take_step(edit self, step: Step, start: Int) {
   wait(Moment.from_ms(start + 2000) - Clock.now())
   operator_told.add(collect("operator"))
   @witness.check_operator(operator_told.lines(), hex, airtime)
-  expect operator_told.lines().count(line => is_reply(line)) == Int(step.action is :command(_))
+  replies = operator_told.lines().filter(line => is_reply(line))
+  if step.action is :bar(_) | :unbar(_) {
+    expect replies == ["ok"]
+  } else {
+    expect replies.size == Int(step.action is :command(_))
+  }
 
-  if replaced is some((name, connection)) {
+  if ended is some((name, connection)) {
     notices = @witness.take_notices(name)
     if step.action is :leave(_, :hang_up) {
       @dial(name, "transmit")
       expect collect("operator") == "joined {name}\n"
     } else {
-      expect collect(connection) == (notices + ["bye replaced\n"]).join("\n")
+      reason = if step.action is :bar(_) { "barred" } else { "replaced" }
+      expect collect(connection) == (notices + ["bye {reason}\n"]).join("\n")
     }
   }
 
@@ -844,8 +866,9 @@ fn Run.take_step(edit self, step: Step, start: Int) {
 
   @witness.check_plan(post("operator", "plan").lines(), tick)
   listed = post("operator", "stations")
-  for name, _ in @callers {
-    expect listed.contains("station {name} {@witness.credits(name)} ")
+  for who in Who.all {
+    line = "station {who.name} {@witness.credits(who.name)} "
+    expect listed.contains(line) and listed.contains("{line}barred") != @callers.has(who.name)
   }
 }
 
