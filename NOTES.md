@@ -35,17 +35,22 @@
 5. A frame that the relay accepted reaches me once, however many stations heard it.
 6. Each station that heard a frame is credited for it once.
 7. Only the operator can send a command, and nobody can act in a station's name without its token.
-8. When the holder drops or clears, the transmitter is free within one horizon plus one gap.
+8. When the holder drops, clears or is barred, the transmitter is free within one horizon plus one gap.
 9. Two stations' slots are always a gap apart, even across a kill and a restart with the same options
    and a true clock.
+10. A barred station can do nothing, and only I can bar or unbar one.
 
 ## Other rules that a user would notice
 - A station keeps its turn to the end of its window, even if a better one turns up.
 - Of stations that would last equally long, the one whose window opened first gets the turn.
 - A station's windows that overlap or touch count as one. A window may be of any length.
 - A station's windows end with its connection, so it has to declare them again when it dials back in.
-- When the holder drops or clears its windows, the gap starts only after the last slot that it was
+- When the holder drops, clears or is barred, the gap starts only after the last slot that it was
   given, since it may still be transmitting. Those commands aren't sent again.
+- A holder that's barred gets `release` before `bye barred`. A station that has already been told
+  `bye` for another reason isn't told again.
+- `bar` and `unbar` take a station's exact name, capitals included. The operator isn't a station.
+- A station that has never signed in is in `stations` only while it's barred.
 - If the relay is late for a turn, as after a jump of its clock, it plans afresh from that moment. The
   operator is sent the plan again unless the turn still has the same station and end.
 - If the relay's clock is set back, turns wait until it has caught up, and a window that ends before

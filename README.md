@@ -66,8 +66,9 @@ Each later line gets one reply, which starts with `ok` or `error`. Notices may c
 | `clear` | a station | `ok`. It withdraws all of the station's windows, and ends its turn |
 | `frame NUMBER HEX` | a station | `ok`, or `error backlog_full` if 100,000 reports are waiting for the operator |
 | `send HEX` | the operator | `ok NAME START END`, with its slot. Or `error no_link` between turns, `error station_busy` if over 128 KB is waiting to be written to the station, `error no_time` if it doesn't fit in the turn, or else `error queue_full` if it would end more than a horizon from now. A refused command isn't kept |
+| `bar NAME`, `unbar NAME` | the operator | `ok`, even if nothing changes, or `error unknown_station` if no station's token has that name |
 | `plan` | anyone | `plan COUNT`, that many of `turn NAME START END` (the next 500 at most), and `ok` |
-| `stations` | anyone | For each, `station NAME FRAMES_HEARD transmit\|listen\|away` with the `START END` of its current or next window, and then `ok` |
+| `stations` | anyone | For each, `station NAME FRAMES_HEARD transmit\|listen\|away\|barred` with the `START END` of its current or next window, and then `ok` |
 | `ping` | anyone | `ok TIME`, by the relay's clock |
 
 Anything else gets `error bad_line` or `error not_allowed`.
@@ -83,13 +84,16 @@ Anything else gets `error bad_line` or `error not_allowed`.
 | `frame SERIAL NUMBER NAME HEX` | the operator | A new frame, and who reported it first |
 | `credit SERIAL NUMBER NAME FIRST` | the operator | NAME also heard the frame whose serial is FIRST |
 | `missed COUNT` | the operator | It resumed too late for that many reports |
-| `bye REASON` | anyone | The connection ends: `bad_line`, `bad_token`, `try_later`, `bad_serial`, `replaced`, `silent`, `too_slow`, `too_long`, `full` or `shutdown` |
+| `bye REASON` | anyone | The connection ends: `bad_line`, `bad_token`, `try_later`, `bad_serial`, `barred`, `replaced`, `silent`, `too_slow`, `too_long`, `full` or `shutdown` |
 
 **A station has to** keep its clock well within a gap of the relay's, and send something, such as
 `ping`, within each timeout. It transmits only in the slots that it's given, and skips one that it's
 too late for. It stops at `release`, or when it loses its connection. The relay can't see a radio, so
 the `ok` to a command says that it was queued for the station, and not that it arrived or went on the
 air. A holder that has hung or lost its network is still given commands until it's dropped.
+
+**A barred station** is dropped with `bye barred`, and gets that at each sign-in until it's unbarred or
+the relay restarts. Its accepted frames still reach the operator, and it keeps its credit.
 
 **An operator who loses the connection** signs in with `operator TOKEN RUN SERIAL`, and then gets
 every later report once. SERIAL is the last one that it received, and RUN is from the welcome *before

@@ -25,6 +25,8 @@ pub fn read_tokens() -> Tokens {
   Tokens { operator, stations }
 }
 
+pub fn Tokens.station_names(self) -> List<Text> { @stations.names() }
+
 // A name is sent as one word of a line, so it mustn't be able to pass for more than that.
 fn is_station_name(name: Str) -> Bool {
   1 <= name.size <= max_name_size

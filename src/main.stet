@@ -56,7 +56,7 @@ fn main() {
 
   horizon = milliseconds("--horizon", options.horizon)
   tokens = access.read_tokens()
-  with Shared = relay.new(timer.now(), gap, horizon, radio) {
+  with Shared = relay.new(timer.now(), gap, horizon, radio, tokens.station_names()) {
     has_listened = listener.serve(
       options.listen.host,
       options.listen.port,

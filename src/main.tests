@@ -735,6 +735,68 @@ test "barring the holder drops it, and keeps it out until it's unbarred" {
   })
 }
 
+test "only the operator can bar or unbar, and only a station that has a token" {
+  with_relay(() => {
+    _ = book_two_large()
+    verb = each("bar", "unbar")
+    expect send("bob", "{verb} ann\n{verb} nobody\n") == "error not_allowed\n".repeat(2)
+    expect send("operator", "{verb} nobody\n{verb} ANN\n{verb} operator\n")
+      == "error unknown_station\n".repeat(3)
+    expect send("operator", "{verb}\n{verb} ann bob\n") == "error bad_line\n".repeat(2)
+    expect send("operator", "unbar ann\nplan\n") == "ok\nplan 1\nturn ann @10 @300\nok\n"
+    expect receive("ann") == ""
+  })
+}
+
+test "a station that has never signed in can be barred, until it's unbarred or a restart" {
+  with_relay(() => {
+    join_operator()
+    expect send("operator", "bar ann\nbar ann\nstations\n") == "ok\nok\nstation ann 0 barred\nok\n"
+    expect_goodbye("early", "station ann-secret-token-1 transmit\n", "barred")
+    if each(false, true) {
+      expect send("operator", "unbar ann\nstations\n") == "ok\nok\n"
+    } else {
+      kill()
+      start([])
+    }
+
+    join("ann")
+  })
+}
+
+test "a barred station's accepted frames still reach the operator" {
+  with_relay(() => {
+    join("ann", "listen")
+    _ = send("ann", List.filled_by(200, i => "frame {i} ab\n").join(""))
+    told = send("operator", "operator operator-secret-token\nbar ann\nstations\n")
+    expect told.count("frame ") == 200 and told.contains("station ann 200 barred\n")
+    expect told.ends_with("frame 200 199 ann ab\n")
+  })
+}
+
+test "a station that dials in again as it's barred ends up with no session" {
+  with_relay(() => {
+    join("ann")
+    join_operator()
+    sim.set_max_delay(0s)
+    (first, second, operator) = simulate(
+      only: [],
+      () => tasks.all(
+        () => send("ann", "frame 7 ab\n"),
+        () => send("again", "station ann-secret-token-1 transmit\nframe 8 ab\n"),
+        () => send("operator", "bar ann\n"),
+      ),
+    )
+
+    accepted = (first + second).count("ok\n")
+    expect first.ends_with(
+      if second.contains("welcome") { "bye replaced\n" } else { "bye barred\n" }
+    )
+    expect second.ends_with("bye barred\n") and operator.count("frame ") == accepted
+    expect send("operator", "stations\n") == "station ann {accepted} barred\nok\n"
+  })
+}
+
 // In a drawn run, windows, gaps and commands are whole ticks, and each tick has one step. A step
 // comes early in its tick, and the clients read later in it, when no turn can start or end.
 const tick = 4000

@@ -32,6 +32,8 @@ pub type Request =
   | clear
   | send(Payload)
   | frame(Frame)
+  | bar(name: Text)
+  | unbar(name: Text)
 
 // Why a line was refused. The client is sent the case's name.
 pub type Refusal =
@@ -39,6 +41,7 @@ pub type Refusal =
   | bad_token
   | try_later
   | bad_serial
+  | barred
   | not_allowed
   | bad_window
   | too_many_windows
@@ -47,6 +50,7 @@ pub type Refusal =
   | station_busy
   | queue_full
   | backlog_full
+  | unknown_station
 
 pub fn parse_greeting(line: [u8]) -> Greeting? {
   match (try line.utf8()).words().list() {
@@ -68,6 +72,8 @@ pub fn parse_request(line: [u8], now: Time) -> Request? {
     ["frame", number, hex] =>
       :frame(Frame { number: try number.to_u64(), payload: try parse_payload(hex) })
     ["send", hex] => :send(try parse_payload(hex))
+    ["bar", name] => :bar(name)
+    ["unbar", name] => :unbar(name)
     else => none
   }
 }

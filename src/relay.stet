@@ -24,10 +24,13 @@ pub shared port Shared = SharedState<Relay>
 
 type Station { name: Text, can_transmit: Bool, windows: List<Window> = [] }
 
+type Standing = allowed | barred
+
 // The uplink knows a station by its session's id, so one that dials in again starts afresh.
 pub type Relay {
   run: Time,  // when the relay started, which tells its serials from those before a restart
   radio: Radio,
+  standings: Table<Text, Standing>,  // for each station that has a token
   sessions: Sessions = Sessions(),
   stations: Table<SessionId, Station> = Table(),
   credits: Table<Text, Int> = Table(),  // the frames heard by each station that has ever signed in
@@ -59,12 +62,12 @@ pub type Relay {
   }
 
   // Nothing else changes who is signed in.
-  claim every method except [sign_in_operator, sign_in_station, sign_out] {
+  claim every method except [sign_in_operator, sign_in_station, sign_out, handle, set_standing] {
     every client: Client { @sessions.find(client) == (old @sessions).find(client) }
   }
 
   // Nothing else adds or drops a station, or changes whose turn it is.
-  claim every method except [sign_in_station, sign_out, drop_station] {
+  claim every method except [sign_in_station, sign_out, drop_station, handle, set_standing] {
     every id: SessionId { @stations.has(id) == (old @stations).has(id) }
   }
 
@@ -74,6 +77,7 @@ pub type Relay {
     sign_in_station,
     sign_out,
     drop_station,
+    set_standing,
     handle,
     add_window,
     set_windows,
@@ -82,6 +86,16 @@ pub type Relay {
   // A station has one session at a time, so one that has been replaced has no windows or turns.
   claim every id: SessionId {
     if @stations.get(id) is some(station) { @sessions.find(:station(station.name)) == id }
+  }
+
+  // A barred station has no session, and so no windows, no turn and no way to make a request.
+  claim every name: Text {
+    if @standings.get(name) == :barred { @sessions.find(:station(name)) is none }
+  }
+
+  // Nothing else bars or unbars a station.
+  claim every method except [handle, set_standing] {
+    every name: Text { @standings.get(name) == (old @standings).get(name) }
   }
 
   // The planner has the windows of the stations that are signed in to transmit, and no others.
@@ -106,14 +120,28 @@ pub type Relay {
   }
 
 fn Relay.visit_tables(edit self, edit visitor: Visitor) {
+  @standings.visit(edit visitor)
   @sessions.visit_tables(edit visitor)
   @stations.visit(edit visitor)
   @credits.visit(edit visitor)
   @downlink.visit_tables(edit visitor)
 }
 
-pub fn new(now: Time, gap: Size, horizon: Size, radio: Radio) -> SharedState<Relay> {
-  shared_state.new(Relay { run: now, radio, uplink: Uplink(now, gap, horizon) }, Relay.visit_tables)
+pub fn new(now: Time, gap: Size, horizon: Size, radio: Radio, names: [Text]) -> SharedState<Relay> {
+  relay = Relay {
+    run: now,
+    radio,
+    standings: all_allowed(names),
+    uplink: Uplink(now, gap, horizon),
+  }
+
+  shared_state.new(relay, Relay.visit_tables)
+}
+
+fn all_allowed(names: [Text]) -> Table<Text, Standing> {
+  var standings = Table<Text, Standing>()
+  for name in names { standings.put(name, :allowed) }
+  standings
 }
 
 pub fn Relay.advance(edit self, edit tx: Tx, now: Time) {
@@ -156,13 +184,20 @@ pub fn Relay.sign_in_station(
   now: Time,
   name: Str,
   can_transmit: Bool,
-) -> SessionId {
-  claim @stations.get(result) is some(station)
-    and station.name == name
-    and station.can_transmit == can_transmit
-    and station.windows.is_empty()
+) -> SessionId fails Refusal {
+  claim fails == (old self).is_barred(name)
+  claim if succeeds {
+    @stations.get(result) is some(station)
+      and station.name == name
+      and station.can_transmit == can_transmit
+      and station.windows.is_empty()
+  } else {
+    identical(self, old self)
+  }
+
   claim @spares_others(old self, (old @sessions).find(:station(name)), now)
 
+  if @is_barred(name) { fail Refusal.barred }
   @advance(edit tx, now)
   if @sessions.find(:station(name)) is some(previous) { @drop_station(edit tx, previous) }
   id = @sessions.add(edit tx, :station(name))
@@ -200,10 +235,47 @@ fn Relay.drop_station(edit self, edit tx: Tx, id: SessionId) {
   @stations.remove(id)
 }
 
+fn Relay.is_barred(self, name: Str) -> Bool { @standings.get(name) == :barred }
+
+fn Relay.set_standing(edit self, edit tx: Tx, name: Str, standing: Standing) fails Refusal {
+  spec expelled = if succeeds and standing is :barred {
+    (old @sessions).find(:station(name))
+  } else {
+    none
+  }
+
+  claim @lost_only(old self, expelled)
+  claim @spares_others(old self, expelled, old @uplink.right.now)
+
+  if not @standings.has(name) { fail Refusal.unknown_station }
+  if standing is :barred and @sessions.find(:station(name)) is some(id) {
+    @drop_station(edit tx, id)
+    @sessions.expel(edit tx, id, "barred")
+  }
+
+  @standings.put(name, standing)
+}
+
+// Nobody has signed in, and only `leaving` has gone.
+spec fn Relay.lost_only(self, before: Relay, leaving: SessionId?) -> Bool {
+  (every id: SessionId {
+    @stations.has(id) == (before.stations.has(id) and leaving != id)
+  })
+    and every client: Client {
+      session = before.sessions.find(client)
+      @sessions.find(client) == if session == leaving { none } else { session }
+    }
+}
+
 // Carries out a request, and adds the reply to the session's outbox.
 pub fn Relay.handle(edit self, edit tx: Tx, now: Time, id: SessionId, request: Request)
     fails Refusal {
   spec sender = old @sessions.client(id)
+  spec expelled = if succeeds and sender == :operator and request is :bar(name) {
+    (old @sessions).find(:station(name))
+  } else {
+    none
+  }
 
   // Only the operator's `send` gives out a slot. It has the operator's command, and it's judged by
   // the time of the request, however long ago the timer last woke.
@@ -222,7 +294,8 @@ pub fn Relay.handle(edit self, edit tx: Tx, now: Time, id: SessionId, request: R
       :send(_) => @orders.slots.last() is some(slot)
         and @stations.get(slot.station) is some(station)
         and @sessions.unsent(id).ends_with("ok {station.name} {slot.start} {slot.end}\n")
-      :window(_, _) | :clear | :frame(_) => @sessions.unsent(id).ends_with("ok\n")
+      :window(_, _) | :clear | :frame(_) | :bar(_) | :unbar(_) =>
+        @sessions.unsent(id).ends_with("ok\n")
       :ping | :plan | :stations => true
     }
   }
@@ -239,9 +312,9 @@ pub fn Relay.handle(edit self, edit tx: Tx, now: Time, id: SessionId, request: R
       }
   }
 
-  // The only request that cuts a turn short is its holder's `clear`.
+  // The only request that cuts a turn short is its holder's `clear`, or a `bar` of its holder.
   claim if old @uplink.right.holder is some(turn) and now < turn.end {
-    @keeps_turn(turn) or (request is :clear and turn.station == id)
+    @keeps_turn(turn) or (request is :clear and turn.station == id) or expelled == turn.station
   }
 
   // A station's windows hold all the time that it has declared and not cleared, and no more.
@@ -268,11 +341,28 @@ pub fn Relay.handle(edit self, edit tx: Tx, now: Time, id: SessionId, request: R
     }
   }
 
-  // A client can change no windows but its own, and one that has been replaced can do nothing.
-  claim every other: SessionId {
-    other == id or @stations.get(other) == (old @stations).get(other)
+  // The operator can always bar or unbar a station that has a token, and nobody else can.
+  claim if sender == :operator and request is :bar(name) | :unbar(name) {
+    succeeds == (old @standings).has(name)
   }
 
+  claim every name: Text {
+    if succeeds and sender == :operator and request == :bar(name) {
+      @standings.get(name) == :barred
+    } else if succeeds and sender == :operator and request == :unbar(name) {
+      @standings.get(name) == :allowed
+    } else {
+      @standings.get(name) == (old @standings).get(name)
+    }
+  }
+
+  // A `bar` drops its station. Otherwise nobody comes or goes, or changes another's windows.
+  claim @lost_only(old self, expelled)
+  claim every other: SessionId {
+    other == id or expelled == other or @stations.get(other) == (old @stations).get(other)
+  }
+
+  // A session that has been replaced or barred can do nothing.
   claim if sender is none { identical(self, old self) }
 
   client = @sessions.client(id) else return
@@ -281,7 +371,7 @@ pub fn Relay.handle(edit self, edit tx: Tx, now: Time, id: SessionId, request: R
   reply = match request {
     :ping => "ok {now}"
     :plan => "{@plan_lines()}\nok"
-    :stations => (@credits.keys().sorted().map(name => @station_line(name)) + ["ok"]).join("\n")
+    :stations => (@listed_names().map(name => @station_line(name)) + ["ok"]).join("\n")
     :window(start, end) => {
       @add_window(edit tx, id, start, end)
       "ok"
@@ -297,6 +387,14 @@ pub fn Relay.handle(edit self, edit tx: Tx, now: Time, id: SessionId, request: R
     :send(command) => {
       slot = @send_command(edit tx, now, command)
       "ok {@stations.at(slot.station).name} {slot.start} {slot.end}"
+    }
+    :bar(name) => {
+      @set_standing(edit tx, name, :barred)
+      "ok"
+    }
+    :unbar(name) => {
+      @set_standing(edit tx, name, :allowed)
+      "ok"
     }
   }
 
@@ -317,7 +415,7 @@ spec fn Relay.can_send(self, slot: right.Slot, command: Payload, now: Int) -> Bo
 table may_request(client: Client, request: Request) -> Bool {
   _           | :ping or :plan or :stations          => true
   :station(_) | :window(_, _) or :clear or :frame(_) => true
-  :operator   | :send(_)                             => true
+  :operator   | :send(_) or :bar(_) or :unbar(_)     => true
   _           | _                                    => false
 }
 
@@ -327,6 +425,8 @@ pub fn Relay.refuse(edit self, id: SessionId, refusal: Refusal) {
 
 fn Relay.send_command(edit self, edit tx: Tx, now: Time, command: Payload) -> right.Slot
     fails Refusal {
+  proved require now <= @uplink.right.now
+
   holder = @uplink.right.holder else fail Refusal.no_link
   if @sessions.is_behind(holder.station) { fail Refusal.station_busy }
   slot = @uplink.book(now, @radio, command.size)
@@ -425,9 +525,15 @@ fn Relay.plan_lines(self) -> Text {
   text
 }
 
+fn Relay.listed_names(self) -> List<Text> {
+  @standings.keys_where((name, standing) => standing is :barred or @credits.has(name)).sorted()
+}
+
 // Ends with the station's current or next window, if it has one.
 fn Relay.station_line(self, name: Str) -> Text {
-  start = "station {name} {@credits.at(name)}"
+  heard = @credits.get(name) else 0  // It may have been barred before it ever signed in.
+  start = "station {name} {heard}"
+  if @is_barred(name) { return "{start} barred" }
   id = @sessions.find(:station(name)) else return "{start} away"
   station = @stations.at(id)
   ability = if station.can_transmit { "transmit" } else { "listen" }

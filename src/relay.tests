@@ -5,6 +5,7 @@ fn with_backlog_of(capacity: downlink.Capacity) -> Relay {
   Relay {
     run: 0,
     radio: Radio { bit_rate: 1200, overhead: 0, lead: 0 },
+    standings: all_allowed(["ann"]),
     uplink: Uplink(0, 0, 0),
     downlink: Downlink(capacity),
   }
@@ -62,8 +63,14 @@ test "reports outlast an operator who is dismissed for falling behind" {
 // The options are the defaults, and Ann's turn is from the time 0. Returns her session and the
 // operator's too.
 fn with_turn_until(end: Time) -> (Relay, SessionId, SessionId) {
-  radio = Radio { bit_rate: 1200, overhead: 300, lead: 250 }
-  var relay = Relay { run: 0, radio, uplink: Uplink(-12_000, 2000, 10_000) }, tx = Tx.for_test()
+  var tx = Tx.for_test()
+  var relay = Relay {
+    run: 0,
+    radio: Radio { bit_rate: 1200, overhead: 300, lead: 250 },
+    standings: all_allowed(["ann"]),
+    uplink: Uplink(-12_000, 2000, 10_000),
+  }
+
   ann = relay.sign_in_station(edit tx, 0, "ann", true)
   expect relay.ask(0, ann, "window 0 {end}") == "welcome ann\ngrant 0 {end}\nok\n"
   operator = relay.sign_in_operator(edit tx, 0, none)
@@ -105,4 +112,17 @@ test "the horizon goes by the clock, even if that has been set back" {
   expect relay.ask(60_000, operator, "ping") == "ok 60000\n"
   expect relay.ask(50_569, operator, "send c0ffee") == "error queue_full\n"
   expect relay.ask(50_570, operator, "send c0ffee") == "ok ann 60250 60570\n"
+}
+
+test "a barred session stays dead after an unbar, and its end doesn't disturb the next one" {
+  var (relay, ann, operator) = with_turn_until(300_000)
+  var tx = Tx.for_test()
+  expect relay.ask(0, operator, "bar ann") == "left ann\nquiet\nok\nplan 0\n"
+  expect relay.ask(0, ann, "frame 7 ab") == "release\nbye barred\n"
+  expect relay.ask(0, operator, "unbar ann") == "ok\n"
+  again = relay.sign_in_station(edit tx, 0, "ann", true)
+  for line in ["frame 7 ab", "window 0 9000"] { expect relay.ask(0, ann, line) == "" }
+  relay.sign_out(edit tx, 0, ann)
+  expect relay.ask(0, again, "stations") == "welcome ann\nstation ann 0 transmit\nok\n"
+  expect relay.drain(operator) == "joined ann\n"
 }

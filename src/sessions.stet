@@ -17,7 +17,7 @@ type Session { client: Client, outbox: Outbox = Outbox {}, goodbye: Text = "" }
 
 pub type Sessions {
   open: Table<SessionId, Session> = Table(),
-  signed_in: Table<Client, SessionId> = Table(),  // leaves out a session that has been replaced
+  signed_in: Table<Client, SessionId> = Table(),  // leaves out a session that's replaced or barred
   pub readonly last_id: SessionId = 0,
 }
   // A session belongs to one client, and an id is never used again.
@@ -48,6 +48,12 @@ pub fn Sessions.add(edit self, edit tx: Tx, client: Client) -> SessionId {
   @last_id
 }
 
+// The session can't act from now on, though its connection lasts until it has taken its output.
+pub fn Sessions.expel(edit self, edit tx: Tx, id: SessionId, reason: Str) {
+  if @client(id) is some(client) { @signed_in.remove(client) }
+  @dismiss(edit tx, id, reason)
+}
+
 pub fn Sessions.remove(edit self, id: SessionId) {
   if @client(id) is some(client) { @signed_in.remove(client) }
   @open.remove(id)
@@ -55,7 +61,7 @@ pub fn Sessions.remove(edit self, id: SessionId) {
 
 pub fn Sessions.find(self, client: Client) -> SessionId? { @signed_in.get(client) }
 
-// Returns none if the session has been replaced, and so may no longer act.
+// Returns none if the session has been replaced or barred, and so may no longer act.
 pub fn Sessions.client(self, id: SessionId) -> Client? {
   client = @open.at(id).client
   if @find(client) == id { client } else { none }
