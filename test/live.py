@@ -209,6 +209,23 @@ def a_command_reaches_a_busy_holder_in_time():
         ann.close()
 
 
+def a_station_is_barred_in_a_burst_of_requests():
+    """The bar mustn't wait for the burst, and the requests left unread mustn't cost it the goodbye."""
+    names = [f"s{i}" for i in range(100)]
+    with relay(["ann", *names], "--station-timeout", "1h"):
+        _stations, ann, boss = fill_quotas(names), station("ann"), operator()
+        ann.send([f"window 0 +{now()}"] * 10_000)
+        assert ann.reply() == ["ok"]
+        assert boss.ask("bar ann") == [["ok"]]
+        told = ann.file.read().splitlines()
+        assert told[-1] == "bye barred" and told.count("ok") < 9999, (told[-1], len(told))
+        ann.close()
+
+        assert boss.ask(*[f"bar {name}" for name in names], "stations") == [["ok"]] * 101
+        assert boss.received("station") == [[name, "0", "barred"] for name in sorted(["ann", *names])]
+        assert boss.received("plan")[-1] == ["0"]
+
+
 _, most_files = resource.getrlimit(resource.RLIMIT_NOFILE)
 resource.setrlimit(resource.RLIMIT_NOFILE, (min(most_files, 8192), most_files))
 for check, *arguments in [
@@ -216,6 +233,7 @@ for check, *arguments in [
     (the_backlog_fills_and_none_of_it_is_lost,),
     (every_station_fills_its_quota_of_windows, int(sys.argv[1]) if sys.argv[1:] else 100),
     (a_command_reaches_a_busy_holder_in_time,),
+    (a_station_is_barred_in_a_burst_of_requests,),
 ]:
     began = time.monotonic()
     check(*arguments)
