@@ -101,6 +101,20 @@ that report*, since serials start again when the relay does. If it has received 
 and 0. A serial that the relay has never sent gets `bye bad_serial`. Without RUN and SERIAL, the relay
 goes on from where it left off, so reports that were lost with a connection aren't sent again.
 
+## Limits
+
+- **A turn can be too short to use.** The plan covers all the usable time, and doesn't aim for the most
+  time on the air. With Ann in view from 0 to 100 s, Bob until 102.1 and Cy from 102.5, Bob gets 0.1 s,
+  which is too short for any command, and Cy waits until 104.1.
+- **A frame that the satellite repeats exactly is delivered once.** If its counter wraps or restarts, a
+  new frame with the number and bytes of a remembered one is taken for a copy. A frame is remembered
+  while its first report is among the latest 100,000, and not across a restart.
+- **The relay's clock is trusted.** If it's wrongly put a day ahead and then set right, there's no link
+  for that day unless the relay is restarted. If it jumps ahead, a gap or the wait at the start is cut
+  short by as much, so two stations may be on the air at once.
+- **A station is trusted until it's barred.** It can hold the right for years with one window, fill the
+  backlog while the operator is away, or get an operator on a slow link disconnected as `too_slow`.
+
 ## What's proved, and what's tested
 
 These are proved for any run of sign-ins, requests, drops and changes of the clock. Under each is
