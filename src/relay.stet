@@ -426,6 +426,7 @@ pub fn Relay.refuse(edit self, id: SessionId, refusal: Refusal) {
 fn Relay.send_command(edit self, edit tx: Tx, now: Time, command: Payload) -> right.Slot
     fails Refusal {
   proved require now <= @uplink.right.now
+  claim if succeeds { @can_send(result, command, now) }
 
   holder = @uplink.right.holder else fail Refusal.no_link
   if @sessions.is_behind(holder.station) { fail Refusal.station_busy }
