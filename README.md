@@ -124,25 +124,32 @@ where its proof stops, and what lies beyond that is only tested.
 those turns and no others, and one is released before the next is granted the right.
 - A notice is proved to be queued for its station, unless that station has been told `bye`. Sending
   it, and what the operator is told, are tested.
-- The proof is about one run. After a restart the relay waits one gap, but it doesn't know what slots
-  it gave out before.
+
+**Restarts.** Nobody has a turn for a horizon and a gap after the relay starts. So each slot of one run
+ends at least a gap before any slot of a later run, if the options are the same and the clock hasn't
+gone back.
+- That the relay starts with the clock's time and the options that it was given is tested.
 
 **Commands.** Only the operator's `send` gives out a slot, and the holder is told of it, with those
-bytes. It starts at least `--lead` after the clock was read for that request, has time for every bit,
-and lies in the holder's grant and in one of its windows. No two slots overlap, and those of different
-stations are a gap apart. A command is refused only if there's no holder, the holder is behind with
-its reading, or the command doesn't fit after those that are already booked.
-- What counts as behind is tested, and so is that a command reaches a busy holder before its slot.
+bytes. It starts at least `--lead` after the clock was read for that request, and ends at most
+`--horizon` after. It has time for every bit, and lies in the holder's grant and in one of its windows.
+No two slots overlap, and those of different stations are a gap apart. A command is refused only if
+there's no holder, the holder is behind with its reading, or, after those that are already booked, it
+would end past the turn or the horizon.
+- Which error it gets, and what counts as behind, are tested. So is that a command reaches a busy
+  holder before its slot.
 
 **Windows.** Of the time to come, a station's windows hold just what it has declared since it signed
 in or last cleared them, and those that overlap or touch are one. The planner has the windows of the
 stations that are signed in to transmit, and no others. A turn lasts until its station's windows run
-out, unless that station clears them, drops or signs in again.
+out, unless that station clears them, drops, signs in again or is barred.
 - That a good window is accepted, and that a lost connection is noticed, are tested.
 
 **The plan.** It keeps to those windows. The transmitter is free one gap after the last turn and its
-commands are over. From then on, each moment in any window is in a turn or in the gap after one. No
-plan that does the same has fewer turns, even if its turns run from one declared window into another.
+commands are over. When a holder drops, clears or is barred, that's within a horizon and a gap of the
+latest time that the clock has shown. From then on, each moment in any window is in a turn or in the
+gap after one. No plan that does the same has fewer turns, even if its turns run from one declared
+window into another.
 - That the timer starts and ends turns on time is tested. A turn that starts late loses that time.
 
 **Frames.** A station's frame gets a report in that station's name, unless the backlog is full. Each
@@ -153,15 +160,23 @@ among the latest 100,000, there's no second one with its bytes, and no station i
 
 **Signing in.** Nobody is signed in until its token has passed the check for that role, and a station
 then has the name that goes with its token. A connection makes requests only for its own session. A
-request changes no other station's windows, and one from a replaced session does nothing.
+request other than `bar` changes no other station's windows, and one from a replaced session does
+nothing.
 - The check itself is the library's. That no token reaches a client or the log is tested.
+
+**Barring.** Only the operator's `bar` and `unbar` change who is barred, and they work for every name
+that the relay knows. A barred station has no session, windows or turn, it can't sign in, and a request
+on its old connection does nothing. A bar changes no frame or credit, and costs no other station its
+windows or its turn.
+- That the relay knows the name of every token, and what the station and the operator are told of a
+  bar, are tested.
 
 Reading the options, and parsing and wording lines, are only tested too. Overflow and lookups by id
 are checked at run time.
 
 src/main.tests runs the whole relay on a simulated network and clock. One of its tests draws runs of
-sign-ins, windows, drops, commands, frames and jumps of the clock, and src/witness.tests checks the
-rules on what the clients were told. test/live.py runs the built program with a full backlog of the
+sign-ins, windows, drops, bars, commands, frames and jumps of the clock, and src/witness.tests checks
+the rules on what the clients were told. test/live.py runs the built program with a full backlog of the
 largest frames, which takes about 130 MB, and with 10,000 windows.
 
 ## The code
