@@ -1,11 +1,11 @@
 # Notes
 
 ## Open questions about the spec
-- **Should `stations` list a barred station that has never signed in?** Taken as yes, with 0 frames, so
-  that the operator can see every bar. It leaves the list again when it's unbarred.
-- **Where is the horizon counted from after the clock is set back?** Taken as from what the clock now
-  says. Slots still wait until it has caught up, so a command may get `queue_full` with nothing booked.
-  The alternative is to accept the command, and have it go out more than a horizon later.
+- **What is the operator told of a command that's skipped at or after its UNTIL?** Taken as two
+  changes, `waiting` and then `expired`. The alternative is to send just the second.
+- **Which time does the queue go by after the clock is set back?** Taken as what the clock now says, as
+  for the horizon. So nothing is booked until the clock is within a second of catching up, and a
+  command doesn't expire until the clock shows its UNTIL.
 
 ## Rules that must always hold
 1. Only one station has the right to transmit at any moment, and there's a quiet gap at each
@@ -16,11 +16,17 @@
 4. No other plan could do that with fewer handovers.
 5. A frame that the relay accepted reaches me once, however many stations heard it.
 6. Each station that heard a frame is credited for it once.
-7. Only the operator can send a command, and nobody can act in a station's name without its token.
+7. Only the operator can send, queue or cancel a command, and nobody can act in a station's name
+   without its token.
 8. When the holder drops, clears or is barred, the transmitter is free within one horizon plus one gap.
 9. Two stations' slots are always a gap apart, even across a kill and a restart with the same options
    and a true clock.
 10. A barred station can do nothing, and only I can bar or unbar one.
+11. A queued command is booked again only if its station said `skipped`, and is never booked after I
+    cancel it.
+12. No queued command vanishes or stalls. It's remembered until it's finished, and booked as soon as
+    the queue's rules allow.
+13. Every rule about slots, gaps, the horizon and restarts holds for queued commands too.
 
 ## Other rules that a user would notice
 The owner has settled these:
@@ -34,6 +40,9 @@ The owner has settled these:
 - The relay's clock is trusted.
 - A station is trusted until the operator bars it. There are no quotas, and no longest window.
 - Nothing is saved across a restart.
+- `stations` lists a barred station that has never signed in, with 0 frames, until it's unbarred.
+- After the clock is set back, the horizon counts from what the clock now says. Slots still wait until
+  it has caught up, so a `send` may get `queue_full` with nothing booked.
 
 These are the program's own choices:
 - A station keeps its turn to the end of its window, even if a better one turns up.
@@ -41,7 +50,15 @@ These are the program's own choices:
 - A station's windows that overlap or touch count as one.
 - A station's windows end with its connection, so it has to declare them again when it dials back in.
 - When the holder drops, clears or is barred, the gap starts only after the last slot that it was
-  given, since it may still be transmitting. Those commands aren't sent again.
+  given, since it may still be transmitting. Those commands aren't sent again, unless they were queued
+  and it says `skipped`.
+- The queue does whatever is due before each request. So a `send` or a `cancel` that arrives just as a
+  command is due to be booked comes after that booking.
+- A command that can't end by its UNTIL, or is too long for every turn, holds up those behind it until
+  it expires or is canceled.
+- Canceling a booked command sends no notice, since its state hasn't changed. It can still end as `sent`
+  or `unknown`.
+- A station's `sent` or `skipped` counts even before the slot starts, or if it has signed in to listen.
 - A holder that's barred gets `release` before `bye barred`. A station that has already been told
   `bye` for another reason isn't told again.
 - `bar` and `unbar` take a station's exact name, capitals included. The operator isn't a station.
