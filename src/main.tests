@@ -797,6 +797,44 @@ test "a station that dials in again as it's barred ends up with no session" {
   })
 }
 
+test "commands can be queued with no link, and asking again is safe" {
+  with_relay(() => {
+    join_operator()
+    expect send("operator", "commands\nqueue 9 c0ffee\nqueue 18446744073709551615 ab\nqueue 0 ab\n")
+      == "ok\n".repeat(4)
+    expect send("operator", "queue 09 C0FFEE\nqueue 9 beef\n") == "ok\nerror id_in_use\n"
+    expect send("operator", "commands\n")
+      == "command 9 waiting\ncommand 18446744073709551615 waiting\ncommand 0 waiting\nok\n"
+  })
+}
+
+test "a restart empties the queue" {
+  with_relay(() => {
+    join_operator()
+    expect send("operator", "queue 1 ab\n") == "ok\n"
+    kill()
+    start([])
+    _ = dial_operator("", "again")
+    expect send("again", "commands\nqueue 1 cd\n") == "ok\nok\n"
+  })
+}
+
+test "a request about the queue is refused if it's malformed, or from the wrong side" {
+  with_relay(() => {
+    join("ann")
+    join_operator()
+    for line in ["queue x ab", "queue 1", "queue -1 ab", "queue 1 {large}ab", "commands 1"] {
+      expect send("operator", "{line}\n") == "error bad_line\n"
+    }
+
+    for line in ["queue 1 ab", "commands"] {
+      expect send("ann", "{line}\n") == "error not_allowed\n"
+    }
+
+    expect send("operator", "commands\n") == "ok\n"
+  })
+}
+
 // In a drawn run, windows, gaps and commands are whole ticks, and each tick has one step. A step
 // comes early in its tick, and the clients read later in it, when no turn can start or end.
 const tick = 4000

@@ -12,6 +12,9 @@ pub type Ability = transmit | listen
 // The bytes of a command or a frame.
 pub type Payload = List<u8> where 1 <= it.size <= max_payload_size
 
+// The operator's own number for a queued command.
+pub type CommandId = u64
+
 // What the satellite sent. Two frames are the same only if their bytes match as well.
 pub data Frame { number: u64, payload: Payload }
 
@@ -34,6 +37,8 @@ pub type Request =
   | frame(Frame)
   | bar(name: Text)
   | unbar(name: Text)
+  | queue(id: CommandId, payload: Payload)
+  | commands
 
 // Why a line was refused. The client is sent the case's name.
 pub type Refusal =
@@ -51,6 +56,8 @@ pub type Refusal =
   | queue_full
   | backlog_full
   | unknown_station
+  | id_in_use
+  | too_many_commands
 
 pub fn parse_greeting(line: [u8]) -> Greeting? {
   match (try line.utf8()).words().list() {
@@ -74,6 +81,8 @@ pub fn parse_request(line: [u8], now: Time) -> Request? {
     ["send", hex] => :send(try parse_payload(hex))
     ["bar", name] => :bar(name)
     ["unbar", name] => :unbar(name)
+    ["queue", id, hex] => :queue(try id.to_u64(), try parse_payload(hex))
+    ["commands"] => :commands
     else => none
   }
 }

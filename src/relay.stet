@@ -3,6 +3,7 @@
 import codec
 import shared_state { SharedState, Table, Tx, Visitor }
 import tasks
+import ./command_queue { CommandQueue }
 import ./downlink { Downlink, Report }
 import ./orders { Orders }
 import ./plan { Time, Turn, Window }
@@ -36,6 +37,7 @@ pub type Relay {
   credits: Table<Text, Int> = Table(),  // the frames heard by each station that has ever signed in
   pub readonly uplink: Uplink,
   orders: Orders = Orders(),
+  queue: CommandQueue = CommandQueue(),
   downlink: Downlink = Downlink(max_reports),
   is_plan_unsent: Bool = false,  // An operator that's behind gets only the latest of several plans.
 }
@@ -294,9 +296,9 @@ pub fn Relay.handle(edit self, edit tx: Tx, now: Time, id: SessionId, request: R
       :send(_) => @orders.slots.last() is some(slot)
         and @stations.get(slot.station) is some(station)
         and @sessions.unsent(id).ends_with("ok {station.name} {slot.start} {slot.end}\n")
-      :window(_, _) | :clear | :frame(_) | :bar(_) | :unbar(_) =>
+      :window(_, _) | :clear | :frame(_) | :bar(_) | :unbar(_) | :queue(..) =>
         @sessions.unsent(id).ends_with("ok\n")
-      :ping | :plan | :stations => true
+      :ping | :plan | :stations | :commands => true
     }
   }
 
@@ -396,6 +398,11 @@ pub fn Relay.handle(edit self, edit tx: Tx, now: Time, id: SessionId, request: R
       @set_standing(edit tx, name, :allowed)
       "ok"
     }
+    :queue(command_id, payload) => {
+      @queue.add(command_id, payload)
+      "ok"
+    }
+    :commands => (@queue.commands.value.map(command => command.line()) + ["ok"]).join("\n")
   }
 
   @sessions.reply(id, reply)
@@ -416,6 +423,7 @@ table may_request(client: Client, request: Request) -> Bool {
   _           | :ping or :plan or :stations          => true
   :station(_) | :window(_, _) or :clear or :frame(_) => true
   :operator   | :send(_) or :bar(_) or :unbar(_)     => true
+  :operator   | :queue(..) or :commands              => true
   _           | _                                    => false
 }
 

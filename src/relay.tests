@@ -126,3 +126,13 @@ test "a barred session stays dead after an unbar, and its end doesn't disturb th
   expect relay.ask(0, again, "stations") == "welcome ann\nstation ann 0 transmit\nok\n"
   expect relay.drain(operator) == "joined ann\n"
 }
+
+test "the queue remembers 1,000 commands" {
+  var relay = with_backlog_of(1), tx = Tx.for_test()
+  operator = relay.sign_in_operator(edit tx, 0, none)
+  _ = relay.drain(operator)
+  for id in 1..=1000 { expect relay.ask(0, operator, "queue {id} ab") == "ok\n" }
+  expect relay.ask(0, operator, "queue 1001 ab") == "error too_many_commands\n"
+  expect relay.ask(0, operator, "queue 3 ab") == "ok\n"
+  expect relay.ask(0, operator, "queue 3 cd") == "error id_in_use\n"
+}
