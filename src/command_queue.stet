@@ -1,21 +1,30 @@
 // Remembers the commands that the operator has queued, and what has become of each.
+import ./plan { Time }
 import ./protocol { CommandId, Payload, Refusal }
 
 const max_commands = 1000
 
-pub type State = waiting
+// A slot, and the name of its station, which outlasts that station's session.
+pub data Booking { station: Text, start: Time, end: Time }
+
+pub type State = waiting | booked(Booking)
 
 pub data Command { id: CommandId, payload: Frozen<Payload>, state: State = :waiting }
 
-// The list is frozen because each change to the relay copies this record.
+// The list is frozen because each change to the relay copies this record. Every request also asks
+// what's due, so the answer is kept beside the list, and only `of` works it out.
 pub type CommandQueue {
   pub readonly commands: Frozen<List<Command>>,  // in the order queued
+  first_waiting: Size?,
 }
 
 pub fn CommandQueue.new() -> CommandQueue { CommandQueue.of([]) }
 
 fn CommandQueue.of(take commands: List<Command>) -> CommandQueue {
-  CommandQueue { commands: Frozen.of(commands) }
+  CommandQueue {
+    first_waiting: commands.find_where(command => command.state is :waiting),
+    commands: Frozen.of(commands),
+  }
 }
 
 pub fn CommandQueue.find(self, id: CommandId) -> read Command? {
@@ -35,4 +44,27 @@ pub fn CommandQueue.add(edit self, id: CommandId, payload: Payload) fails Refusa
   self = CommandQueue.of(commands)
 }
 
-pub fn Command.line(self) -> Text { "command {@id} {@state.name}" }
+// The only command that may be booked, since none overtakes another.
+pub fn CommandQueue.next(self) -> read Command? { @commands.value[try @first_waiting] }
+
+// Returns the command as it now is.
+pub fn CommandQueue.book_next(edit self, booking: Booking) -> Command {
+  at = @first_waiting else panic("a command is waiting")
+  var commands = @commands.value
+  commands[at].state = :booked(booking)
+  self = CommandQueue.of(commands)
+  @commands.value[at]
+}
+
+pub fn Command.line(self) -> Text {
+  line = "command {@id} {@state.word()}"
+  match @state {
+    :booked(slot) => "{line} {slot.station} {slot.start} {slot.end}"
+    :waiting => line
+  }
+}
+
+pub table State.word(self) -> Str {
+  :waiting   => "waiting"
+  :booked(_) => "booked"
+}

@@ -835,6 +835,50 @@ test "a request about the queue is refused if it's malformed, or from the wrong 
   })
 }
 
+test "the timer books a command that's due before it was going to wake" {
+  with_relay(() => {
+    join("ann")
+    _ = send("ann", "window @0 @100\n")
+    _ = dial_operator()
+    wait_until(5.1s)
+    expect send("operator", "queue 1 {command}\nqueue 2 c0ffee\n")
+      == "ok\ncommand 1 booked ann @5.35 @6.65\nok\n"
+    wait_until(5.38s)
+    expect collect("operator") == ""
+    wait_until(5.42s)
+    expect with_short_times(collect("operator")) == "command 2 booked ann @6.65 @6.97\n"
+  })
+}
+
+test "the queue waits for a holder that isn't reading, and goes on as soon as it does" {
+  with_relay(flags: ["--bit-rate", "10000000", "--overhead", "0s"], () => {
+    join("ann")
+    _ = send("ann", "window @0 @1000\n")
+    _ = dial_operator()
+    told = send("operator", List.filled_by(600, id => "queue {id} {large}\n").join(""))
+    booked = told.count(" booked ")
+    expect told.count("ok\n") == 600 and 100 < booked < 300
+    wait_until(5.3s)
+    expect receive("operator") == ""
+    expect receive("ann").count("transmit ") == 600
+    expect receive("operator").count(" booked ") == 600 - booked
+  })
+}
+
+test "when the holder hangs up and there's no gap, the queue goes on at once" {
+  with_relay(flags: ["--station-timeout", "1h", "--gap", "0s"], () => {
+    for name in ["ann", "bob"] { join(name) }
+    _ = send("ann", "window @0 @7\n")
+    _ = send("bob", "window @0 @100\n")
+    _ = dial_operator()
+    wait_until(5.1s)
+    expect send("operator", "queue 1 {large}\n") == "ok\n"
+    wait_until(5.5s)
+    close("ann")
+    expect receive("bob") == "grant @5.5 @100\ntransmit @5.75 @9.46 {large}\n"
+  })
+}
+
 // In a drawn run, windows, gaps and commands are whole ticks, and each tick has one step. A step
 // comes early in its tick, and the clients read later in it, when no turn can start or end.
 const tick = 4000

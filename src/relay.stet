@@ -3,7 +3,7 @@
 import codec
 import shared_state { SharedState, Table, Tx, Visitor }
 import tasks
-import ./command_queue { CommandQueue }
+import ./command_queue { Booking, CommandQueue }
 import ./downlink { Downlink, Report }
 import ./orders { Orders }
 import ./plan { Time, Turn, Window }
@@ -19,7 +19,12 @@ const max_reports = 100_000
 const max_reports_per_write = 64
 const max_turns_shown = 500
 
-pub const replanned = tasks.Notify.new()
+// A queued command is booked no more than this long before it has to be, to leave room for a
+// `send`.
+const max_early = 1000
+
+// This is woken whenever `next_change` may have a new answer.
+pub const rescheduled = tasks.Notify.new()
 
 pub shared port Shared = SharedState<Relay>
 
@@ -35,7 +40,7 @@ pub type Relay {
   sessions: Sessions = Sessions(),
   stations: Table<SessionId, Station> = Table(),
   credits: Table<Text, Int> = Table(),  // the frames heard by each station that has ever signed in
-  pub readonly uplink: Uplink,
+  uplink: Uplink,
   orders: Orders = Orders(),
   queue: CommandQueue = CommandQueue(),
   downlink: Downlink = Downlink(max_reports),
@@ -162,6 +167,37 @@ pub fn Relay.advance(edit self, edit tx: Tx, now: Time) {
   }
 }
 
+// When the relay next has something to do without being asked.
+pub fn Relay.next_change(self) -> Time? { earlier(@uplink.next_change(), @booking_time()) }
+
+fn earlier(one: Time?, other: Time?) -> Time? {
+  if one is some(a) and other is some(b) { min(a, b) } else { one else other }
+}
+
+// Does all that's due by `now`.
+pub fn Relay.catch_up(edit self, edit tx: Tx, now: Time) {
+  @advance(edit tx, now)
+  while @booking_time() is some(time) and time <= now { @book_next(edit tx, now) }
+}
+
+// From when the first waiting command may be booked, or none if time alone won't help it.
+fn Relay.booking_time(self) -> Time? {
+  command = try @queue.next()
+  holder = try @uplink.right.holder
+  start = @uplink.right.next_start(@radio.lead)
+  end = start + @radio.airtime(command.payload.value.size)
+  if @sessions.is_behind(holder.station) or end > holder.end { return none }
+  max(start - @radio.lead - max_early, end - @uplink.right.horizon)
+}
+
+fn Relay.book_next(edit self, edit tx: Tx, now: Time) {
+  payload = copy (@queue.next() else panic("a command is waiting")).payload
+  slot = @send_command(edit tx, now, payload.value) catch _ { panic("it's due to be booked") }
+  booking = Booking { station: @stations.at(slot.station).name, start: slot.start, end: slot.end }
+  booked = @queue.book_next(booking)
+  @sessions.tell_operator(edit tx, booked.line())
+}
+
 pub fn Relay.sign_in_operator(edit self, edit tx: Tx, now: Time, position: Position?) -> SessionId
     fails Refusal {
   claim if old @uplink.right.holder is some(turn) and now < turn.end { @keeps_turn(turn) }
@@ -267,6 +303,17 @@ spec fn Relay.lost_only(self, before: Relay, leaving: SessionId?) -> Bool {
       session = before.sessions.find(client)
       @sessions.find(client) == if session == leaving { none } else { session }
     }
+}
+
+// The queue runs before a request, in case the timer is late, and again after it, since the request
+// may have let a command go.
+pub fn Relay.answer(edit self, edit tx: Tx, now: Time, id: SessionId, request: Request)
+    fails Refusal {
+  due = @next_change()
+  @catch_up(edit tx, now)
+  @handle(edit tx, now, id, request)
+  @catch_up(edit tx, now)
+  if @next_change() != due { tx.wake_all(rescheduled) }
 }
 
 // Carries out a request, and adds the reply to the session's outbox.
@@ -515,7 +562,7 @@ fn Relay.set_windows(edit self, edit tx: Tx, id: SessionId, windows: [Window]) {
 fn Relay.announce_plan(edit self, edit tx: Tx) {
   @is_plan_unsent = true
   @wake_operator(edit tx)
-  tx.wake_all(replanned)
+  tx.wake_all(rescheduled)
 }
 
 fn Relay.announce_link(edit self, edit tx: Tx, previous: Turn?) {
@@ -565,12 +612,13 @@ pub fn Relay.has_output(self, id: SessionId) -> Bool {
 }
 
 // Reports wait in the downlink and not in an outbox, so that they outlast the operator's session.
-pub fn Relay.take_output(edit self, id: SessionId) -> Outbox {
+pub fn Relay.take_output(edit self, edit tx: Tx, id: SessionId) -> Outbox {
   claim result.text.starts_with((old @sessions).unsent(id))
 
   // Reports are only handed to the operator's session, and not once it has been told `bye`.
   claim if result.is_last or @sessions.find(:operator) != id { identical(@downlink, old @downlink) }
 
+  if @sessions.is_behind(id) { tx.wake_all(rescheduled) }  // The queue may be waiting for this.
   var output = @sessions.take_output(id)
   if output.is_last or @sessions.find(:operator) != id { return output }
   if replace(edit @is_plan_unsent, false) { output.text.add("{@plan_lines()}\n") }

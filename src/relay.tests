@@ -16,8 +16,8 @@ fn frame(number: Int, size: Size = 1) -> Request {
 }
 
 fn Relay.drain(edit self, id: SessionId) -> Text {
-  var text = ""
-  while @has_output(id) { text.add(@take_output(id).text) }
+  var text = "", tx = Tx.for_test()
+  while @has_output(id) { text.add(@take_output(edit tx, id).text) }
   text
 }
 
@@ -53,7 +53,7 @@ test "reports outlast an operator who is dismissed for falling behind" {
   operator = relay.sign_in_operator(edit tx, 0, none)
   relay.handle(edit tx, 0, ann, frame(7))
   for _ in 0..300 { relay.sessions.tell_operator(edit tx, "x".repeat(1023)) }
-  expect relay.take_output(operator).text.ends_with("bye too_slow\n")
+  expect relay.take_output(edit tx, operator).text.ends_with("bye too_slow\n")
 
   relay.sign_out(edit tx, 0, operator)
   again = relay.sign_in_operator(edit tx, 0, none)
@@ -81,7 +81,7 @@ fn with_turn_until(end: Time) -> (Relay, SessionId, SessionId) {
 fn Relay.ask(edit self, now: Time, id: SessionId, line: Str) -> Text {
   var tx = Tx.for_test()
   request = protocol.parse_request(line, now) else panic("not a request")
-  @handle(edit tx, now, id, request) catch refusal { @refuse(id, refusal) }
+  @answer(edit tx, now, id, request) catch refusal { @refuse(id, refusal) }
   @drain(id)
 }
 
@@ -135,4 +135,110 @@ test "the queue remembers 1,000 commands" {
   expect relay.ask(0, operator, "queue 1001 ab") == "error too_many_commands\n"
   expect relay.ask(0, operator, "queue 3 ab") == "ok\n"
   expect relay.ask(0, operator, "queue 3 cd") == "error id_in_use\n"
+}
+
+// The cases of the command queue. The options are the defaults, and the pass begins at the time 0.
+type Pass { relay: Relay, ann: SessionId, bob: SessionId, operator: SessionId, now: Time }
+
+// Bob's window is a long one from 1000. Nothing is queued yet.
+fn before_pass(ann_end: Time = 9000, horizon: Size = 10_000) -> Pass {
+  var tx = Tx.for_test()
+  var relay = Relay {
+    run: 0,
+    radio: Radio { bit_rate: 1200, overhead: 300, lead: 250 },
+    standings: all_allowed(["ann", "bob"]),
+    uplink: Uplink(-20_000, 2000, horizon),
+  }
+
+  now = -1000
+  ann = relay.sign_in_station(edit tx, now, "ann", true)
+  bob = relay.sign_in_station(edit tx, now, "bob", true)
+  _ = relay.ask(now, ann, "window 0 {ann_end}")
+  _ = relay.ask(now, bob, "window 1000 300000")
+  operator = relay.sign_in_operator(edit tx, now, none)
+  _ = relay.drain(operator)
+  Pass { relay, ann, bob, operator, now }
+}
+
+// Three large commands and a small one are waiting. A large one is made of its id.
+fn with_upload(ann_end: Time = 9000, horizon: Size = 10_000) -> Pass {
+  var pass = before_pass(ann_end, horizon)
+  for id in 1..=3 { expect pass.ask("queue {id} {bytes_of(id)}") == "ok\n" }
+  expect pass.ask("queue 4 c0ffee") == "ok\n"
+  pass
+}
+
+fn bytes_of(id: Int) -> Text { id.hex(2).repeat(512) }
+
+fn Pass.ask(edit self, line: Str) -> Text { @relay.ask(@now, @operator, line) }
+
+// Acts as the timer does. Returns each notice about a command, after the time at which it was sent.
+fn Pass.run_until(edit self, end: Time) -> List<Text> {
+  var notices = List<Text>(), tx = Tx.for_test()
+  while @relay.next_change() is some(due) and due <= end {
+    @now = max(@now, due)
+    @relay.catch_up(edit tx, @now)
+    told = @relay.drain(@operator)
+    for line in told.lines() {
+      if line.starts_with("command ") { notices.push("{@now}: {line}") }
+    }
+  }
+
+  @now = end
+  notices
+}
+
+test "queued commands are booked in order, each just in time, across a handover" {
+  var pass = with_upload()
+  expect pass.ask("commands")
+    == "command 1 waiting\ncommand 2 waiting\ncommand 3 waiting\ncommand 4 waiting\nok\n"
+  expect pass.run_until(2713) == ["0: command 1 booked ann 250 3964"]
+  expect pass.ask("ping") == "ok 2713\n"
+  expect pass.run_until(30_000) == [
+    "2714: command 2 booked ann 3964 7678",
+    "11000: command 3 booked bob 11250 14964",
+    "13714: command 4 booked bob 14964 15284",
+  ]
+  expect pass.relay.drain(pass.ann)
+    == "grant 0 9000\ntransmit 250 3964 {bytes_of(1)}\ntransmit 3964 7678 {bytes_of(2)}\nrelease\n"
+  expect pass.relay.drain(pass.bob)
+    == "grant 11000 300000\ntransmit 11250 14964 {bytes_of(3)}\ntransmit 14964 15284 c0ffee\n"
+}
+
+test "a send goes ahead of the commands that are still waiting" {
+  var pass = with_upload(ann_end: 300_000)
+  _ = pass.run_until(3000)
+  expect pass.ask(send_large) == "ok ann 7678 11392\n"
+  expect pass.run_until(11_000) == ["10142: command 3 booked ann 11392 15106"]
+}
+
+test "a send doesn't go ahead of a command that was due, even if the timer is late" {
+  var pass = with_upload()
+  _ = pass.run_until(0)
+  pass.now = 2714
+  expect pass.ask("send c0ffee") == "command 2 booked ann 3964 7678\nok ann 7678 7998\n"
+}
+
+test "a queued command waits until its slot would end within the horizon" {
+  var pass = with_upload(horizon: 3964)
+  expect pass.run_until(4000)
+    == ["0: command 1 booked ann 250 3964", "3714: command 2 booked ann 3964 7678"]
+}
+
+test "a command is booked as soon as the holder's window has grown enough for it" {
+  var pass = with_upload()
+  _ = pass.run_until(7000)
+  _ = pass.relay.ask(7000, pass.ann, "window 0 11391")
+  expect not pass.relay.drain(pass.operator).contains("command")
+  expect pass.relay.ask(7000, pass.ann, "window 0 11392")
+    == "grant 0 11392\nok\ntransmit 7678 11392 {bytes_of(3)}\n"
+}
+
+test "the queue goes by the clock, even if that has been set back" {
+  var pass = before_pass(ann_end: 300_000)
+  _ = pass.run_until(60_000)
+  _ = pass.ask("ping")
+  pass.now = 55_000
+  expect pass.ask("queue 1 c0ffee") == "ok\n"
+  expect pass.run_until(60_000) == ["59000: command 1 booked ann 60250 60570"]
 }

@@ -144,6 +144,8 @@ pub fn Right.revoke(edit self) {
   @free_at = end + @gap
 }
 
+pub fn Right.next_start(self, lead: Size) -> Time { max(@now + lead, @busy_until) }
+
 // Books the holder's earliest free slot that's at least `lead` from now. It has to end in the turn,
 // and within a horizon of `asked_at`, which is before `@now` if the clock has been set back.
 pub fn Right.book(edit self, asked_at: Time, lead: Size, airtime: Size) -> Slot fails Refusal {
@@ -164,7 +166,7 @@ pub fn Right.book(edit self, asked_at: Time, lead: Size, airtime: Size) -> Slot 
   }
 
   turn = @holder else fail Refusal.no_link
-  start = max(@now + lead, @busy_until)
+  start = @next_start(lead)
   slot = Slot { station: turn.station, start, end: start + airtime }
   if slot.end > turn.end { fail Refusal.no_time }
   if slot.end > asked_at + @horizon { fail Refusal.queue_full }

@@ -94,7 +94,7 @@ fn sign_in(
 fn serve_session(edit connection: listener.Connection, session: SignedIn) {
   id = session.id
   loop {
-    output = shared_state.change(Shared, (state, _) => state.take_output(id))
+    output = shared_state.change(Shared, (state, tx) => state.take_output(edit tx, id))
     connection.send(output.text)
     connection.flush()  // or a command would wait for all the requests that have already arrived
     if output.is_last { return }
@@ -120,7 +120,7 @@ fn answer(id: SessionId, line: [u8]) {
 
   now = timer.now()
   request = protocol.parse_request(line, now) else fail protocol.Refusal.bad_line
-  shared_state.change(Shared, (state, tx) => state.handle(edit tx, now, id, request))
+  shared_state.change(Shared, (state, tx) => state.answer(edit tx, now, id, request))
 }
 
 // The listener calls this whenever a connection ends, unless handle_connection returned normally.

@@ -1,4 +1,4 @@
-// Starts and ends turns on time.
+// Starts and ends turns on time, and keeps the command queue moving.
 import shared_state
 import tasks
 import ./plan { Time }
@@ -12,8 +12,8 @@ pub fn now() -> Time { Clock.now().ms() }
 pub fn run() {
   while not tasks.is_canceled() {
     due = shared_state.change(Shared, (state, tx) => {
-      state.advance(edit tx, now())
-      state.uplink.next_change()
+      state.catch_up(edit tx, now())
+      state.next_change()
     })
 
     sleep = if due is some(time) {
@@ -22,9 +22,9 @@ pub fn run() {
       max_sleep
     }
 
-    _ = relay.replanned.wait_until(
+    _ = relay.rescheduled.wait_until(
       sleep,
-      () => shared_state.read(Shared, state => state.uplink.next_change() != due),
+      () => shared_state.read(Shared, state => state.next_change() != due),
     )
   }
 }
