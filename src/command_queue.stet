@@ -1,13 +1,17 @@
 // Remembers the commands that the operator has queued, and what has become of each.
 import ./plan { Time }
-import ./protocol { CommandId, Payload, Refusal }
+import ./protocol { CommandId, Outcome, Payload, Refusal }
 
 const max_commands = 1000
+const patience = 5000  // how long after a slot's end its station's word still counts
 
 // A slot, and the name of its station, which outlasts that station's session.
 pub data Booking { station: Text, start: Time, end: Time }
 
-pub type State = waiting | booked(Booking)
+pub type State = waiting | booked(Booking) | sent(Booking) | unknown(Booking)
+
+// All that can happen to a command, apart from being booked.
+pub type Event = time(now: Time) | confirm(Outcome, station: Text, start: Time)
 
 pub data Command { id: CommandId, payload: Frozen<Payload>, state: State = :waiting }
 
@@ -16,6 +20,7 @@ pub data Command { id: CommandId, payload: Frozen<Payload>, state: State = :wait
 pub type CommandQueue {
   pub readonly commands: Frozen<List<Command>>,  // in the order queued
   first_waiting: Size?,
+  pub readonly next_deadline: Time?,
 }
 
 pub fn CommandQueue.new() -> CommandQueue { CommandQueue.of([]) }
@@ -23,6 +28,7 @@ pub fn CommandQueue.new() -> CommandQueue { CommandQueue.of([]) }
 fn CommandQueue.of(take commands: List<Command>) -> CommandQueue {
   CommandQueue {
     first_waiting: commands.find_where(command => command.state is :waiting),
+    next_deadline: commands.filter_map(command => command.deadline()).min(),
     commands: Frozen.of(commands),
   }
 }
@@ -56,15 +62,51 @@ pub fn CommandQueue.book_next(edit self, booking: Booking) -> Command {
   @commands.value[at]
 }
 
+// Returns the commands whose state has changed, as they now are.
+pub fn CommandQueue.apply(edit self, event: Event) -> List<Command> {
+  var commands = List<Command>(), changed = List<Command>()
+  for command in @commands.value {
+    updated = command.after(event)
+    if updated.state != command.state { changed.push(updated) }
+    commands.push(updated)
+  }
+
+  self = CommandQueue.of(commands)
+  changed
+}
+
+fn Command.after(self, event: Event) -> Command {
+  state: State = match (@state, event) {
+    (:booked(slot), :time(now)) if @is_overdue(now) => :unknown(slot)
+    (:booked(slot), :confirm(outcome, station, start))
+      if slot.station == station and slot.start == start => match outcome {
+        :sent => :sent(slot)
+        :skipped => :waiting
+      }
+    else => @state
+  }
+
+  Command { ..self, state }
+}
+
+// When its state will change, if nothing else happens first.
+fn Command.deadline(self) -> Time? {
+  if @state is :booked(slot) { slot.end + patience } else { none }
+}
+
+fn Command.is_overdue(self, now: Time) -> Bool { @deadline() is some(time) and time <= now }
+
 pub fn Command.line(self) -> Text {
   line = "command {@id} {@state.word()}"
   match @state {
-    :booked(slot) => "{line} {slot.station} {slot.start} {slot.end}"
+    :booked(slot) | :sent(slot) | :unknown(slot) => "{line} {slot.station} {slot.start} {slot.end}"
     :waiting => line
   }
 }
 
 pub table State.word(self) -> Str {
-  :waiting   => "waiting"
-  :booked(_) => "booked"
+  :waiting    => "waiting"
+  :booked(_)  => "booked"
+  :sent(_)    => "sent"
+  :unknown(_) => "unknown"
 }

@@ -827,6 +827,8 @@ test "a request about the queue is refused if it's malformed, or from the wrong 
       expect send("operator", "{line}\n") == "error bad_line\n"
     }
 
+    expect send("ann", "sent\nskipped\nsent x\n") == "error bad_line\n".repeat(3)
+    expect send("operator", "sent 5\nskipped 5\n") == "error not_allowed\n".repeat(2)
     for line in ["queue 1 ab", "commands"] {
       expect send("ann", "{line}\n") == "error not_allowed\n"
     }
@@ -858,7 +860,7 @@ test "the queue waits for a holder that isn't reading, and goes on as soon as it
     told = send("operator", List.filled_by(600, id => "queue {id} {large}\n").join(""))
     booked = told.count(" booked ")
     expect told.count("ok\n") == 600 and 100 < booked < 300
-    wait_until(5.3s)
+    wait_until(3.3s)
     expect receive("operator") == ""
     expect receive("ann").count("transmit ") == 600
     expect receive("operator").count(" booked ") == 600 - booked
@@ -876,6 +878,38 @@ test "when the holder hangs up and there's no gap, the queue goes on at once" {
     wait_until(5.5s)
     close("ann")
     expect receive("bob") == "grant @5.5 @100\ntransmit @5.75 @9.46 {large}\n"
+  })
+}
+
+test "an upload crosses a handover while the operator is away" {
+  with_relay(() => {
+    for name in ["ann", "bob"] { join(name) }
+    _ = send("ann", "window @10 @19\n")
+    _ = send("bob", "window @11 @300\n")
+    _ = dial_operator()
+    expect send("operator", "queue 1 {large}\nqueue 2 {large}\nqueue 3 {large}\nqueue 4 c0ffee\n")
+      == "ok\n".repeat(4)
+    close("operator")
+
+    // Each station says `sent` as each of its slots ends.
+    var slots = List<Text>()
+    for (name, ends) in [("ann", 13.964s), ("ann", 17.678s), ("bob", 24.964s), ("bob", 25.284s)] {
+      wait_until(ends)
+      for line in collect(name).lines() {
+        if line.words().list() is ["transmit", start, _, _] { slots.push(start) }
+      }
+
+      expect post(name, "sent {slots.remove(0)}") == "ok\n"
+    }
+
+    wait_until(26s)
+    expect dial_operator("", "again").1 == "link bob @21 @300\nplan 1\nturn bob @21 @300\n"
+    expect send("again", "commands\n")
+      == "command 1 sent ann @10.25 @13.96\ncommand 2 sent ann @13.96 @17.68\n"
+        + "command 3 sent bob @21.25 @24.96\ncommand 4 sent bob @24.96 @25.28\nok\n"
+    expect send("again", "queue 4 C0FFEE\nqueue 4 beef\n") == "ok\nerror id_in_use\n"
+    wait_until(60s)
+    expect receive("bob") == "" and receive("again") == ""
   })
 }
 

@@ -15,6 +15,9 @@ pub type Payload = List<u8> where 1 <= it.size <= max_payload_size
 // The operator's own number for a queued command.
 pub type CommandId = u64
 
+// What a station says that it did with a slot.
+pub type Outcome = sent | skipped
+
 // What the satellite sent. Two frames are the same only if their bytes match as well.
 pub data Frame { number: u64, payload: Payload }
 
@@ -39,6 +42,7 @@ pub type Request =
   | unbar(name: Text)
   | queue(id: CommandId, payload: Payload)
   | commands
+  | confirm(Outcome, start: Time)
 
 // Why a line was refused. The client is sent the case's name.
 pub type Refusal =
@@ -83,6 +87,8 @@ pub fn parse_request(line: [u8], now: Time) -> Request? {
     ["unbar", name] => :unbar(name)
     ["queue", id, hex] => :queue(try id.to_u64(), try parse_payload(hex))
     ["commands"] => :commands
+    ["sent", start] => :confirm(:sent, try parse_time(start, now))
+    ["skipped", start] => :confirm(:skipped, try parse_time(start, now))
     else => none
   }
 }

@@ -3,7 +3,7 @@
 import codec
 import shared_state { SharedState, Table, Tx, Visitor }
 import tasks
-import ./command_queue { Booking, CommandQueue }
+import ./command_queue { Booking, CommandQueue, Event }
 import ./downlink { Downlink, Report }
 import ./orders { Orders }
 import ./plan { Time, Turn, Window }
@@ -168,7 +168,9 @@ pub fn Relay.advance(edit self, edit tx: Tx, now: Time) {
 }
 
 // When the relay next has something to do without being asked.
-pub fn Relay.next_change(self) -> Time? { earlier(@uplink.next_change(), @booking_time()) }
+pub fn Relay.next_change(self) -> Time? {
+  earlier(@uplink.next_change(), earlier(@queue.next_deadline, @booking_time()))
+}
 
 fn earlier(one: Time?, other: Time?) -> Time? {
   if one is some(a) and other is some(b) { min(a, b) } else { one else other }
@@ -177,7 +179,13 @@ fn earlier(one: Time?, other: Time?) -> Time? {
 // Does all that's due by `now`.
 pub fn Relay.catch_up(edit self, edit tx: Tx, now: Time) {
   @advance(edit tx, now)
+  if @queue.next_deadline is some(time) and time <= now { @update_queue(edit tx, :time(now)) }
   while @booking_time() is some(time) and time <= now { @book_next(edit tx, now) }
+}
+
+fn Relay.update_queue(edit self, edit tx: Tx, event: Event) {
+  changed = @queue.apply(event)
+  for command in changed { @sessions.tell_operator(edit tx, command.line()) }
 }
 
 // From when the first waiting command may be booked, or none if time alone won't help it.
@@ -343,7 +351,7 @@ pub fn Relay.handle(edit self, edit tx: Tx, now: Time, id: SessionId, request: R
       :send(_) => @orders.slots.last() is some(slot)
         and @stations.get(slot.station) is some(station)
         and @sessions.unsent(id).ends_with("ok {station.name} {slot.start} {slot.end}\n")
-      :window(_, _) | :clear | :frame(_) | :bar(_) | :unbar(_) | :queue(..) =>
+      :window(_, _) | :clear | :frame(_) | :bar(_) | :unbar(_) | :queue(..) | :confirm(..) =>
         @sessions.unsent(id).ends_with("ok\n")
       :ping | :plan | :stations | :commands => true
     }
@@ -449,6 +457,10 @@ pub fn Relay.handle(edit self, edit tx: Tx, now: Time, id: SessionId, request: R
       @queue.add(command_id, payload)
       "ok"
     }
+    :confirm(outcome, start) => {
+      @update_queue(edit tx, :confirm(outcome, @stations.at(id).name, start))
+      "ok"
+    }
     :commands => (@queue.commands.value.map(command => command.line()) + ["ok"]).join("\n")
   }
 
@@ -469,6 +481,7 @@ spec fn Relay.can_send(self, slot: right.Slot, command: Payload, now: Int) -> Bo
 table may_request(client: Client, request: Request) -> Bool {
   _           | :ping or :plan or :stations          => true
   :station(_) | :window(_, _) or :clear or :frame(_) => true
+  :station(_) | :confirm(..)                         => true
   :operator   | :send(_) or :bar(_) or :unbar(_)     => true
   :operator   | :queue(..) or :commands              => true
   _           | _                                    => false

@@ -172,6 +172,12 @@ fn bytes_of(id: Int) -> Text { id.hex(2).repeat(512) }
 
 fn Pass.ask(edit self, line: Str) -> Text { @relay.ask(@now, @operator, line) }
 
+// A station makes a request that gets `ok`. Returns what the operator is told.
+fn Pass.say(edit self, station: SessionId, line: Str) -> Text {
+  expect @relay.ask(@now, station, line).lines().has("ok")
+  @relay.drain(@operator)
+}
+
 // Acts as the timer does. Returns each notice about a command, after the time at which it was sent.
 fn Pass.run_until(edit self, end: Time) -> List<Text> {
   var notices = List<Text>(), tx = Tx.for_test()
@@ -196,8 +202,12 @@ test "queued commands are booked in order, each just in time, across a handover"
   expect pass.ask("ping") == "ok 2713\n"
   expect pass.run_until(30_000) == [
     "2714: command 2 booked ann 3964 7678",
+    "8964: command 1 unknown ann 250 3964",
     "11000: command 3 booked bob 11250 14964",
+    "12678: command 2 unknown ann 3964 7678",
     "13714: command 4 booked bob 14964 15284",
+    "19964: command 3 unknown bob 11250 14964",
+    "20284: command 4 unknown bob 14964 15284",
   ]
   expect pass.relay.drain(pass.ann)
     == "grant 0 9000\ntransmit 250 3964 {bytes_of(1)}\ntransmit 3964 7678 {bytes_of(2)}\nrelease\n"
@@ -209,7 +219,9 @@ test "a send goes ahead of the commands that are still waiting" {
   var pass = with_upload(ann_end: 300_000)
   _ = pass.run_until(3000)
   expect pass.ask(send_large) == "ok ann 7678 11392\n"
-  expect pass.run_until(11_000) == ["10142: command 3 booked ann 11392 15106"]
+  expect pass.run_until(11_000)
+    == ["8964: command 1 unknown ann 250 3964", "10142: command 3 booked ann 11392 15106"]
+  expect pass.say(pass.ann, "skipped 7678") == ""
 }
 
 test "a send doesn't go ahead of a command that was due, even if the timer is late" {
@@ -241,4 +253,58 @@ test "the queue goes by the clock, even if that has been set back" {
   pass.now = 55_000
   expect pass.ask("queue 1 c0ffee") == "ok\n"
   expect pass.run_until(60_000) == ["59000: command 1 booked ann 60250 60570"]
+}
+
+test "a station's word counts once, for its own slot, and only for five seconds" {
+  var pass = with_upload()
+  _ = pass.run_until(4000)
+  expect pass.say(pass.ann, "sent 250") == "command 1 sent ann 250 3964\n"
+  expect pass.say(pass.ann, "skipped 250") == "" and pass.say(pass.ann, "sent 5") == ""
+  expect pass.say(pass.bob, "skipped 3964") == ""
+  expect pass.run_until(12_678)
+    == ["11000: command 3 booked bob 11250 14964", "12678: command 2 unknown ann 3964 7678"]
+  expect pass.say(pass.ann, each("skipped 3964", "sent 3964")) == ""
+}
+
+test "a word that's too late doesn't count, even if the timer is late too" {
+  var pass = with_upload()
+  _ = pass.run_until(12_677)
+  (now, state) = each((12_677, "sent"), (12_678, "unknown"))
+  pass.now = now
+  expect pass.say(pass.ann, "sent 3964") == "command 2 {state} ann 3964 7678\n"
+}
+
+test "a command that a dropped station skipped goes to the next, in its old place" {
+  var pass = with_upload(), tx = Tx.for_test()
+  _ = pass.run_until(3000)
+  pass.relay.sign_out(edit tx, 3000, pass.ann)
+  again = pass.relay.sign_in_station(edit tx, 3000, "ann", each(true, false))
+  _ = pass.relay.drain(pass.operator)
+  expect pass.say(again, "skipped 3964") == "command 2 waiting\n"
+  expect pass.run_until(13_000) == [
+    "8964: command 1 unknown ann 250 3964",
+    "9678: command 2 booked bob 9928 13642",
+    "12392: command 3 booked bob 13642 17356",
+  ]
+}
+
+test "a barred station's commands become unknown in their own time, and aren't booked again" {
+  var pass = with_upload()
+  _ = pass.run_until(3000)
+  expect not pass.ask("bar ann").contains("command")
+  expect pass.relay.ask(3000, pass.ann, "skipped 3964").ends_with("release\nbye barred\n")
+  expect pass.run_until(13_000) == [
+    "8964: command 1 unknown ann 250 3964",
+    "9678: command 3 booked bob 9928 13642",
+    "12392: command 4 booked bob 13642 13962",
+    "12678: command 2 unknown ann 3964 7678",
+  ]
+}
+
+test "a skipped slot isn't reused, so its command may go out after a later one" {
+  var pass = with_upload(ann_end: 300_000)
+  _ = pass.run_until(3000)
+  expect pass.say(pass.ann, "skipped 250") == "command 1 waiting\n"
+  expect pass.run_until(7000) == ["6428: command 1 booked ann 7678 11392"]
+  expect pass.say(pass.ann, "skipped 250") == ""
 }
