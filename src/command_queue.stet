@@ -8,12 +8,17 @@ const patience = 5000  // how long after a slot's end its station's word still c
 // A slot, and the name of its station, which outlasts that station's session.
 pub data Booking { station: Text, start: Time, end: Time }
 
-pub type State = waiting | booked(Booking) | sent(Booking) | unknown(Booking)
+pub type State = waiting | booked(Booking) | sent(Booking) | unknown(Booking) | expired
 
 // All that can happen to a command, apart from being booked.
 pub type Event = time(now: Time) | confirm(Outcome, station: Text, start: Time)
 
-pub data Command { id: CommandId, payload: Frozen<Payload>, state: State = :waiting }
+pub data Command {
+  id: CommandId,
+  payload: Frozen<Payload>,
+  until: Time?,  // when its slot has to end by
+  state: State = :waiting,
+}
 
 // The list is frozen because each change to the relay copies this record. Every request also asks
 // what's due, so the answer is kept beside the list, and only `of` works it out.
@@ -38,7 +43,7 @@ pub fn CommandQueue.find(self, id: CommandId) -> read Command? {
 }
 
 // A repeat changes nothing, so that the operator can ask again after a lost reply.
-pub fn CommandQueue.add(edit self, id: CommandId, payload: Payload) fails Refusal {
+pub fn CommandQueue.add(edit self, id: CommandId, payload: Payload, until: Time?) fails Refusal {
   if @find(id) is some(known) {
     if known.payload.value != payload { fail Refusal.id_in_use }
     return
@@ -46,7 +51,7 @@ pub fn CommandQueue.add(edit self, id: CommandId, payload: Payload) fails Refusa
 
   var commands = @commands.value
   if commands.size == max_commands { fail Refusal.too_many_commands }
-  commands.push(Command { id, payload: Frozen.of(payload) })
+  commands.push(Command { id, payload: Frozen.of(payload), until })
   self = CommandQueue.of(commands)
 }
 
@@ -77,6 +82,7 @@ pub fn CommandQueue.apply(edit self, event: Event) -> List<Command> {
 
 fn Command.after(self, event: Event) -> Command {
   state: State = match (@state, event) {
+    (:waiting, :time(now)) if @is_overdue(now) => :expired
     (:booked(slot), :time(now)) if @is_overdue(now) => :unknown(slot)
     (:booked(slot), :confirm(outcome, station, start))
       if slot.station == station and slot.start == start => match outcome {
@@ -91,7 +97,11 @@ fn Command.after(self, event: Event) -> Command {
 
 // When its state will change, if nothing else happens first.
 fn Command.deadline(self) -> Time? {
-  if @state is :booked(slot) { slot.end + patience } else { none }
+  match @state {
+    :waiting => @until
+    :booked(slot) => slot.end + patience
+    else => none
+  }
 }
 
 fn Command.is_overdue(self, now: Time) -> Bool { @deadline() is some(time) and time <= now }
@@ -100,7 +110,7 @@ pub fn Command.line(self) -> Text {
   line = "command {@id} {@state.word()}"
   match @state {
     :booked(slot) | :sent(slot) | :unknown(slot) => "{line} {slot.station} {slot.start} {slot.end}"
-    :waiting => line
+    :waiting | :expired => line
   }
 }
 
@@ -109,4 +119,5 @@ pub table State.word(self) -> Str {
   :booked(_)  => "booked"
   :sent(_)    => "sent"
   :unknown(_) => "unknown"
+  :expired    => "expired"
 }

@@ -823,7 +823,14 @@ test "a request about the queue is refused if it's malformed, or from the wrong 
   with_relay(() => {
     join("ann")
     join_operator()
-    for line in ["queue x ab", "queue 1", "queue -1 ab", "queue 1 {large}ab", "commands 1"] {
+    for line in [
+      "queue x ab",
+      "queue 1",
+      "queue -1 ab",
+      "queue 1 {large}ab",
+      "queue 1 ab soon",
+      "commands 1",
+    ] {
       expect send("operator", "{line}\n") == "error bad_line\n"
     }
 

@@ -40,7 +40,7 @@ pub type Request =
   | frame(Frame)
   | bar(name: Text)
   | unbar(name: Text)
-  | queue(id: CommandId, payload: Payload)
+  | queue(id: CommandId, payload: Payload, until: Time?)
   | commands
   | confirm(Outcome, start: Time)
 
@@ -85,7 +85,9 @@ pub fn parse_request(line: [u8], now: Time) -> Request? {
     ["send", hex] => :send(try parse_payload(hex))
     ["bar", name] => :bar(name)
     ["unbar", name] => :unbar(name)
-    ["queue", id, hex] => :queue(try id.to_u64(), try parse_payload(hex))
+    ["queue", id, hex] => :queue(try id.to_u64(), try parse_payload(hex), none)
+    ["queue", id, hex, until] =>
+      :queue(try id.to_u64(), try parse_payload(hex), try parse_time(until, now))
     ["commands"] => :commands
     ["sent", start] => :confirm(:sent, try parse_time(start, now))
     ["skipped", start] => :confirm(:skipped, try parse_time(start, now))

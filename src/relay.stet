@@ -195,6 +195,7 @@ fn Relay.booking_time(self) -> Time? {
   start = @uplink.right.next_start(@radio.lead)
   end = start + @radio.airtime(command.payload.value.size)
   if @sessions.is_behind(holder.station) or end > holder.end { return none }
+  if command.until is some(until) and end > until { return none }
   max(start - @radio.lead - max_early, end - @uplink.right.horizon)
 }
 
@@ -453,8 +454,8 @@ pub fn Relay.handle(edit self, edit tx: Tx, now: Time, id: SessionId, request: R
       @set_standing(edit tx, name, :allowed)
       "ok"
     }
-    :queue(command_id, payload) => {
-      @queue.add(command_id, payload)
+    :queue(command_id, payload, until) => {
+      @queue.add(command_id, payload, until)
       "ok"
     }
     :confirm(outcome, start) => {

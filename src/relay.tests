@@ -308,3 +308,33 @@ test "a skipped slot isn't reused, so its command may go out after a later one" 
   expect pass.run_until(7000) == ["6428: command 1 booked ann 7678 11392"]
   expect pass.say(pass.ann, "skipped 250") == ""
 }
+
+test "a slot may end on its command's UNTIL" {
+  var pass = before_pass()
+  expect pass.ask("queue 1 c0ffee 570") == "ok\n" and pass.ask("queue 2 c0ffee") == "ok\n"
+  expect pass.run_until(1000)
+    == ["0: command 1 booked ann 250 570", "0: command 2 booked ann 570 890"]
+}
+
+test "a command that can't end by its UNTIL holds up the next until it expires" {
+  var pass = before_pass()
+  expect pass.ask("queue 1 c0ffee 569") == "ok\n" and pass.ask("queue 2 c0ffee") == "ok\n"
+  expect pass.ask("queue 1 c0ffee 9000") == "ok\n" and pass.ask("queue 2 c0ffee +0") == "ok\n"
+  expect pass.run_until(1000) == ["569: command 1 expired", "569: command 2 booked ann 819 1139"]
+}
+
+test "a command expires on time, with or without a link, wherever it is in the queue" {
+  var pass = with_upload()
+  _ = pass.run_until(each(-500, 3000, 10_000))
+  expect pass.ask("queue 5 c0ffee +0") == "ok\ncommand 5 expired\n"
+  expect pass.ask("queue 6 c0ffee +100") == "ok\n"
+  until = pass.now + 100
+  expect pass.run_until(until) == ["{until}: command 6 expired"]
+}
+
+test "a command that's skipped after its UNTIL expires" {
+  var pass = before_pass()
+  _ = pass.ask("queue 1 c0ffee 570")
+  _ = pass.run_until(570)
+  expect pass.say(pass.ann, "skipped 250") == "command 1 waiting\ncommand 1 expired\n"
+}
