@@ -8,16 +8,21 @@ const patience = 5000  // how long after a slot's end its station's word still c
 // A slot, and the name of its station, which outlasts that station's session.
 pub data Booking { station: Text, start: Time, end: Time }
 
-pub type State = waiting | booked(Booking) | sent(Booking) | unknown(Booking) | expired
+pub type State = waiting | booked(Booking) | sent(Booking) | unknown(Booking) | expired | canceled
 
 // All that can happen to a command, apart from being booked.
-pub type Event = time(now: Time) | confirm(Outcome, station: Text, start: Time)
+pub type Event =
+  | time(now: Time)
+  | confirm(Outcome, station: Text, start: Time)
+  | cancel(CommandId)
+  | cancel_all
 
 pub data Command {
   id: CommandId,
   payload: Frozen<Payload>,
   until: Time?,  // when its slot has to end by
   state: State = :waiting,
+  is_withdrawn: Bool = false,  // It was canceled while it was booked, so it mustn't wait again.
 }
 
 // The list is frozen because each change to the relay copies this record. Every request also asks
@@ -81,18 +86,20 @@ pub fn CommandQueue.apply(edit self, event: Event) -> List<Command> {
 }
 
 fn Command.after(self, event: Event) -> Command {
+  is_canceling = event is :cancel_all or event == :cancel(@id)
   state: State = match (@state, event) {
+    (:waiting, _) if is_canceling => :canceled
     (:waiting, :time(now)) if @is_overdue(now) => :expired
     (:booked(slot), :time(now)) if @is_overdue(now) => :unknown(slot)
     (:booked(slot), :confirm(outcome, station, start))
       if slot.station == station and slot.start == start => match outcome {
         :sent => :sent(slot)
-        :skipped => :waiting
+        :skipped => if @is_withdrawn { :canceled } else { :waiting }
       }
     else => @state
   }
 
-  Command { ..self, state }
+  Command { ..self, state, is_withdrawn: @is_withdrawn or (is_canceling and state is :booked(_)) }
 }
 
 // When its state will change, if nothing else happens first.
@@ -110,7 +117,7 @@ pub fn Command.line(self) -> Text {
   line = "command {@id} {@state.word()}"
   match @state {
     :booked(slot) | :sent(slot) | :unknown(slot) => "{line} {slot.station} {slot.start} {slot.end}"
-    :waiting | :expired => line
+    :waiting | :expired | :canceled => line
   }
 }
 
@@ -120,4 +127,5 @@ pub table State.word(self) -> Str {
   :sent(_)    => "sent"
   :unknown(_) => "unknown"
   :expired    => "expired"
+  :canceled   => "canceled"
 }

@@ -830,13 +830,15 @@ test "a request about the queue is refused if it's malformed, or from the wrong 
       "queue 1 {large}ab",
       "queue 1 ab soon",
       "commands 1",
+      "cancel",
+      "cancel x",
     ] {
       expect send("operator", "{line}\n") == "error bad_line\n"
     }
 
     expect send("ann", "sent\nskipped\nsent x\n") == "error bad_line\n".repeat(3)
     expect send("operator", "sent 5\nskipped 5\n") == "error not_allowed\n".repeat(2)
-    for line in ["queue 1 ab", "commands"] {
+    for line in ["queue 1 ab", "cancel 1", "cancel all", "commands"] {
       expect send("ann", "{line}\n") == "error not_allowed\n"
     }
 
@@ -917,6 +919,36 @@ test "an upload crosses a handover while the operator is away" {
     expect send("again", "queue 4 C0FFEE\nqueue 4 beef\n") == "ok\nerror id_in_use\n"
     wait_until(60s)
     expect receive("bob") == "" and receive("again") == ""
+  })
+}
+
+test "a skip that races a cancel books the command again only if it came first" {
+  with_relay(() => {
+    for name in ["ann", "bob"] { join(name) }
+    _ = send("ann", "window @0 @100\n")
+    _ = dial_operator()
+    wait_until(5s)
+    slot = post("operator", "queue 1 c0ffee").words().get(5)?.to_int() else panic("no slot")
+    _ = receive("ann")
+    sim.set_max_delay(0s)
+    (ann, bob, operator) = simulate(
+      only: [],
+      () => tasks.all(
+        () => send("ann", "skipped {slot}\n"),
+        () => send("bob", "sent {slot}\n"),
+        () => send("operator", "cancel 1\n"),
+      ),
+    )
+
+    expect bob == "ok\n"
+    if operator.starts_with("ok") {
+      expect operator == "ok booked\ncommand 1 canceled\n" and ann == "ok\n"
+    } else {
+      expect operator == "command 1 waiting\ncommand 1 booked ann @5.57 @5.89\nok booked\n"
+      expect ann == "ok\ntransmit @5.57 @5.89 c0ffee\n"
+      expect send("ann", "skipped {slot + 320}\n") == "ok\n"
+      expect receive("operator") == "command 1 canceled\n"
+    }
   })
 }
 

@@ -41,6 +41,8 @@ pub type Request =
   | bar(name: Text)
   | unbar(name: Text)
   | queue(id: CommandId, payload: Payload, until: Time?)
+  | cancel(CommandId)
+  | cancel_all
   | commands
   | confirm(Outcome, start: Time)
 
@@ -62,6 +64,7 @@ pub type Refusal =
   | unknown_station
   | id_in_use
   | too_many_commands
+  | unknown_command
 
 pub fn parse_greeting(line: [u8]) -> Greeting? {
   match (try line.utf8()).words().list() {
@@ -88,6 +91,8 @@ pub fn parse_request(line: [u8], now: Time) -> Request? {
     ["queue", id, hex] => :queue(try id.to_u64(), try parse_payload(hex), none)
     ["queue", id, hex, until] =>
       :queue(try id.to_u64(), try parse_payload(hex), try parse_time(until, now))
+    ["cancel", "all"] => :cancel_all
+    ["cancel", id] => :cancel(try id.to_u64())
     ["commands"] => :commands
     ["sent", start] => :confirm(:sent, try parse_time(start, now))
     ["skipped", start] => :confirm(:skipped, try parse_time(start, now))

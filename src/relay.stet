@@ -352,8 +352,16 @@ pub fn Relay.handle(edit self, edit tx: Tx, now: Time, id: SessionId, request: R
       :send(_) => @orders.slots.last() is some(slot)
         and @stations.get(slot.station) is some(station)
         and @sessions.unsent(id).ends_with("ok {station.name} {slot.start} {slot.end}\n")
-      :window(_, _) | :clear | :frame(_) | :bar(_) | :unbar(_) | :queue(..) | :confirm(..) =>
-        @sessions.unsent(id).ends_with("ok\n")
+      :window(_, _)
+        | :clear
+        | :frame(_)
+        | :bar(_)
+        | :unbar(_)
+        | :queue(..)
+        | :confirm(..)
+        | :cancel_all => @sessions.unsent(id).ends_with("ok\n")
+      :cancel(command_id) => @queue.find(command_id) is some(command)
+        and @sessions.unsent(id).ends_with("ok {command.state.word()}\n")
       :ping | :plan | :stations | :commands => true
     }
   }
@@ -462,6 +470,15 @@ pub fn Relay.handle(edit self, edit tx: Tx, now: Time, id: SessionId, request: R
       @update_queue(edit tx, :confirm(outcome, @stations.at(id).name, start))
       "ok"
     }
+    :cancel(command_id) => {
+      @update_queue(edit tx, :cancel(command_id))
+      command = @queue.find(command_id) else fail Refusal.unknown_command
+      "ok {command.state.word()}"
+    }
+    :cancel_all => {
+      @update_queue(edit tx, :cancel_all)
+      "ok"
+    }
     :commands => (@queue.commands.value.map(command => command.line()) + ["ok"]).join("\n")
   }
 
@@ -485,6 +502,7 @@ table may_request(client: Client, request: Request) -> Bool {
   :station(_) | :confirm(..)                         => true
   :operator   | :send(_) or :bar(_) or :unbar(_)     => true
   :operator   | :queue(..) or :commands              => true
+  :operator   | :cancel(_) or :cancel_all            => true
   _           | _                                    => false
 }
 

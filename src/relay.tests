@@ -338,3 +338,43 @@ test "a command that's skipped after its UNTIL expires" {
   _ = pass.run_until(570)
   expect pass.say(pass.ann, "skipped 250") == "command 1 waiting\ncommand 1 expired\n"
 }
+
+test "a waiting command is canceled at once, and a booked one if it's then skipped" {
+  var pass = with_upload()
+  _ = pass.run_until(3000)
+  expect pass.ask("cancel 3") == "command 3 canceled\nok canceled\n"
+  expect pass.ask("cancel 2") == "ok booked\n"
+  expect pass.ask("cancel 9") == "error unknown_command\n"
+  expect pass.run_until(4000) == []
+  expect pass.say(pass.ann, "skipped 3964") == "command 2 canceled\n"
+  expect pass.run_until(7000) == ["6428: command 4 booked ann 7678 7998"]
+}
+
+test "canceling a booked command doesn't hide that it was sent, or may have been" {
+  var pass = with_upload()
+  _ = pass.run_until(3000)
+  expect pass.ask("cancel all") == "command 3 canceled\ncommand 4 canceled\nok\n"
+  expect pass.say(pass.ann, "sent 250") == "command 1 sent ann 250 3964\n"
+  expect pass.run_until(60_000) == ["12678: command 2 unknown ann 3964 7678"]
+  for (id, word) in [(1, "sent"), (2, "unknown"), (3, "canceled")] {
+    expect pass.ask("cancel {id}") == "ok {word}\n"
+  }
+}
+
+test "a canceled command that's skipped after its UNTIL is canceled, and not expired" {
+  var pass = before_pass()
+  _ = pass.ask("queue 1 c0ffee 570")
+  _ = pass.run_until(1000)
+  _ = pass.ask(each("cancel 1", "cancel all"))
+  expect pass.ask("queue 1 c0ffee") == "ok\n"
+  expect pass.say(pass.ann, "skipped 250") == "command 1 canceled\n"
+}
+
+test "nothing is transmitted of an upload that's canceled before the pass" {
+  var pass = with_upload()
+  notices = List.filled_by(4, i => "command {i + 1} canceled\n")
+  expect pass.ask("cancel all") == "{notices.join("")}ok\n"
+  expect pass.run_until(400_000) == []
+  expect pass.relay.drain(pass.ann) == "grant 0 9000\nrelease\n"
+  expect pass.relay.drain(pass.bob) == "grant 11000 300000\nrelease\n"
+}
