@@ -55,7 +55,12 @@ pub fn CommandQueue.add(edit self, id: CommandId, payload: Payload, until: Time?
   }
 
   var commands = @commands.value
-  if commands.size == max_commands { fail Refusal.too_many_commands }
+  if commands.size == max_commands {
+    finished =
+      commands.find_where(command => command.is_finished()) else fail Refusal.too_many_commands
+    _ = commands.remove(finished)
+  }
+
   commands.push(Command { id, payload: Frozen.of(payload), until })
   self = CommandQueue.of(commands)
 }
@@ -101,6 +106,8 @@ fn Command.after(self, event: Event) -> Command {
 
   Command { ..self, state, is_withdrawn: @is_withdrawn or (is_canceling and state is :booked(_)) }
 }
+
+fn Command.is_finished(self) -> Bool { @state is not :waiting | :booked(_) }
 
 // When its state will change, if nothing else happens first.
 fn Command.deadline(self) -> Time? {

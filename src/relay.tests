@@ -127,7 +127,7 @@ test "a barred session stays dead after an unbar, and its end doesn't disturb th
   expect relay.drain(operator) == "joined ann\n"
 }
 
-test "the queue remembers 1,000 commands" {
+test "the queue remembers 1,000 commands, and forgets the earliest that's finished to make room" {
   var relay = with_backlog_of(1), tx = Tx.for_test()
   operator = relay.sign_in_operator(edit tx, 0, none)
   _ = relay.drain(operator)
@@ -135,6 +135,18 @@ test "the queue remembers 1,000 commands" {
   expect relay.ask(0, operator, "queue 1001 ab") == "error too_many_commands\n"
   expect relay.ask(0, operator, "queue 3 ab") == "ok\n"
   expect relay.ask(0, operator, "queue 3 cd") == "error id_in_use\n"
+
+  for id in [7, 5] { _ = relay.ask(0, operator, "cancel {id}") }
+  expect relay.ask(0, operator, "queue 1001 ab") == "ok\n"
+  listed = relay.ask(0, operator, "commands")
+  expect listed.contains("command 4 waiting\ncommand 6 waiting\ncommand 7 canceled\n")
+  expect listed.count("command ") == 1000 and listed.ends_with("command 1001 waiting\nok\n")
+  expect relay.ask(0, operator, "cancel 5") == "error unknown_command\n"
+
+  // The forgotten ID is new again, and goes to the end.
+  expect relay.ask(0, operator, "queue 5 cd") == "ok\n"
+  expect relay.ask(0, operator, "commands").ends_with("1001 waiting\ncommand 5 waiting\nok\n")
+  expect relay.ask(0, operator, "queue 7 ab") == "error too_many_commands\n"
 }
 
 // The cases of the command queue. The options are the defaults, and the pass begins at the time 0.
@@ -377,4 +389,14 @@ test "nothing is transmitted of an upload that's canceled before the pass" {
   expect pass.run_until(400_000) == []
   expect pass.relay.drain(pass.ann) == "grant 0 9000\nrelease\n"
   expect pass.relay.drain(pass.bob) == "grant 11000 300000\nrelease\n"
+}
+
+test "a booked command isn't forgotten to make room, even if it has been canceled" {
+  var pass = before_pass()
+  for id in 1..=1000 { _ = pass.ask("queue {id} ab") }
+  _ = pass.run_until(0)
+  expect pass.ask("cancel 1") == "ok booked\n"
+  expect pass.ask("queue 1001 ab") == "error too_many_commands\n"
+  _ = pass.say(pass.ann, "sent 250")
+  expect pass.ask("queue 1001 ab") == "ok\n"
 }
