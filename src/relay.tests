@@ -1,5 +1,6 @@
 // These tests call the relay directly, to check times to the millisecond, and to reach limits that
 // a scene would take too long over.
+import ./queue_model { Model }
 
 fn with_backlog_of(capacity: downlink.Capacity) -> Relay {
   Relay {
@@ -399,4 +400,141 @@ test "a booked command isn't forgotten to make room, even if it has been cancele
   expect pass.ask("queue 1001 ab") == "error too_many_commands\n"
   _ = pass.say(pass.ann, "sent 250")
   expect pass.ask("queue 1001 ab") == "ok\n"
+}
+
+// In a drawn run, every time is a whole number of ticks, and a byte takes one.
+const tick = 250
+
+type Who = ann | bob
+type Few = Int where 0 <= it <= 3
+type Ticks = Int where 1 <= it <= 24
+type DrawnId = Int where 0 <= it <= 11
+
+type Move =
+  | queue(DrawnId, size: Few, until: Ticks?)
+  | queue_several(first: DrawnId, size: Few)
+  | send(size: Few)
+  | cancel(DrawnId?)
+  | confirm(back: Few, is_sent: Bool)
+  | skip(back: Few, Who)
+  | declare(Who, after: Few, length: Ticks)
+  | leave(Who, Departure)
+  | wait(Ticks, is_jump: Bool)
+
+type Departure = clear | hang_up | dial_again | barred
+
+type Moves = List<Move> where it.size <= 60
+
+type Trial { relay: Relay, model: Model, ids: Map<Text, SessionId> = Map(), now: Time = 0 }
+
+// Makes a request, and compares its reply and the notices that follow with the model's.
+fn Trial.check(edit self, name: Str, line: Str, reply: Str) {
+  told = @relay.ask(@now, @ids[name], line)
+  [got] = told.lines().filter(it => it.starts_with("ok") or it.starts_with("error"))
+    else panic("not one reply")
+  expect got == reply or (reply == "error" and got.starts_with("error "))
+  @compare(name, told)
+}
+
+// The relay is only woken if it asked to be. `asker` has already read `answer`.
+fn Trial.compare(edit self, asker: Str = "", answer: Str = "") {
+  var tx = Tx.for_test(), told = Map<Text, Text>()
+  if @relay.next_change() is some(due) and due <= @now { @relay.catch_up(edit tx, @now) }
+  expect @relay.next_change() is none or @relay.next_change() is some(due) and due > @now
+
+  for name, id in @ids {
+    told[name] = "{if name == asker { answer } else { "" }}{@relay.drain(id)}"
+  }
+
+  for line in told["operator"].lines() { @model.follow_link(line) }
+  @model.run(@now)
+  for name, text in told {
+    notices = text.lines().filter(it => it.starts_with("command ") or it.starts_with("transmit "))
+    expect notices.join("\n") == @model.take_notices(name).join("\n")
+  }
+}
+
+fn Trial.dial(edit self, name: Str) {
+  var tx = Tx.for_test()
+  @ids[name] = @relay.sign_in_station(edit tx, @now, name, true)
+  @compare()
+}
+
+fn Trial.queue(edit self, id: Int, size: Few, until: Time?) {
+  hex = id.hex(2).repeat(size + 1)
+  reply = @model.queue(id, hex, until)
+  @check("operator", "queue {id} {hex} {until.map(time => "{time}") else ""}", reply)
+}
+
+fn Trial.confirm(edit self, name: Str, start: Time, is_sent: Bool) {
+  reply = @model.confirm(name, start, is_sent)
+  @check(name, "{if is_sent { "sent" } else { "skipped" }} {start}", reply)
+}
+
+fn Trial.make(edit self, move: Move) {
+  match move {
+    :queue(id, size, until) => @queue(id, size, until.map(ticks => @now + (ticks - 1) * tick))
+    :queue_several(first, size) => for id in first..first + 4 { @queue(id, size, none) }
+    :send(size) => {
+      hex = "ff".repeat(size + 1)
+      reply = @model.send(hex)
+      @check("operator", "send {hex}", reply)
+    }
+    :cancel(id) => {
+      reply = if id is some(one) { @model.cancel(one) } else { @model.cancel_all() }
+      @check("operator", "cancel {id.map(one => "{one}") else "all"}", reply)
+    }
+    :confirm(back, is_sent) => if @model.recent_slot(back) is some((name, start)) {
+      @confirm(name, start, is_sent)
+    }
+    :skip(back, who) => if @model.recent_slot(back) is some((_, start)) {
+      @confirm(who.name, start, false)
+    }
+    :declare(who, after, length) =>
+      @check(who.name, "window +{after * tick} +{(after + length) * tick}", "ok")
+    :leave(who, departure) => @leave(who.name, departure)
+    :wait(ticks, is_jump) => for step in 1..=ticks {
+      @now += tick
+      if step == ticks or not is_jump { @compare() }
+    }
+  }
+
+  expect @relay.ask(@now, @ids["operator"], "commands") == @model.list()
+}
+
+fn Trial.leave(edit self, name: Str, departure: Departure) {
+  var tx = Tx.for_test()
+  match departure {
+    :clear => return @check(name, "clear", "ok")
+    :hang_up => @relay.sign_out(edit tx, @now, @ids.swap_remove(name) else panic("not signed in"))
+    :dial_again => {}
+    :barred => for verb in ["bar", "unbar"] { @check("operator", "{verb} {name}", "ok") }
+  }
+
+  @dial(name)
+}
+
+test "the queue agrees with a plain model" (moves: Moves, has_gap: Bool, has_short_horizon: Bool) {
+  var tx = Tx.for_test()
+  horizon = if has_short_horizon { 5 * tick } else { 12 * tick }
+  var trial = Trial {
+    relay: Relay {
+      run: 0,
+      radio: Radio { bit_rate: 8000 / tick, overhead: 0, lead: tick },
+      standings: all_allowed(["ann", "bob"]),
+      uplink: Uplink(-20_000, if has_gap { 2 * tick } else { 0 }, horizon),
+    },
+    model: Model(tick, horizon, tick),
+  }
+
+  trial.ids["operator"] = trial.relay.sign_in_operator(edit tx, 0, none)
+  for who in Who.all { trial.dial(who.name) }
+  trial.make(:declare(:ann, 1, 12))
+  trial.make(:declare(:bob, 3, 24))
+  for move in moves { trial.make(move) }
+
+  // Given a long enough turn, every command is finished.
+  trial.check("bob", "window +0 +600000", "ok")
+  for _ in 0..8 { trial.make(:wait(24, false)) }
+  expect not trial.model.list().contains("waiting") and not trial.model.list().contains("booked")
 }
