@@ -226,6 +226,68 @@ def a_station_is_barred_in_a_burst_of_requests():
         assert boss.received("plan")[-1] == ["0"]
 
 
+def the_largest_upload_crosses_handovers():
+    """The queue is filled before the pass, with the longest IDs and names. Each station skips every
+    tenth slot, and the first hangs up with slots that it hasn't answered for."""
+    names, gap = [letter * 32 for letter in "abc"], 40
+    radio = ["--lead", "20ms", "--overhead", "0s", "--bit-rate", "2048000"]
+    upload = {str(2**64 - 1 - n): f"{n:01024x}" for n in range(1000)}
+    with relay(names, "--gap", f"{gap}ms", "--horizon", "1s", *radio):
+        boss, given = operator(), []
+        assert boss.ask(*[f"queue {id} {hex}" for id, hex in upload.items()]) == [["ok"]] * 1000
+        assert boss.ask("queue 1 ab") == [["error", "too_many_commands"]]
+        start = now() + 1500
+        periods = [(start, start + 700), (start + 300, start + 1500), (start + 900, start + HOUR)]
+        windows = dict(zip(names, periods))
+
+        def serve(name, client):
+            client.send(["window %d %d" % windows[name]])
+            slots = (line.split() for line in client.file if line.startswith("transmit "))
+            for count, words in enumerate(slots, 1):
+                word = "skipped" if count % 10 == 0 else "sent"
+                if name == names[0] and count > 200:
+                    word = "unknown"
+                given.append((int(words[1]), int(words[2]), name, words[3], word))
+                if word != "unknown":
+                    client.send([f"{word} {words[1]}"])
+                elif count == 210:
+                    client.socket.shutdown(socket.SHUT_WR)  # Closing could lose its last words.
+
+        threads = [threading.Thread(target=serve, args=[name, station(name)]) for name in names]
+        for thread in threads:
+            thread.start()
+        finished = {}
+        while len(finished) < 1000:
+            if (words := boss.read())[0] == "command" and words[2] in ("sent", "unknown"):
+                assert words[1] not in finished
+                finished[words[1]] = words[2:]
+        assert boss.ask("cancel all", "commands", *[f"bar {name}" for name in names]) == [["ok"]] * 5
+        for thread in threads:
+            thread.join()
+
+        # No command was given out again unless it was skipped, and each state is the station's word.
+        assert boss.received("command") == [[id, *finished[id]] for id in upload]
+        kept = {
+            hex: [word, name, str(begins), str(ends)]
+            for begins, ends, name, hex, word in given
+            if word != "skipped"
+        }
+        assert len(kept) == sum(word != "skipped" for *_, word in given)
+        assert finished == {id: kept[hex] for id, hex in upload.items()}
+        given.sort()
+        assert len({name for _, _, name, _, _ in given}) >= 2
+        for begins, ends, name, _, _ in given:
+            assert windows[name][0] <= begins and ends == begins + 2 and ends <= windows[name][1]
+        for (_, ends, one, _, _), (begins, _, other, _, _) in zip(given, given[1:]):
+            assert ends + (0 if one == other else gap) <= begins
+
+        # Each new command now makes room for itself.
+        boss.notices.clear()
+        again = [f"queue {n} {hex}" for n, hex in enumerate(upload.values())]
+        assert boss.ask(*again, "cancel all") == [["ok"]] * 1001
+        assert boss.received("command") == [[str(n), "canceled"] for n in range(1000)]
+
+
 _, most_files = resource.getrlimit(resource.RLIMIT_NOFILE)
 resource.setrlimit(resource.RLIMIT_NOFILE, (min(most_files, 8192), most_files))
 for check, *arguments in [
@@ -234,6 +296,7 @@ for check, *arguments in [
     (every_station_fills_its_quota_of_windows, int(sys.argv[1]) if sys.argv[1:] else 100),
     (a_command_reaches_a_busy_holder_in_time,),
     (a_station_is_barred_in_a_burst_of_requests,),
+    (the_largest_upload_crosses_handovers,),
 ]:
     began = time.monotonic()
     check(*arguments)
