@@ -314,17 +314,6 @@ spec fn Relay.lost_only(self, before: Relay, leaving: SessionId?) -> Bool {
     }
 }
 
-// The queue runs before a request, in case the timer is late, and again after it, since the request
-// may have let a command go.
-pub fn Relay.answer(edit self, edit tx: Tx, now: Time, id: SessionId, request: Request)
-    fails Refusal {
-  due = @next_change()
-  @catch_up(edit tx, now)
-  @handle(edit tx, now, id, request)
-  @catch_up(edit tx, now)
-  if @next_change() != due { tx.wake_all(rescheduled) }
-}
-
 // Carries out a request, and adds the reply to the session's outbox.
 pub fn Relay.handle(edit self, edit tx: Tx, now: Time, id: SessionId, request: Request)
     fails Refusal {

@@ -1,12 +1,13 @@
 // Handles one connection: it signs the client in, passes its requests to the relay, and sends it
 // what the relay has for it.
 import net
-import shared_state
+import shared_state { Tx }
 import tasks
 import server/listener
 import ./access
-import ./protocol { max_line_size }
-import ./relay { Shared }
+import ./plan { Time }
+import ./protocol { Request, max_line_size }
+import ./relay { Relay, Shared }
 import ./sessions { SessionId }
 import ./timer
 
@@ -120,7 +121,17 @@ fn answer(id: SessionId, line: [u8]) {
 
   now = timer.now()
   request = protocol.parse_request(line, now) else fail protocol.Refusal.bad_line
-  shared_state.change(Shared, (state, tx) => state.answer(edit tx, now, id, request))
+  shared_state.change(Shared, (state, tx) => carry_out(edit state, edit tx, now, id, request))
+}
+
+// The queue runs before a request, in case the timer is late, and again after it, since the request
+// may have let a command go.
+pub fn carry_out(edit state: Relay, edit tx: Tx, now: Time, id: SessionId, request: Request) {
+  due = state.next_change()
+  state.catch_up(edit tx, now)
+  state.handle(edit tx, now, id, request)
+  state.catch_up(edit tx, now)
+  if state.next_change() != due { tx.wake_all(relay.rescheduled) }
 }
 
 // The listener calls this whenever a connection ends, unless handle_connection returned normally.
