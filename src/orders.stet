@@ -13,6 +13,8 @@ pub type Orders {
   pub readonly slots: ProofOnly<List<Slot>> = proof_only([]),
   pub readonly commands: ProofOnly<List<Payload>> = proof_only([]),  // what went in each slot
 }
+  claim @commands.size == @slots.size
+
   // No station is granted the right until the last one has been released.
   claim every one: SessionId {
     every other: SessionId {

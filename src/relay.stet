@@ -3,7 +3,7 @@
 import codec
 import shared_state { SharedState, Table, Tx, Visitor }
 import tasks
-import ./command_queue { Booking, CommandQueue, Event }
+import ./command_queue { Booking, Command, CommandQueue, Event }
 import ./downlink { Downlink, Report }
 import ./orders { Orders }
 import ./plan { Time, Turn, Window }
@@ -51,8 +51,15 @@ pub type Relay {
   claim @orders.slots == @uplink.right.slots
 
   // There's no other way to give out a slot.
-  claim every method except [handle, send_command] { @orders.slots == old @orders.slots }
+  claim every method except [handle, send_command, catch_up, book_next] {
+    @orders.slots == old @orders.slots
+  }
   claim every method { @radio == old @radio }
+
+  // Nothing else changes a queued command.
+  claim every method except [handle, update_queue, catch_up, book_next] {
+    identical(@queue, old @queue)
+  }
 
   // Nothing else counts a report as sent, or changes the windows of a station that stays.
   claim every method except [take_output] { @downlink.never_sent == old @downlink.never_sent }
@@ -80,6 +87,7 @@ pub type Relay {
 
   claim every method except [
     advance,
+    catch_up,
     sign_in_operator,
     sign_in_station,
     sign_out,
@@ -169,6 +177,10 @@ pub fn Relay.advance(edit self, edit tx: Tx, now: Time) {
 
 // When the relay next has something to do without being asked.
 pub fn Relay.next_change(self) -> Time? {
+  claim every now: Time {
+    if not (result is some(due) and due <= now) { @has_nothing_due(now) }
+  }
+
   earlier(@uplink.next_change(), earlier(@queue.next_deadline, @booking_time()))
 }
 
@@ -178,18 +190,100 @@ fn earlier(one: Time?, other: Time?) -> Time? {
 
 // Does all that's due by `now`.
 pub fn Relay.catch_up(edit self, edit tx: Tx, now: Time) {
+  claim @has_nothing_due(now)
+  claim @booked_in_order(old self, now)
+  claim @booked_only_waiting(old self)
+  claim @booked_as_send_would(old self, now)
+  claim if old @uplink.right.holder is some(turn) and now < turn.end { @keeps_turn(turn) }
+
+  spec before = self
   @advance(edit tx, now)
   if @queue.next_deadline is some(time) and time <= now { @update_queue(edit tx, :time(now)) }
-  while @booking_time() is some(time) and time <= now { @book_next(edit tx, now) }
+  while @booking_time() is some(time) and time <= now {
+    invariant now <= @uplink.right.now and @has_nothing_overdue(now)
+    invariant @booked_as_send_would(before, now)
+    invariant @booked_in_order(before, now)
+    invariant @booked_only_waiting(before)
+
+    @book_next(edit tx, now)
+  }
+}
+
+// No command should have expired, become unknown or been booked by now.
+pub spec fn Relay.has_nothing_due(self, now: Int) -> Bool {
+  @has_nothing_overdue(now) and not (@queue.next() is some(command) and @may_book(command, now))
+}
+
+spec fn Relay.has_nothing_overdue(self, now: Int) -> Bool {
+  every command in @queue.commands.value {
+    if command_queue.deadline_of(command) is some(time) { now < time }
+  }
+}
+
+// `send` would accept it, and its slot would start within the lead plus a second and end in time.
+spec fn Relay.may_book(self, command: Command, now: Int) -> Bool {
+  start = max(@uplink.right.now + @radio.lead, @uplink.right.busy_until)
+  end = start + @radio.overhead + (command.payload.value.size * 8000).ceil_div(@radio.bit_rate)
+  @uplink.right.holder is some(turn)
+    and not @sessions.is_behind(turn.station)
+    and end <= min(turn.end, now + @uplink.right.horizon)
+    and start <= now + @radio.lead + 1000
+    and if command.until is some(until) { end <= until }
+}
+
+// Each command has just got older, or else it has been booked in a new slot, with none left waiting
+// ahead of it.
+spec fn Relay.booked_in_order(self, before: Relay, now: Time) -> Bool {
+  (earlier, later) = (before.queue.commands.value, @queue.commands.value)
+  later.size == earlier.size and every i in 0..later.size {
+    command_queue.is_effect(earlier[i], :time(now), later[i])
+      or (earlier[i].state is :waiting
+        and later[i] == Command { ..earlier[i], state: later[i].state }
+        and (every ahead in 0..i { later[ahead].state is not :waiting })
+        and any at in before.orders.slots.size..@orders.slots.size { @is_booked_in(later[i], at) })
+  }
+}
+
+// Each new slot is for a command that was waiting, and is now booked in it.
+spec fn Relay.booked_only_waiting(self, before: Relay) -> Bool {
+  (earlier, later) = (before.queue.commands.value, @queue.commands.value)
+  later.size == earlier.size and every at in before.orders.slots.size..@orders.slots.size {
+    any i in 0..later.size { earlier[i].state is :waiting and @is_booked_in(later[i], at) }
+  }
+}
+
+// Each new slot is one that `send` could have given, and starts soon enough to leave room for one.
+spec fn Relay.booked_as_send_would(self, before: Relay, now: Time) -> Bool {
+  before.orders.slots.size <= @orders.slots.size
+    and every at in before.orders.slots.size..@orders.slots.size {
+      @can_send(@orders.slots[at], @orders.commands[at], now)
+        and @orders.slots[at].start <= now + @radio.lead + 1000
+    }
+}
+
+// The command's state names the station and the slot in which its bytes were ordered to be sent.
+spec fn Relay.is_booked_in(self, command: Command, at: Int) -> Bool {
+  @orders.slots.get(at) is some(slot)
+    and @orders.commands.get(at) == command.payload.value
+    and @stations.get(slot.station) is some(station)
+    and command.state
+      == :booked(Booking { station: station.name, start: slot.start, end: slot.end })
 }
 
 fn Relay.update_queue(edit self, edit tx: Tx, event: Event) {
+  claim @queue.follows(old @queue, event)
+
   changed = @queue.apply(event)
   for command in changed { @sessions.tell_operator(edit tx, command.line()) }
 }
 
 // From when the first waiting command may be booked, or none if time alone won't help it.
 fn Relay.booking_time(self) -> Time? {
+  claim every now: Time {
+    (result is some(time) and time <= now)
+      == (@queue.next() is some(command) and @may_book(command, now))
+  }
+
   command = try @queue.next()
   holder = try @uplink.right.holder
   start = @uplink.right.next_start(@radio.lead)
@@ -200,6 +294,25 @@ fn Relay.booking_time(self) -> Time? {
 }
 
 fn Relay.book_next(edit self, edit tx: Tx, now: Time) {
+  proved require now <= @uplink.right.now
+  proved require @queue.next() is some(command) and @may_book(command, now)
+  claim @booked_as_send_would(old self, now)
+  claim @orders.slots.size == old @orders.slots.size + 1
+  claim every at in 0..old @orders.slots.size {
+    @orders.slots[at] == old @orders.slots[at] and @orders.commands[at] == old @orders.commands[at]
+  }
+
+  claim @queue.commands.value.size == old @queue.commands.value.size
+  claim every i in 0..@queue.commands.value.size {
+    (earlier, later) = (old @queue.commands.value[i], @queue.commands.value[i])
+    if command_queue.is_first_waiting(old @queue.commands.value, i) {
+      later == Command { ..earlier, state: later.state }
+        and @is_booked_in(later, old @orders.slots.size)
+    } else {
+      later == earlier
+    }
+  }
+
   payload = copy (@queue.next() else panic("a command is waiting")).payload
   slot = @send_command(edit tx, now, payload.value) catch _ { panic("it's due to be booked") }
   booking = Booking { station: @stations.at(slot.station).name, start: slot.start, end: slot.end }
@@ -324,8 +437,8 @@ pub fn Relay.handle(edit self, edit tx: Tx, now: Time, id: SessionId, request: R
     none
   }
 
-  // Only the operator's `send` gives out a slot. It has the operator's command, and it's judged by
-  // the time of the request, however long ago the timer last woke.
+  // No request but the operator's `send` gives out a slot. It has the operator's command, and it's
+  // judged by the time of the request, however long ago the timer last woke.
   claim if succeeds and sender == :operator and request is :send(command) {
     @orders.commands == old @orders.commands + [command]
       and @orders.slots.size == old @orders.slots.size + 1
@@ -394,6 +507,18 @@ pub fn Relay.handle(edit self, edit tx: Tx, now: Time, id: SessionId, request: R
       gained = if sender == :station(name) { @downlink.next - old @downlink.next } else { 0 }
       @credits.get(name) is some(after) and after == before + gained
     }
+  }
+
+  // Only the operator queues and cancels, and a station's word is taken in its own name alone.
+  claim match (sender, request) {
+    (some(:operator), :queue(command_id, payload, until)) if succeeds =>
+      @queue.has_added(old @queue, command_id, payload, until)
+    (some(:operator), :cancel(command_id)) => @queue.follows(old @queue, :cancel(command_id))
+      and succeeds == (@queue.find(command_id) is not none)
+    (some(:operator), :cancel_all) => succeeds and @queue.follows(old @queue, :cancel_all)
+    (some(:station(name)), :confirm(outcome, start)) =>
+      succeeds and @queue.follows(old @queue, :confirm(outcome, name, start))
+    else => identical(@queue, old @queue)
   }
 
   // The operator can always bar or unbar a station that has a token, and nobody else can.

@@ -127,6 +127,8 @@ fn answer(id: SessionId, line: [u8]) {
 // The queue runs before a request, in case the timer is late, and again after it, since the request
 // may have let a command go.
 pub fn carry_out(edit state: Relay, edit tx: Tx, now: Time, id: SessionId, request: Request) {
+  claim if succeeds { state.has_nothing_due(now) }
+
   due = state.next_change()
   state.catch_up(edit tx, now)
   state.handle(edit tx, now, id, request)
