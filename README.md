@@ -3,7 +3,8 @@
 A TCP server that keeps one operator linked to a satellite through a succession of volunteer
 stations. Stations declare when they can see the satellite. The relay plans a chain of turns with the
 fewest handovers, leaves a quiet gap after each, and replans when a station drops. It passes the
-operator's commands to the station whose turn it is, and merges the frames that all of them hear.
+operator's commands to the station whose turn it is, at once or from a queue, and merges the frames
+that all of them hear.
 
 ## Running it
 
@@ -15,12 +16,12 @@ operator's commands to the station whose turn it is, and merges the frames that 
 Make each real token from 16 random bytes, written in hex. One with a space in it can't sign in. A
 station's name has up to 32 letters, digits, dashes or slashes. Traffic isn't encrypted, so use a
 tunnel or a VPN between machines. Nothing is saved: after a restart, stations have to declare their
-windows again, and frames that were waiting are gone.
+windows again, and the command queue and any frames that were waiting are gone.
 
 | Option | Default | Meaning |
 |-|-|-|
 | `--gap` | 2s | The silence after each turn |
-| `--horizon` | 10s | How long after a `send` its slot may end, in whole milliseconds. The relay exits with 2 if that's less than the lead plus the airtime of 512 bytes |
+| `--horizon` | 10s | How long after a command is booked its slot may end, in whole milliseconds. The relay exits with 2 if that's less than the lead plus the airtime of 512 bytes |
 | `--bit-rate` | 1200 | The uplink's bits each second |
 | `--overhead` | 300ms | The airtime that each command needs beyond its own bits, for keying up and framing |
 | `--lead` | 250ms | The time allowed for a command to reach the station |
@@ -66,6 +67,11 @@ Each later line gets one reply, which starts with `ok` or `error`. Notices may c
 | `clear` | a station | `ok`. It withdraws all of the station's windows, and ends its turn |
 | `frame NUMBER HEX` | a station | `ok`, or `error backlog_full` if 100,000 reports are waiting for the operator |
 | `send HEX` | the operator | `ok NAME START END`, with its slot. Or `error no_link` between turns, `error station_busy` if over 128 KB is waiting to be written to the station, `error no_time` if it doesn't fit in the turn, or else `error queue_full` if it would end more than a horizon from now. A refused command isn't kept |
+| `queue ID HEX [UNTIL]` | the operator | `ok`, with or without a link. Or `error id_in_use` if ID is remembered with other bytes, or `error too_many_commands` if 1,000 are unfinished |
+| `cancel ID` | the operator | `ok` and the first word of its state afterwards, or `error unknown_command` |
+| `cancel all` | the operator | `ok` |
+| `commands` | the operator | `command ID STATE` for each remembered command, in the order queued, and then `ok` |
+| `sent START`, `skipped START` | a station | `ok`, even if nothing changes. START is that of a slot that it was given |
 | `bar NAME`, `unbar NAME` | the operator | `ok`, even if nothing changes, or `error unknown_station` if no station's token has that name |
 | `plan` | anyone | `plan COUNT`, that many of `turn NAME START END` (the next 500 at most), and `ok` |
 | `stations` | anyone | For each, `station NAME FRAMES_HEARD transmit\|listen\|away\|barred` with the `START END` of its current or next window, and then `ok` |
@@ -80,6 +86,7 @@ Anything else gets `error bad_line` or `error not_allowed`.
 | `release` | a station | Its turn is over |
 | `link NAME START END`, `quiet` | the operator | Who has the right now |
 | `plan COUNT` and its turns | the operator | The plan has changed |
+| `command ID STATE` | the operator | A queued command's state has changed. It has no serial, and is dropped if the operator is away |
 | `joined NAME`, `left NAME` | the operator | A station signed in, or dropped |
 | `frame SERIAL NUMBER NAME HEX` | the operator | A new frame, and who reported it first |
 | `credit SERIAL NUMBER NAME FIRST` | the operator | NAME also heard the frame whose serial is FIRST |
@@ -88,9 +95,10 @@ Anything else gets `error bad_line` or `error not_allowed`.
 
 **A station has to** keep its clock well within a gap of the relay's, and send something, such as
 `ping`, within each timeout. It transmits only in the slots that it's given, and skips one that it's
-too late for. It stops at `release`, or when it loses its connection. The relay can't see a radio, so
-the `ok` to a command says that it was queued for the station, and not that it arrived or went on the
-air. A holder that has hung or lost its network is still given commands until it's dropped.
+too late for. It stops at `release`, or when it loses its connection. After each `transmit` it should
+say `sent`, or `skipped` if none of the command went on the air. The relay can't see a radio, so an
+`ok` to a `send`, or `booked`, says that the command is on its way to the station, and not that it
+arrived or went on the air. A holder that has hung or lost its network is still given commands until it's dropped.
 
 **A barred station** is dropped with `bye barred`, and gets that at each sign-in until it's unbarred or
 the relay restarts. Its accepted frames still reach the operator, and it keeps its credit.
@@ -101,8 +109,34 @@ that report*, since serials start again when the relay does. If it has received 
 and 0. A serial that the relay has never sent gets `bye bad_serial`. Without RUN and SERIAL, the relay
 goes on from where it left off, so reports that were lost with a connection aren't sent again.
 
+## The command queue
+
+The operator can hand over a whole upload with `queue`, even before the pass, and then go away. ID is
+its own number for a command, from 0 to 2^64 - 1. Repeating a remembered ID with the same bytes changes
+nothing, whatever UNTIL says, so it's safe to ask again after a lost reply. The relay remembers 1,000
+commands. To make room it forgets the earliest queued of the finished ones, whose ID is then new again.
+
+Waiting commands are booked in the order queued, and none overtakes another. The first is booked as
+soon as `send` would accept it, and its slot would start within the lead plus one second and end by its
+UNTIL. A `send` goes ahead of whatever is still waiting, and has no state.
+
+| State | Meaning |
+|-|-|
+| `waiting` | It has no slot yet, or its station said `skipped` and it's back in its old place |
+| `booked NAME START END` | That station has been given it, by the usual `transmit` |
+| `sent NAME START END` | Its station said `sent` |
+| `unknown NAME START END` | Its station had said nothing by five seconds after the slot's end |
+| `expired` | It was waiting at or after its UNTIL |
+| `canceled` | It was canceled while it was waiting, or canceled while booked and then skipped |
+
+The last four are finished, and never change. A station's word counts while the command is `booked` to
+its name, even after its turn or a new sign-in. The queue never waits for one.
+
 ## Limits
 
+- **A skipped command may go out after later ones,** which may be booked by the time the relay hears.
+- **`sent` is only the station's word,** and so is `skipped`. If a station says `skipped` of a command
+  that went on the air, it goes out twice.
 - **A turn can be too short to use.** The plan covers all the usable time, and doesn't aim for the most
   time on the air. With Ann in view from 0 to 100 s, Bob until 102.1 and Cy from 102.5, Bob gets 0.1 s,
   which is too short for any command, and Cy waits until 104.1.
@@ -130,14 +164,23 @@ ends at least a gap before any slot of a later run, if the options are the same 
 gone back.
 - That the relay starts with the clock's time and the options that it was given is tested.
 
-**Commands.** Only the operator's `send` gives out a slot, and the holder is told of it, with those
-bytes. It starts at least `--lead` after the clock was read for that request, and ends at most
+**Commands.** Only the operator's `send` and the queue give out a slot, and the holder is told of it,
+with the command's bytes. It starts at least `--lead` after the clock was read for it, and ends at most
 `--horizon` after. It has time for every bit, and lies in the holder's grant and in one of its windows.
-No two slots overlap, and those of different stations are a gap apart. A command is refused only if
+No two slots overlap, and those of different stations are a gap apart. A `send` is refused only if
 there's no holder, the holder is behind with its reading, or, after those that are already booked, it
 would end past the turn or the horizon.
 - Which error it gets, and what counts as behind, are tested. So is that a command reaches a busy
   holder before its slot.
+
+**The queue.** Only the operator queues or cancels a command. A command keeps its bytes, its UNTIL and
+its place, and is forgotten only when it's the earliest finished one and room is needed. Only a waiting
+command is booked, with none left waiting ahead of it, in a slot that ends by its UNTIL and starts within
+the lead plus a second. It waits again only if the station that it's booked to says `skipped` of that
+slot, and never once it has been canceled. Each time that the queue has run, which it does after each
+request that succeeds, nothing is left that should have been booked, expired or become unknown.
+- That the timer runs the queue on time between requests, and once a holder has caught up with its
+  reading, is tested. So are the `command` lines, and which error a refused `queue` gets.
 
 **Windows.** Of the time to come, a station's windows hold just what it has declared since it signed
 in or last cleared them, and those that overlap or touch are one. The planner has the windows of the
@@ -176,12 +219,15 @@ are checked at run time.
 
 src/main.tests runs the whole relay on a simulated network and clock. One of its tests draws runs of
 sign-ins, windows, drops, bars, commands, frames and jumps of the clock, and src/witness.tests checks
-the rules on what the clients were told. test/live.py runs the built program with a full backlog of the
-largest frames, which takes about 130 MB, and with 10,000 windows.
+the rules on what the clients were told. src/relay.tests draws runs with queued commands too, and
+compares them with the plain model in src/queue_model.tests. test/live.py runs the built program with a
+full backlog of the largest frames, which takes about 130 MB, with 10,000 windows, and with a full queue
+of the largest commands.
 
 ## The code
 
 In src/, plan.stet makes a plan, right.stet guards the right to transmit, and uplink.stet keeps the
 two in step. visibility.stet merges a station's windows, orders.stet tells stations when to transmit,
-and downlink.stet merges frames. relay.stet carries out requests on all of that, talk.stet handles a
-connection, and timer.stet starts and ends turns.
+command_queue.stet keeps each queued command's state, and downlink.stet merges frames. relay.stet
+carries out requests on all of that and books queued commands, talk.stet handles a connection, and
+timer.stet starts and ends turns and keeps the queue moving.
