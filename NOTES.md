@@ -1,11 +1,10 @@
 # Notes
 
 ## Open questions about the spec
-- **What is the operator told of a command that's skipped at or after its UNTIL?** Taken as two
-  changes, `waiting` and then `expired`. The alternative is to send just the second.
-- **Which time does the queue go by after the clock is set back?** Taken as what the clock now says, as
-  for the horizon. So nothing is booked until the clock is within a second of catching up, and a
-  command doesn't expire until the clock shows its UNTIL.
+- **What becomes of slots that a holder was already given, if it then withdraws their time?** Taken as
+  for `clear`. The answer is `ok` and its turn ends at the period's start, but the slots aren't taken
+  back, so the gap starts only after the last of them (rules 1 and 9). Rule 2 is read as being about the
+  moment when a slot is given. The alternative is to refuse such a withdrawal.
 
 ## Rules that must always hold
 1. Only one station has the right to transmit at any moment, and there's a quiet gap at each
@@ -27,6 +26,10 @@
 12. No queued command vanishes or stalls. It's remembered until it's finished, and booked as soon as
     the queue's rules allow.
 13. Every rule about slots, gaps, the horizon and restarts holds for queued commands too.
+14. Once a station has withdrawn time that is still to come, no turn of its own includes that time,
+    unless it offers it again.
+15. A withdrawal takes nothing from the station's windows outside the period, and nothing from any other
+    station's.
 
 ## Other rules that a user would notice
 The owner has settled these:
@@ -43,15 +46,18 @@ The owner has settled these:
 - `stations` lists a barred station that has never signed in, with 0 frames, until it's unbarred.
 - After the clock is set back, the horizon counts from what the clock now says. Slots still wait until
   it has caught up, so a `send` may get `queue_full` with nothing booked.
+- The queue goes by what the clock now says, too. So nothing is booked until the clock is within a
+  second of catching up, and a command doesn't expire until the clock shows its UNTIL.
+- A command that's skipped at or after its UNTIL gives two notices, `waiting` and then `expired`.
 
 These are the program's own choices:
 - A station keeps its turn to the end of its window, even if a better one turns up.
 - Of stations that would last equally long, the one whose window opened first gets the turn.
 - A station's windows that overlap or touch count as one.
 - A station's windows end with its connection, so it has to declare them again when it dials back in.
-- When the holder drops, clears or is barred, the gap starts only after the last slot that it was
-  given, since it may still be transmitting. Those commands aren't sent again, unless they were queued
-  and it says `skipped`.
+- When the holder drops, clears, withdraws time or is barred, the gap starts only after the last slot
+  that it was given, since it may still be transmitting. Those commands aren't sent again, unless they
+  were queued and it says `skipped`.
 - The queue does whatever is due before each request. So a `send` or a `cancel` that arrives just as a
   command is due to be booked comes after that booking.
 - A command that can't end by its UNTIL, or is too long for every turn, holds up those behind it until
@@ -64,8 +70,9 @@ These are the program's own choices:
 - `bar` and `unbar` take a station's exact name, capitals included. The operator isn't a station.
 - If the relay is late for a turn, as after a jump of its clock, it plans afresh from that moment. The
   operator is sent the plan again unless the turn still has the same station and end.
-- If the relay's clock is set back, turns wait until it has caught up, and a window that ends before
-  then is refused. A restart ends that wait.
+- If the relay's clock is set back, turns wait until it has caught up, and a window or a withdrawal
+  that ends before then is refused. A holder that withdraws the latest time that the clock has shown
+  is released at once. A restart ends that wait.
 - A frame is accepted from any station at any time, whatever its windows say.
 - The relay keeps the latest 100,000 reports, counting frames and credits alike. A copy of a frame
   whose first report is older than that is taken for a new frame.
