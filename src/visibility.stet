@@ -45,6 +45,21 @@ pub fn add(windows: [Window], added: Window, now: Time) -> List<Window> {
   apart + [Window { ..added, start, end }]
 }
 
+// Takes out the period from `start` to `end`, and forgets what's over. A window may get shorter,
+// vanish or split in two.
+pub fn remove(windows: [Window], start: Time, end: Time, now: Time) -> List<Window> {
+  proved require are_apart(windows) and start < end
+
+  var left = List<Window>()
+  for window in windows {
+    (before_end, after_start) = (min(window.end, start), max(window.start, end))
+    if max(window.start, now) < before_end { left.push(Window { ..window, end: before_end }) }
+    if max(after_start, now) < window.end { left.push(Window { ..window, start: after_start }) }
+  }
+
+  left
+}
+
 // No two windows of one station overlap or touch.
 pub spec fn are_apart(windows: [Window]) -> Bool {
   every one in windows {
@@ -95,3 +110,16 @@ expect after_adding([(30, 40), (10, 20), (21, 29)], 0) == [(10, 20), (21, 29), (
 expect after_adding([(30, 40), (10, 20), (20, 30)], 0) == [(10, 40)]
 expect after_adding([(10, 40), (20, 30), (10, 40)], 0) == [(10, 40)]
 expect after_adding([(10, 20), (30, 40)], 20) == [(30, 40)]
+
+fn after_removing(start: Time, end: Time, now: Time) -> List<(Time, Time)> {
+  windows = [Window { station: 1, start: 10, end: 20 }, Window { station: 1, start: 30, end: 40 }]
+  remove(windows, start, end, now).map(window => (window.start, window.end))
+}
+
+expect after_removing(20, 30, 0) == [(10, 20), (30, 40)]
+expect after_removing(15, 35, 0) == [(10, 15), (35, 40)]
+expect after_removing(10, 20, 0) == [(30, 40)]
+expect after_removing(0, 50, 0) == []
+expect after_removing(12, 13, 11) == [(10, 12), (13, 20), (30, 40)]
+expect after_removing(12, 13, 12) == [(13, 20), (30, 40)]
+expect after_removing(50, 60, 20) == [(30, 40)]
