@@ -31,7 +31,7 @@ pub spec fn Orders.agree_with(self, holder: Turn?) -> Bool {
   }
 }
 
-// Tells the stations concerned if the current turn has ended, started or been extended.
+// Tells the stations concerned if the current turn has ended or started, or its end has moved.
 pub fn Orders.hand_over(
   edit self,
   edit sessions: Sessions,

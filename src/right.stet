@@ -17,7 +17,7 @@ pub type Right {
   pub readonly slots: ProofOnly<List<Slot>> = proof_only([]),  // every one that was ever booked
 }
   claim if @holder is some(turn) {
-    turn.start <= @now < turn.end and @free_at == turn.end + @gap
+    turn.start <= @now < turn.end and @free_at == max(turn.end, @busy_until) + @gap
   }
 
   claim @busy_until + @gap <= @free_at
@@ -71,7 +71,7 @@ pub type Right {
     if @holder is none {
       @free_at
         == if old @holder is some(turn) {
-          min(turn.end, max(@now, @busy_until)) + @gap
+          max(min(turn.end, @now), @busy_until) + @gap
         } else {
           old @free_at
         }
@@ -123,12 +123,14 @@ pub fn Right.grant(edit self, station: StationId, end: Time) {
   @free_at = end + @gap
 }
 
-pub fn Right.extend(edit self, end: Time) {
-  proved require @holder is some(held) and held.end <= end
+// A turn may now end before the slots that its station was given. It may still send those, so the
+// gap starts after them.
+pub fn Right.move_end(edit self, end: Time) {
+  proved require @holder is not none and @now < end
 
   turn = @holder else panic("there is a holder")
   @holder = Turn { ..turn, end }
-  @free_at = end + @gap
+  @free_at = max(end, @busy_until) + @gap
 }
 
 // Ends the current turn early. A station that has been cut off may still send the commands that it

@@ -78,14 +78,14 @@ pub fn Uplink.set_windows(edit self, station: StationId, windows: [Window]) {
 
   claim @right.now == old @right.now
 
+  now = @right.now
   if @right.holder is some(turn) and turn.station == station {
-    match windows.first_where(window => window.start <= turn.start and turn.end <= window.end) {
-      some(window) => @right.extend(window.end)
+    match windows.first_where(window => window.start <= turn.start and now < window.end) {
+      some(window) => @right.move_end(window.end)
       none => @right.revoke()
     }
   }
 
-  now = @right.now
   others = @windows.value.filter(window => window.station != station and now < window.end)
   @windows = Frozen.of(others + windows)
   @upcoming = Frozen.of(replan(edit @right, @windows.value))

@@ -88,3 +88,25 @@ test "after a drop, the gap starts when the commands that were booked are over" 
   uplink.set_windows(ann, [])
   expect uplink.shown() == "2:55-90"
 }
+
+test "a holder whose window gets shorter keeps its turn for as long as any of it is left" {
+  var uplink = uplink_with([(ann, 0, 100), (bob, 0, 90)])
+  uplink.advance(30)
+  uplink.offer(ann, 0, 31)
+  expect uplink.shown() == "1:0-31 2:36-90"
+  uplink.offer(ann, 0, 30)
+  expect uplink.shown() == "2:35-90"
+}
+
+test "after a turn that was shortened, the gap starts when the commands that were booked are over" {
+  var uplink = uplink_with([(ann, 0, 100), (bob, 0, 90)])
+  expect uplink.slot_for(47) == (1, 50)
+  for (end, next) in [(20, 55), (20, 55), (60, 65), (50, 55), (30, 55)] {
+    uplink.offer(ann, 0, end)
+    expect uplink.shown() == "1:0-{end} 2:{next}-90"
+  }
+
+  expect uplink.slot_for(1) fails :no_time
+  expect uplink.holder_at(30) is none and uplink.holder_at(54) is none
+  expect uplink.holder_at(55) == bob
+}
