@@ -64,6 +64,7 @@ Each later line gets one reply, which starts with `ok` or `error`. Notices may c
 | Request | From | Reply |
 |-|-|-|
 | `window START END` | a station | `ok`, or `error bad_window` if it's empty or over, or `error too_many_windows` past 100 |
+| `withdraw START END` | a station | `ok`, even if none of its windows is in that period. Or `error bad_window` if it's empty or over, or `error too_many_windows` if a split would leave more than 100 that aren't over, and then nothing changes |
 | `clear` | a station | `ok`. It withdraws all of the station's windows, and ends its turn |
 | `frame NUMBER HEX` | a station | `ok`, or `error backlog_full` if 100,000 reports are waiting for the operator |
 | `send HEX` | the operator | `ok NAME START END`, with its slot. Or `error no_link` between turns, `error station_busy` if over 128 KB is waiting to be written to the station, `error no_time` if it doesn't fit in the turn, or else `error queue_full` if it would end more than a horizon from now. A refused command isn't kept |
@@ -81,7 +82,7 @@ Anything else gets `error bad_line` or `error not_allowed`.
 
 | Notice | To | Meaning |
 |-|-|-|
-| `grant START END` | a station | It has the right to transmit. This comes again if it extends its window |
+| `grant START END` | a station | It has the right to transmit. This comes again if a `window` or a `withdraw` moves the end of its turn |
 | `transmit START END HEX` | a station | Send this command in this slot |
 | `release` | a station | Its turn is over |
 | `link NAME START END`, `quiet` | the operator | Who has the right now |
@@ -99,6 +100,13 @@ too late for. It stops at `release`, or when it loses its connection. After each
 say `sent`, or `skipped` if none of the command went on the air. The relay can't see a radio, so an
 `ok` to a `send`, or `booked`, says that the command is on its way to the station, and not that it
 arrived or went on the air. A holder that has hung or lost its network is still given commands until it's dropped.
+
+**A station that withdraws a period** no longer offers it, until a later `window` does. Each of its
+windows may get shorter, vanish or split in two, and the relay plans with what's left. A holder keeps
+its turn up to the period's start, or is released at once if the period includes the present moment.
+Slots that it was already given aren't taken back, and the next turn waits until a gap after the last of
+them. It should skip any that no longer fits in its grant, and say `skipped`, so that a queued command
+is booked again.
 
 **A barred station** is dropped with `bye barred`, and gets that at each sign-in until it's unbarred or
 the relay restarts. Its accepted frames still reach the operator, and it keeps its credit.

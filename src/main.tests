@@ -318,7 +318,7 @@ test "with no gap, a station is still released when the next turn starts" {
   })
 }
 
-test "the relay replans when the holder hangs up, dials in again or withdraws its windows" {
+test "the relay replans when the holder hangs up, dials in again or clears its windows" {
   with_relay(() => {
     declare_pass()
     wait_until(30s)
@@ -374,6 +374,31 @@ test "a window is refused if it's empty, over, past the quota or from the operat
     windows = List.filled_by(101, i => "window @{10 * i + 10} @{10 * i + 15}\n").join("")
     expect send("ann", windows) == "{"ok\n".repeat(100)}error too_many_windows\n"
     expect send("ann", "window @15 @16\n") == "ok\n"
+  })
+}
+
+test "a withdrawal is refused if it's empty, over, malformed or from the operator" {
+  with_relay(() => {
+    join("ann")
+    join_operator()
+    expect send("ann", each("withdraw +5 +5\n", "withdraw @20 @10\n", "withdraw 0 1\n"))
+      == "error bad_window\n"
+    expect send("ann", "withdraw +5\nwithdraw +5 soon\n") == "error bad_line\n".repeat(2)
+    expect send("operator", "withdraw +0 +1000\n") == "error not_allowed\n"
+  })
+}
+
+test "a shortened turn ends on time, even if that's before the timer was going to wake" {
+  with_relay(() => {
+    declare_pass()
+    wait_until(30.1s)
+    expect send("ann", "withdraw @30.5 @100\n") == "grant @10 @100\ngrant @10 @30.5\nok\n"
+    wait_until(30.48s)
+    expect collect("ann") == ""
+    wait_until(30.52s)
+    expect collect("ann") == "release\n"
+    wait_until(32.5s)
+    expect receive("bob") == "grant @32.5 @95\n"
   })
 }
 
@@ -545,7 +570,7 @@ test "the relay doesn't start with too short a horizon, and says what would do" 
   })
 }
 
-test "a command that races the holder's withdrawal is refused, or holds back the next turn" {
+test "a command that races the holder's `clear` is refused, or holds back the next turn" {
   with_relay(() => {
     declare_pass()
     wait_until(30s)
@@ -562,6 +587,32 @@ test "a command that races the holder's withdrawal is refused, or holds back the
     } else {
       expect operator.starts_with("ok ann @40.25 @41.55\n")
       expect ann == "transmit @40.25 @41.55 {command}\nrelease\nok\n"
+      expect receive("bob") == "grant @43.55 @95\n"
+    }
+  })
+}
+
+test "a command that races a withdrawal of its time is refused, or holds back the next turn" {
+  with_relay(() => {
+    declare_pass()
+    wait_until(30s)
+    for connection in ["ann", "operator"] { _ = receive(connection) }
+    wait_until(40s)
+    sim.set_max_delay(0s)
+    (ann, operator) = simulate(only: [], () => {
+      tasks.all(
+        () => send("ann", "withdraw @41 @100\n"),
+        () => send("operator", "send {command}\n"),
+      )
+    })
+
+    wait_until(45s)
+    expect receive("ann") == "release\n"
+    if operator.contains("error no_time\n") {
+      expect ann == "grant @10 @41\nok\n" and receive("bob") == "grant @43 @95\n"
+    } else {
+      expect operator.starts_with("ok ann @40.25 @41.55\n")
+      expect ann == "transmit @40.25 @41.55 {command}\ngrant @10 @41\nok\n"
       expect receive("bob") == "grant @43.55 @95\n"
     }
   })

@@ -35,6 +35,7 @@ pub type Request =
   | plan
   | stations
   | window(start: Time, end: Time)
+  | withdraw(start: Time, end: Time)
   | clear
   | send(Payload)
   | frame(Frame)
@@ -82,6 +83,7 @@ pub fn parse_request(line: [u8], now: Time) -> Request? {
     ["plan"] => :plan
     ["stations"] => :stations
     ["window", start, end] => :window(try parse_time(start, now), try parse_time(end, now))
+    ["withdraw", start, end] => :withdraw(try parse_time(start, now), try parse_time(end, now))
     ["clear"] => :clear
     ["frame", number, hex] =>
       :frame(Frame { number: try number.to_u64(), payload: try parse_payload(hex) })

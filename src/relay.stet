@@ -455,6 +455,7 @@ pub fn Relay.handle(edit self, edit tx: Tx, now: Time, id: SessionId, request: R
         and @stations.get(slot.station) is some(station)
         and @sessions.unsent(id).ends_with("ok {station.name} {slot.start} {slot.end}\n")
       :window(_, _)
+        | :withdraw(_, _)
         | :clear
         | :frame(_)
         | :bar(_)
@@ -556,6 +557,10 @@ pub fn Relay.handle(edit self, edit tx: Tx, now: Time, id: SessionId, request: R
       @add_window(edit tx, id, start, end)
       "ok"
     }
+    :withdraw(start, end) => {
+      @withdraw(edit tx, id, start, end)
+      "ok"
+    }
     :clear => {
       @set_windows(edit tx, id, [])
       "ok"
@@ -613,7 +618,7 @@ spec fn Relay.can_send(self, slot: right.Slot, command: Payload, now: Int) -> Bo
 table may_request(client: Client, request: Request) -> Bool {
   _           | :ping or :plan or :stations          => true
   :station(_) | :window(_, _) or :clear or :frame(_) => true
-  :station(_) | :confirm(..)                         => true
+  :station(_) | :withdraw(_, _) or :confirm(..)      => true
   :operator   | :send(_) or :bar(_) or :unbar(_)     => true
   :operator   | :queue(..) or :commands              => true
   :operator   | :cancel(_) or :cancel_all            => true
@@ -656,6 +661,14 @@ fn Relay.add_window(edit self, edit tx: Tx, id: SessionId, start: Time, end: Tim
   now = @uplink.right.now
   if end <= max(start, now) { fail Refusal.bad_window }
   windows = visibility.add(@stations.at(id).windows, Window { station: id, start, end }, now)
+  if windows.size > max_windows { fail Refusal.too_many_windows }
+  @set_windows(edit tx, id, windows)
+}
+
+fn Relay.withdraw(edit self, edit tx: Tx, id: SessionId, start: Time, end: Time) fails Refusal {
+  now = @uplink.right.now
+  if end <= max(start, now) { fail Refusal.bad_window }
+  windows = visibility.remove(@stations.at(id).windows, start, end, now)
   if windows.size > max_windows { fail Refusal.too_many_windows }
   @set_windows(edit tx, id, windows)
 }

@@ -151,27 +151,34 @@ test "the queue remembers 1,000 commands, and forgets the earliest that's finish
   expect relay.ask(0, operator, "queue 7 ab") == "error too_many_commands\n"
 }
 
-// The cases of the command queue. The options are the defaults, and the pass begins at the time 0.
+// The cases of the command queue and of `withdraw`. The options are the defaults, and the pass
+// begins at the time 0.
 type Pass { relay: Relay, ann: SessionId, bob: SessionId, operator: SessionId, now: Time }
 
-// Bob's window is a long one from 1000. Nothing is queued yet.
-fn before_pass(ann_end: Time = 9000, horizon: Size = 10_000) -> Pass {
+// Everyone but Cy is signed in, and nobody has a window yet.
+fn signed_in(horizon: Size = 10_000) -> Pass {
   var tx = Tx.for_test()
   var relay = Relay {
     run: 0,
     radio: Radio { bit_rate: 1200, overhead: 300, lead: 250 },
-    standings: all_allowed(["ann", "bob"]),
+    standings: all_allowed(["ann", "bob", "cy"]),
     uplink: Uplink(-20_000, 2000, horizon),
   }
 
   now = -1000
   ann = relay.sign_in_station(edit tx, now, "ann", true)
   bob = relay.sign_in_station(edit tx, now, "bob", true)
-  _ = relay.ask(now, ann, "window 0 {ann_end}")
-  _ = relay.ask(now, bob, "window 1000 300000")
   operator = relay.sign_in_operator(edit tx, now, none)
-  _ = relay.drain(operator)
+  for id in [ann, bob, operator] { _ = relay.drain(id) }
   Pass { relay, ann, bob, operator, now }
+}
+
+// Bob's window is a long one from 1000. Nothing is queued yet.
+fn before_pass(ann_end: Time = 9000, horizon: Size = 10_000) -> Pass {
+  var pass = signed_in(horizon)
+  _ = pass.say(pass.ann, "window 0 {ann_end}")
+  _ = pass.say(pass.bob, "window 1000 300000")
+  pass
 }
 
 // Three large commands and a small one are waiting. A large one is made of its id.
@@ -401,6 +408,127 @@ test "a booked command isn't forgotten to make room, even if it has been cancele
   expect pass.ask("queue 1001 ab") == "error too_many_commands\n"
   _ = pass.say(pass.ann, "sent 250")
   expect pass.ask("queue 1001 ab") == "ok\n"
+}
+
+// Bob's window lies inside Ann's, so the plan is one turn of hers.
+fn with_spare(now: Time = -1000) -> Pass {
+  var pass = signed_in()
+  expect pass.say(pass.ann, "window 0 100000") == "plan 1\nturn ann 0 100000\n"
+  expect pass.say(pass.bob, "window 30000 80000") == ""
+  _ = pass.run_until(now)
+  _ = pass.relay.drain(pass.ann)
+  pass
+}
+
+// Returns all that Ann is told, with the reply.
+fn Pass.ask_as_ann(edit self, line: Str) -> Text { @relay.ask(@now, @ann, line) }
+
+test "a withdrawal splits a window, and the time can be offered again" {
+  var pass = with_spare()
+  expect pass.say(pass.ann, "withdraw 40000 60000")
+    == "plan 3\nturn ann 0 40000\nturn bob 42000 80000\nturn ann 82000 100000\n"
+  expect pass.ask("stations")
+    == "station ann 0 transmit 0 40000\nstation bob 0 transmit 30000 80000\nok\n"
+  expect pass.say(pass.ann, "window 40000 60000") == "plan 1\nturn ann 0 100000\n"
+}
+
+test "a withdrawal may touch no window, or several" {
+  var pass = signed_in()
+  for start in [0, 20_000, 40_000] { _ = pass.say(pass.ann, "window {start} {start + 10_000}") }
+  expect pass.say(pass.ann, "withdraw 10000 20000") == ""
+  expect pass.say(pass.bob, "withdraw 0 50000") == ""
+  expect pass.say(pass.ann, "withdraw 5000 45000")
+    == "plan 2\nturn ann 0 5000\nturn ann 45000 50000\n"
+}
+
+test "a holder keeps its turn up to the period that it withdraws" {
+  var pass = with_spare(now: 10_000)
+  expect pass.ask_as_ann("withdraw 40000 200000") == "grant 0 40000\nok\n"
+  expect pass.relay.drain(pass.operator)
+    == "link ann 0 40000\nplan 2\nturn ann 0 40000\nturn bob 42000 80000\n"
+  _ = pass.run_until(39_000)
+  expect pass.ask(send_large) == "error no_time\n"
+  expect pass.ask("send c0ffee") == "ok ann 39250 39570\n"
+  _ = pass.run_until(39_999)
+  expect pass.ask_as_ann("ping") == "transmit 39250 39570 c0ffee\nok 39999\n"
+  _ = pass.run_until(40_000)
+  expect pass.relay.drain(pass.ann) == "release\n"
+}
+
+test "a holder that withdraws the present moment is released" {
+  var pass = with_spare(now: 35_000)
+  expect pass.ask_as_ann("withdraw {each("+0", "0", "20000")} +10000") == "release\nok\n"
+  expect pass.relay.drain(pass.operator)
+    == "quiet\nplan 2\nturn bob 37000 80000\nturn ann 82000 100000\n"
+}
+
+test "a holder that withdraws time after its turn doesn't disturb the link" {
+  var pass = with_spare(now: 10_000)
+  _ = pass.say(pass.ann, "window 500000 600000")
+  expect pass.ask_as_ann("withdraw 100000 600000") == "ok\n"
+  expect pass.relay.drain(pass.operator) == "plan 1\nturn ann 0 100000\n"
+}
+
+// Ann has 100 windows, of which the first is from 0 to 10,000.
+fn with_full_quota() -> Pass {
+  var pass = signed_in()
+  for i in 0..100 {
+    _ = pass.say(pass.ann, "window {20_000 * i} {20_000 * i + 10_000}")
+  }
+
+  pass
+}
+
+test "a withdrawal can't split a window past the quota" {
+  var pass = with_full_quota()
+  before = pass.ask("plan")
+  expect pass.ask_as_ann("withdraw 4000 6000") == "error too_many_windows\n"
+  expect pass.ask("plan") == before
+  expect pass.say(pass.ann, "withdraw 0 6000").starts_with("plan 100\nturn ann 6000 10000\n")
+}
+
+test "what's over doesn't count toward the quota" {
+  (now, period) = each((4000, "4000 6000"), (10_000, "24000 26000"))
+  var pass = with_full_quota()
+  _ = pass.run_until(now - 1)
+  expect pass.ask_as_ann("withdraw {period}") == "grant 0 10000\nerror too_many_windows\n"
+  pass.now = now
+  expect pass.ask_as_ann("withdraw {period}") == "release\nok\n"
+}
+
+test "a listener can withdraw time too" {
+  var pass = with_spare(), tx = Tx.for_test()
+  cy = pass.relay.sign_in_station(edit tx, pass.now, "cy", false)
+  expect pass.say(cy, "window 0 50000") == "joined cy\n"
+  expect pass.say(cy, "withdraw 0 20000") == ""
+  expect pass.ask("stations").ends_with("station cy 0 listen 20000 50000\nok\n")
+}
+
+test "after the clock is set back, a withdrawal goes by the latest time that it has shown" {
+  var pass = with_spare(now: 60_000)
+  _ = pass.ask("ping")
+  pass.now = 50_000
+  expect pass.ask_as_ann("withdraw +0 60000") == "error bad_window\n"
+  expect pass.ask_as_ann("withdraw 60001 70000") == "grant 0 60001\nok\n"
+  expect pass.ask_as_ann("withdraw 60000 70000") == "release\nok\n"
+}
+
+test "slots in withdrawn time hold back the next turn, and are booked again only if skipped" {
+  var pass = with_upload(ann_end: 300_000)
+  _ = pass.run_until(3000)
+  expect pass.say(pass.ann, "withdraw 5000 300000")
+    == "link ann 0 5000\nplan 2\nturn ann 0 5000\nturn bob 9678 300000\n"
+  expect pass.ask("send c0ffee") == "error no_time\n"
+  is_skipped = each(false, true)
+  if is_skipped {
+    expect pass.say(pass.ann, "skipped 3964") == "command 2 waiting\n"
+  }
+
+  expect pass.run_until(10_000) == [
+    "8964: command 1 unknown ann 250 3964",
+    "9678: command {if is_skipped { 2 } else { 3 }} booked bob 9928 13642",
+  ]
+  expect pass.relay.drain(pass.ann) == "release\n"
 }
 
 // In a drawn run, every time is a whole number of ticks, and a byte takes one.
