@@ -1017,6 +1017,7 @@ type Airtime = Int where 1 <= it <= 3
 
 type Action =
   | declare(Who, after: Soon, length: Length)
+  | withdraw(Who, after: Soon, length: Length)
   | command(Airtime)
   | leave(Who, Departure)
   | hear(Who, is_second: Bool, is_damaged: Bool)
@@ -1060,7 +1061,8 @@ fn Run.take_step(edit self, step: Step, start: Int) {
   var told = Map<Text, Text>(), operator_told = "", hex = "", airtime = 0
   var ended: (Text, Text)? = none
   match step.action {
-    :declare(who, _, _) | :leave(who, _) | :hear(who, _, _) if not @callers.has(who.name) => {
+    :declare(who, ..) | :withdraw(who, ..) | :leave(who, _) | :hear(who, ..)
+        if not @callers.has(who.name) => {
       attempt = "station {who.name}-secret-token-1 transmit\nwindow +0 +9000\nframe 9 ab"
       expect post("barred at {start}", attempt) == "bye barred\n"
     }
@@ -1070,6 +1072,11 @@ fn Run.take_step(edit self, step: Step, start: Int) {
       told[who.name] = post(caller.connection, "window {opens} {closes}")
       if caller.can_transmit { @witness.offer(who.name, opens, closes) }
     }
+    :withdraw(who, after, length) => {
+      (from, until) = (start + after * tick, start + (after + length) * tick)
+      told[who.name] = post(@callers[who.name].connection, "withdraw {from} {until}")
+      @witness.withdraw(who.name, from, until)
+    }
     :command(ticks) => {
       hex = (start / tick % 256).hex(2).repeat(ticks * bytes_per_tick)
       airtime = ticks * tick
@@ -1077,7 +1084,7 @@ fn Run.take_step(edit self, step: Step, start: Int) {
     }
     :leave(who, departure) => {
       connection = @callers[who.name].connection
-      @witness.withdraw(who.name)
+      @witness.withdraw_all(who.name)
       match departure {
         :clear => told[who.name] = post(connection, "clear")
         :hang_up => close(connection)
@@ -1094,7 +1101,7 @@ fn Run.take_step(edit self, step: Step, start: Int) {
     }
     :bar(who) => {
       operator_told = post("operator", "bar {who.name}")
-      @witness.withdraw(who.name)
+      @witness.withdraw_all(who.name)
       if @callers.swap_remove(who.name) is some(caller) { ended = (who.name, caller.connection) }
     }
     :unbar(who) => {

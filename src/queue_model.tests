@@ -119,6 +119,14 @@ pub fn Model.recent_slot(self, back: Size) -> (Text, Int)? {
   (slot.name, slot.start)
 }
 
+// The model follows whatever turns it's told of, so it wouldn't notice one that came too soon.
+pub fn Model.check_gaps(self, gap: Int) {
+  for at in 1..@slots.size {
+    (one, next) = (@slots[at - 1], @slots[at])
+    expect one.name == next.name or one.end + gap + @lead <= next.start
+  }
+}
+
 pub fn Model.take_notices(edit self, name: Str) -> List<Text> { @owed.swap_remove(name) else [] }
 
 fn Model.set_state(edit self, at: Int, state: Str, slot: Slot?) {

@@ -547,6 +547,7 @@ type Move =
   | confirm(back: Few, is_sent: Bool)
   | skip(back: Few, Who)
   | declare(Who, after: Few, length: Ticks)
+  | withdraw(Who, after: Few, length: Ticks)
   | leave(Who, Departure)
   | wait(Ticks, is_jump: Bool)
 
@@ -621,6 +622,8 @@ fn Trial.make(edit self, move: Move) {
     }
     :declare(who, after, length) =>
       @check(who.name, "window +{after * tick} +{(after + length) * tick}", "ok")
+    :withdraw(who, after, length) =>
+      @check(who.name, "withdraw +{after * tick} +{(after + length) * tick}", "ok")
     :leave(who, departure) => @leave(who.name, departure)
     :wait(ticks, is_jump) => for step in 1..=ticks {
       @now += tick
@@ -645,13 +648,14 @@ fn Trial.leave(edit self, name: Str, departure: Departure) {
 
 test "the queue agrees with a plain model" (moves: Moves, has_gap: Bool, has_short_horizon: Bool) {
   var tx = Tx.for_test()
+  gap = if has_gap { 2 * tick } else { 0 }
   horizon = if has_short_horizon { 5 * tick } else { 12 * tick }
   var trial = Trial {
     relay: Relay {
       run: 0,
       radio: Radio { bit_rate: 8000 / tick, overhead: 0, lead: tick },
       standings: all_allowed(["ann", "bob"]),
-      uplink: Uplink(-20_000, if has_gap { 2 * tick } else { 0 }, horizon),
+      uplink: Uplink(-20_000, gap, horizon),
     },
     model: Model(tick, horizon, tick),
   }
@@ -666,4 +670,5 @@ test "the queue agrees with a plain model" (moves: Moves, has_gap: Bool, has_sho
   trial.check("bob", "window +0 +600000", "ok")
   for _ in 0..8 { trial.make(:wait(24, false)) }
   expect not trial.model.list().contains("waiting") and not trial.model.list().contains("booked")
+  trial.model.check_gaps(gap)
 }

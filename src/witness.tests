@@ -4,7 +4,7 @@
 // The simulated network makes anything up to this much later than it was meant to be.
 const slack = 20
 
-// A window, just as it was declared, less any part that was already over.
+// A window, just as it was declared, less any part that was already over or has been withdrawn.
 data Offer { name: Text, start: Int, end: Int }
 
 data Held { name: Text, start: Int, end: Int }
@@ -21,7 +21,7 @@ pub type Witness {
   busy_until: Int = 0,  // when the last command is over
   offers: List<Offer> = [],  // those of the stations that can transmit
   holder: Held? = none,  // as the operator was last told
-  leaving: Text? = none,  // who gave up its windows in the latest request
+  withdrawn: Offer? = none,  // the time that was given up in the latest request
   owed: Map<Text, List<Text>> = Map(),  // the notices that each station should get next
   planned: List<Held> = [],  // the last plan that the operator was sent without asking
   hearings: List<Hearing> = [],
@@ -41,7 +41,18 @@ pub fn Witness.offer(edit self, name: Str, start: Int, end: Int) {
   @offers.push(Offer { name, start: max(start, @now), end })
 }
 
-pub fn Witness.withdraw(edit self, name: Str) { @leaving = Text(name) }
+pub fn Witness.withdraw(edit self, name: Str, start: Int, end: Int) {
+  @withdrawn = Offer { name, start, end }
+}
+
+pub fn Witness.withdraw_all(edit self, name: Str) { @withdraw(name, 0, Int.max_value()) }
+
+fn Offer.without(self, gone: Offer) -> List<Offer> {
+  if @name != gone.name { return [self] }
+  before = Offer { ..self, end: min(@end, gone.start) }
+  after = Offer { ..self, start: max(@start, gone.end) }
+  [before, after].filter(part => part.start < part.end)
+}
 
 pub fn Witness.hear(edit self, name: Str, number: Int, hex: Str) {
   hearing = Hearing { name, number, hex }
@@ -79,7 +90,7 @@ pub fn Witness.check_operator(edit self, lines: [Str], command: Str, airtime: In
   }
 
   expect @reports_owed.is_empty()
-  if @leaving.take() is some(name) { @offers.retain(offer => offer.name != name) }
+  if @withdrawn.take() is some(gone) { @offers = @offers.flat_map(offer => offer.without(gone)) }
 
   // A command is refused only for a true reason, and a turn lasts as long as its station's offer.
   if @holder is some(turn) {
@@ -101,8 +112,8 @@ pub fn Witness.take_notices(edit self, name: Str) -> List<Text> { @owed.swap_rem
 fn Witness.owe(edit self, name: Str, notice: Str) { @owed.get_or_insert(name, []).push(notice) }
 
 fn Witness.link(edit self, turn: Held) {
-  is_extension = @holder is some(held) and held.name == turn.name and held.start == turn.start
-  if not is_extension {
+  is_same_turn = @holder is some(held) and held.name == turn.name and held.start == turn.start
+  if not is_same_turn {
     if @holder is not none { @end_turn() }
     expect @free_at <= turn.start
     @check_unusable_before(turn.start)
@@ -115,8 +126,9 @@ fn Witness.link(edit self, turn: Held) {
 
 fn Witness.end_turn(edit self) {
   turn = @holder.take() else panic("nobody had the right")
-  expect turn.end <= @now or @leaving == turn.name
-  @free_at = min(turn.end, max(@now, @busy_until)) + @gap
+  expect turn.end <= @now
+    or @withdrawn is some(gone) and gone.name == turn.name and gone.start <= @now < gone.end
+  @free_at = max(min(turn.end, @now), @busy_until) + @gap
   @owe(turn.name, "release")
 }
 
@@ -145,7 +157,7 @@ pub fn Witness.check_plan(self, lines: [Str], tick: Int) {
 
   if @holder is some(turn) {
     expect turns.remove(0) == turn
-    from = turn.end + @gap
+    from = max(turn.end, @busy_until) + @gap
   }
 
   expect turns.size == @fewest_turns(from, tick)
