@@ -1,7 +1,7 @@
 #!/usr/bin/env python3
 """Tries the built relay on real sockets and a real clock, and at its largest sizes.
 
-An argument sets how many stations fill their quota of windows. 500 take about a minute.
+An argument sets how many stations fill their quota of windows. 500 take about three minutes.
 """
 import contextlib
 import os
@@ -188,6 +188,26 @@ def every_station_fills_its_quota_of_windows(count):
         assert len(boss.received("station")) == count
 
 
+def every_station_withdraws_from_a_full_quota(count):
+    """Each is refused a split, makes room for it, and then withdraws all the time after it."""
+    names = [f"s{i}" for i in range(count)]
+    with relay(names, "--station-timeout", "1h", "--gap", "0s"):
+        stations, boss = fill_quotas(names), operator()
+        boss.ask("stations")
+        opens = {name: int(start) for name, _, _, start, _ in boss.received("station")}
+        boss.close()
+        turns = []
+        for name, client in zip(names, stations):
+            t = opens[name]
+            split = f"withdraw {t + 2000} {t + 3000}"
+            second, rest = t + count * 10_000, f"withdraw {t + 4000} 253402300800000"
+            replies = client.ask(split, f"withdraw {second} {second + 5000}", split, rest)
+            assert replies == [["error", "too_many_windows"], ["ok"], ["ok"], ["ok"]]
+            turns += [[name, str(t), str(t + 2000)], [name, str(t + 3000), str(t + 4000)]]
+        stations[0].ask("plan")
+        assert stations[0].received("turn") == turns[:500]
+
+
 def a_command_reaches_a_busy_holder_in_time():
     """The holder has sent a few seconds' worth of requests. A scene can't show this, since work takes
     no time there."""
@@ -290,10 +310,12 @@ def the_largest_upload_crosses_handovers():
 
 _, most_files = resource.getrlimit(resource.RLIMIT_NOFILE)
 resource.setrlimit(resource.RLIMIT_NOFILE, (min(most_files, 8192), most_files))
+station_count = int(sys.argv[1]) if sys.argv[1:] else 100
 for check, *arguments in [
     (commands_stay_apart_through_handovers,),
     (the_backlog_fills_and_none_of_it_is_lost,),
-    (every_station_fills_its_quota_of_windows, int(sys.argv[1]) if sys.argv[1:] else 100),
+    (every_station_fills_its_quota_of_windows, station_count),
+    (every_station_withdraws_from_a_full_quota, station_count),
     (a_command_reaches_a_busy_holder_in_time,),
     (a_station_is_barred_in_a_burst_of_requests,),
     (the_largest_upload_crosses_handovers,),
