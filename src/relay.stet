@@ -67,7 +67,7 @@ pub type Relay {
     @downlink.unsent == old @downlink.unsent
   }
 
-  claim every method except [handle, add_window, set_windows] {
+  claim every method except [handle, add_window, withdraw, set_windows] {
     every id: SessionId {
       if @stations.has(id) and (old @stations).has(id) {
         @stations.get(id) == (old @stations).get(id)
@@ -95,6 +95,7 @@ pub type Relay {
     set_standing,
     handle,
     add_window,
+    withdraw,
     set_windows,
   ] { @uplink.right.holder == old @uplink.right.holder }
 
@@ -481,14 +482,21 @@ pub fn Relay.handle(edit self, edit tx: Tx, now: Time, id: SessionId, request: R
       }
   }
 
-  // The only request that cuts a turn short is its holder's `clear`, or a `bar` of its holder.
+  // The only request that cuts a turn short is its holder's `clear` or `withdraw`, or a `bar` of
+  // its holder.
   claim if old @uplink.right.holder is some(turn) and now < turn.end {
-    @keeps_turn(turn) or (request is :clear and turn.station == id) or expelled == turn.station
+    if succeeds and turn.station == id and request is :withdraw(start, _) {
+      @keeps_turn_until(turn, start)
+    } else {
+      @keeps_turn(turn) or (request is :clear and turn.station == id) or expelled == turn.station
+    }
   }
 
-  // A station's windows hold all the time that it has declared and not cleared, and no more.
+  // A station's windows hold all the time that it has declared and not given up, and no more.
   claim if succeeds and sender is not none and request is :window(start, end) {
     @has_gained(old self, id, start, end)
+  } else if succeeds and sender is not none and request is :withdraw(start, end) {
+    @has_lost(old self, id, start, end)
   } else if succeeds and sender is not none and request is :clear {
     @stations.get(id) is some(station) and station.windows.is_empty()
   } else {
@@ -666,6 +674,16 @@ fn Relay.add_window(edit self, edit tx: Tx, id: SessionId, start: Time, end: Tim
 }
 
 fn Relay.withdraw(edit self, edit tx: Tx, id: SessionId, start: Time, end: Time) fails Refusal {
+  claim if succeeds { @has_lost(old self, id, start, end) } else { identical(self, old self) }
+  claim every other: SessionId {
+    other == id or @stations.get(other) == (old @stations).get(other)
+  }
+
+  // A withdrawal costs no other station its turn, and costs the holder nothing before the period.
+  claim if old @uplink.right.holder is some(turn) {
+    if turn.station == id { @keeps_turn_until(turn, start) } else { @keeps_turn(turn) }
+  }
+
   now = @uplink.right.now
   if end <= max(start, now) { fail Refusal.bad_window }
   windows = visibility.remove(@stations.at(id).windows, start, end, now)
@@ -677,6 +695,10 @@ spec fn Relay.keeps_turn(self, turn: Turn) -> Bool {
   @uplink.right.holder is some(held) and right.is_same_turn(held, turn) and turn.end <= held.end
 }
 
+spec fn Relay.keeps_turn_until(self, turn: Turn, time: Int) -> Bool {
+  if @uplink.right.now < time { @keeps_turn(Turn { ..turn, end: min(turn.end, time) }) }
+}
+
 // From now on, the station offers what it did before, and the period from `start` to `end`.
 spec fn Relay.has_gained(self, before: Relay, id: SessionId, start: Int, end: Int) -> Bool {
   every time: Int {
@@ -684,6 +706,23 @@ spec fn Relay.has_gained(self, before: Relay, id: SessionId, start: Int, end: In
       @is_offering(id, time) == (before.is_offering(id, time) or start <= time < end)
     }
   }
+}
+
+// From now on, the station offers what it did before, but not the period from `start` to `end`.
+spec fn Relay.has_lost(self, before: Relay, id: SessionId, start: Int, end: Int) -> Bool {
+  every time: Int {
+    if @uplink.right.now <= time {
+      @is_offering(id, time) == (before.is_offering(id, time) and not (start <= time < end))
+    }
+  }
+}
+
+// No turn of a station's, present or planned, includes a moment that it isn't offering. So time
+// that it has withdrawn is in none of them, until it gains that time again.
+pub proof fn has_turns_only_when_offering(relay: Relay, turn: Turn, time: Int) {
+  require relay.uplink.right.holder == turn or relay.uplink.upcoming.value.has(turn)
+  require turn.start <= time < turn.end
+  claim relay.is_offering(turn.station, time)
 }
 
 spec fn Relay.is_offering(self, id: SessionId, time: Int) -> Bool {
@@ -705,6 +744,14 @@ fn Relay.set_windows(edit self, edit tx: Tx, id: SessionId, windows: [Window]) {
   claim @uplink.right.now == old @uplink.right.now
   claim if old @uplink.right.holder is some(turn) {
     if turn.station != id or plan.is_offered(turn, windows) { @keeps_turn(turn) }
+  }
+
+  claim if old @uplink.right.holder is some(turn) and turn.station == id {
+    every window in windows {
+      if window.start <= turn.start and @uplink.right.now < window.end {
+        @uplink.right.holder == Turn { ..turn, end: window.end }
+      }
+    }
   }
 
   edit station = @stations.at_to_edit(id)

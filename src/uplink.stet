@@ -76,6 +76,15 @@ pub fn Uplink.set_windows(edit self, station: StationId, windows: [Window]) {
     @right.holder is some(held) and right.is_same_turn(held, turn) and turn.end <= held.end
   }
 
+  // If it offers only the first part, and some of that is still to come, it keeps that part.
+  claim if old @right.holder is some(turn) and turn.station == station {
+    every window in windows {
+      if window.start <= turn.start and @right.now < window.end {
+        @right.holder == Turn { ..turn, end: window.end }
+      }
+    }
+  }
+
   claim @right.now == old @right.now
 
   now = @right.now

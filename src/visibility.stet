@@ -49,6 +49,27 @@ pub fn add(windows: [Window], added: Window, now: Time) -> List<Window> {
 // vanish or split in two.
 pub fn remove(windows: [Window], start: Time, end: Time, now: Time) -> List<Window> {
   proved require are_apart(windows) and start < end
+  claim are_apart(result)
+
+  // What's left is each part before or after the period that isn't over, and nothing else.
+  claim every part in result {
+    now < part.end and any window in windows { is_part_left(part, window, start, end) }
+  }
+
+  claim every window in windows {
+    if max(window.start, now) < min(window.end, start) {
+      any part in result {
+        part.start == window.start and part.end == min(window.end, start)
+      }
+    }
+  }
+
+  // None of the period is left, and no other time to come is lost or made up.
+  claim every time: Int {
+    if now <= time {
+      plan.is_usable(result, time) == (plan.is_usable(windows, time) and not (start <= time < end))
+    }
+  }
 
   var left = List<Window>()
   for window in windows {
@@ -58,6 +79,12 @@ pub fn remove(windows: [Window], start: Time, end: Time, now: Time) -> List<Wind
   }
 
   left
+}
+
+spec fn is_part_left(part: Window, window: Window, start: Int, end: Int) -> Bool {
+  part.station == window.station
+    and ((part.start == window.start and part.end == min(window.end, start))
+      or (part.start == max(window.start, end) and part.end == window.end))
 }
 
 // No two windows of one station overlap or touch.
@@ -112,6 +139,8 @@ expect after_adding([(10, 40), (20, 30), (10, 40)], 0) == [(10, 40)]
 expect after_adding([(10, 20), (30, 40)], 20) == [(30, 40)]
 
 fn after_removing(start: Time, end: Time, now: Time) -> List<(Time, Time)> {
+  require start < end
+
   windows = [Window { station: 1, start: 10, end: 20 }, Window { station: 1, start: 30, end: 40 }]
   remove(windows, start, end, now).map(window => (window.start, window.end))
 }
