@@ -174,10 +174,10 @@ gone back.
 
 **Commands.** Only the operator's `send` and the queue give out a slot, and the holder is told of it,
 with the command's bytes. It starts at least `--lead` after the clock was read for it, and ends at most
-`--horizon` after. It has time for every bit, and lies in the holder's grant and in one of its windows.
-No two slots overlap, and those of different stations are a gap apart. A `send` is refused only if
-there's no holder, the holder is behind with its reading, or, after those that are already booked, it
-would end past the turn or the horizon.
+`--horizon` after. It has time for every bit, and when it's given it lies in the holder's grant and in
+one of its windows. No two slots overlap, and those of different stations are a gap apart, even if
+their time is then withdrawn. A `send` is refused only if there's no holder, the holder is behind with
+its reading, or, after those that are already booked, it would end past the turn or the horizon.
 - Which error it gets, and what counts as behind, are tested. So is that a command reaches a busy
   holder before its slot.
 
@@ -191,10 +191,17 @@ request that succeeds, nothing is left that should have been booked, expired or 
   reading, is tested. So are the `command` lines, and which error a refused `queue` gets.
 
 **Windows.** Of the time to come, a station's windows hold just what it has declared since it signed
-in or last cleared them, and those that overlap or touch are one. The planner has the windows of the
-stations that are signed in to transmit, and no others. A turn lasts until its station's windows run
-out, unless that station clears them, drops, signs in again or is barred.
+in or last cleared them, less what it has withdrawn and not declared again. Those that overlap or touch
+are one. The planner has the windows of the stations that are signed in to transmit, and no others. A
+turn lasts until its station's windows run out, unless that station clears them, withdraws the present
+moment, drops, signs in again or is barred.
 - That a good window is accepted, and that a lost connection is noticed, are tested.
+
+**Withdrawing.** No turn, present or planned, includes time to come that its station has withdrawn and
+not declared again. A withdrawal takes no time to come from outside its period, and changes no other
+station's windows. A holder keeps its turn up to the start of a period that's still to come. A
+withdrawal that's refused changes no windows.
+- Which withdrawals are refused, and with which error, is tested.
 
 **The plan.** It keeps to those windows. The transmitter is free one gap after the last turn and its
 commands are over. When a holder drops, clears or is barred, that's within a horizon and a gap of the
@@ -226,16 +233,16 @@ Reading the options, and parsing and wording lines, are only tested too. Overflo
 are checked at run time.
 
 src/main.tests runs the whole relay on a simulated network and clock. One of its tests draws runs of
-sign-ins, windows, drops, bars, commands, frames and jumps of the clock, and src/witness.tests checks
-the rules on what the clients were told. src/relay.tests draws runs with queued commands too, and
-compares them with the plain model in src/queue_model.tests. test/live.py runs the built program with a
-full backlog of the largest frames, which takes about 130 MB, with 10,000 windows, and with a full queue
-of the largest commands.
+sign-ins, windows, withdrawals, drops, bars, commands, frames and jumps of the clock, and
+src/witness.tests checks the rules on what the clients were told. src/relay.tests draws runs with queued
+commands too, and compares them with the plain model in src/queue_model.tests. test/live.py runs the
+built program with a full backlog of the largest frames, which takes about 130 MB, with 10,000 windows
+that are declared and withdrawn, and with a full queue of the largest commands.
 
 ## The code
 
 In src/, plan.stet makes a plan, right.stet guards the right to transmit, and uplink.stet keeps the
-two in step. visibility.stet merges a station's windows, orders.stet tells stations when to transmit,
-command_queue.stet keeps each queued command's state, and downlink.stet merges frames. relay.stet
-carries out requests on all of that and books queued commands, talk.stet handles a connection, and
-timer.stet starts and ends turns and keeps the queue moving.
+two in step. visibility.stet merges and cuts a station's windows, orders.stet tells stations when to
+transmit, command_queue.stet keeps each queued command's state, and downlink.stet merges frames.
+relay.stet carries out requests on all of that and books queued commands, talk.stet handles a
+connection, and timer.stet starts and ends turns and keeps the queue moving.
