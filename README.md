@@ -159,36 +159,41 @@ its name, even after its turn or a new sign-in. The queue never waits for one.
 
 ## What's proved, and what's tested
 
-These are proved for any run of sign-ins, requests, drops and changes of the clock. Under each is
-where its proof stops, and what lies beyond that is only tested.
+These rules are proved for any run of sign-ins, requests, drops and changes of the clock. Under each
+is the part that's only tested. Three things apply to all of them:
+- Times are by the relay's clock. If that jumps ahead, a gap is shorter in real time (see Limits).
+- A station is "told" something when the line is added to its output, which doesn't happen once it has
+  been told `bye`. Delivering that line is only tested, and so are the notices to the operator.
+- Reading the options and the clock, starting the relay with them, and parsing and wording lines are
+  only tested. Overflow and lookups by id are checked at run time.
 
 **One station at a time.** No two turns overlap, and a full gap separates them. Stations are told of
-those turns and no others, and one is released before the next is granted the right.
-- A notice is proved to be queued for its station, unless that station has been told `bye`. Sending
-  it, and what the operator is told, are tested.
+each turn, and one is released before the next is granted the right.
 
 **Restarts.** Nobody has a turn for a horizon and a gap after the relay starts. So each slot of one run
-ends at least a gap before any slot of a later run, if the options are the same and the clock hasn't
-gone back.
-- That the relay starts with the clock's time and the options that it was given is tested.
+ends at least a gap before any slot of a later run, if the options are the same, the clock hasn't gone
+back, and the old relay has exited before the new one starts.
+- Nothing checks that it has exited. After SIGTERM, a relay frees its port at once but may give out slots
+  for a few seconds more, so **wait for it to exit** before you start another (see REVIEWS.md).
 
 **Commands.** Only the operator's `send` and the queue give out a slot, and the holder is told of it,
-with the command's bytes. It starts at least `--lead` after the clock was read for it, and ends at most
-`--horizon` after. It has time for every bit, and when it's given it lies in the holder's grant and in
-one of its windows. No two slots overlap, and those of different stations are a gap apart, even if
-their time is then withdrawn. A `send` is refused only if there's no holder, the holder is behind with
-its reading, or, after those that are already booked, it would end past the turn or the horizon.
-- Which error it gets, and what counts as behind, are tested. So is that a command reaches a busy
+with the command's bytes. A slot has time for every bit. When it's given, it starts at least `--lead`
+later, ends within `--horizon`, and lies in the holder's turn and in one of its windows. No two slots
+overlap, and those of different stations are a gap apart. A `send` is refused only if there's no holder,
+the holder is behind with its reading, or the next free slot would end past the turn or the horizon.
+- A slot is never taken back. It can end up outside the turn if its station then withdraws that time,
+  clears, drops or is barred. The gap before another station's slot still holds.
+- Which error a `send` gets, and what counts as behind, are tested. So is that a command reaches a busy
   holder before its slot.
 
 **The queue.** Only the operator queues or cancels a command. A command keeps its bytes, its UNTIL and
 its place, and is forgotten only when it's the earliest finished one and room is needed. Only a waiting
 command is booked, with none left waiting ahead of it, in a slot that ends by its UNTIL and starts within
 the lead plus a second. It waits again only if the station that it's booked to says `skipped` of that
-slot, and never once it has been canceled. Each time that the queue has run, which it does after each
-request that succeeds, nothing is left that should have been booked, expired or become unknown.
-- That the timer runs the queue on time between requests, and once a holder has caught up with its
-  reading, is tested. So are the `command` lines, and which error a refused `queue` gets.
+slot, and never once it has been canceled. Each time that the queue runs, it books, expires or marks as
+unknown every command that's due.
+- That it runs whenever it should is tested: around each request, on time between requests, and once a
+  holder has caught up with its reading. So is which error a refused `queue` gets.
 
 **Windows.** Of the time to come, a station's windows hold just what it has declared since it signed
 in or last cleared them, less what it has withdrawn and not declared again. Those that overlap or touch
@@ -203,18 +208,20 @@ station's windows. A holder keeps its turn up to the start of a period that's st
 withdrawal that's refused changes no windows.
 - Which withdrawals are refused, and with which error, is tested.
 
-**The plan.** It keeps to those windows. The transmitter is free one gap after the last turn and its
-commands are over. When a holder drops, clears or is barred, that's within a horizon and a gap of the
-latest time that the clock has shown. From then on, each moment in any window is in a turn or in the
-gap after one. No plan that does the same has fewer turns, even if its turns run from one declared
-window into another.
+**The plan.** It gives a station only time that's in its windows. The transmitter is free one gap after
+the last turn and its slots are over. From then on, each moment in a transmitting station's window is in
+a turn or in the gap after one, and no plan that does the same has fewer turns. When a holder drops,
+clears or is barred, the transmitter is free within a horizon and a gap of the latest time that the
+clock has shown.
 - That the timer starts and ends turns on time is tested. A turn that starts late loses that time.
 
 **Frames.** A station's frame gets a report in that station's name, unless the backlog is full. Each
-new report adds one to that station's total, and to nobody else's. Reports are handed out in order, to
-the operator's session alone, and none is dropped before that. As long as a frame's first report is
-among the latest 100,000, there's no second one with its bytes, and no station is credited for it twice.
-- Writing reports as lines, resuming, and keeping the totals between sessions are tested.
+new report adds one to that station's total, and to nobody else's. Reports leave the backlog in order,
+for the operator's session alone, and none is dropped before that while the relay runs. As long as a
+frame's first report is among the latest 100,000, a copy with the same number and bytes isn't reported
+as a new frame, and no station is credited for it twice.
+- That a report then reaches the operator is tested. So are resuming, keeping the totals between
+  sessions, and that the limit is 100,000.
 
 **Signing in.** Nobody is signed in until its token has passed the check for that role, and a station
 then has the name that goes with its token. A connection makes requests only for its own session. A
@@ -226,11 +233,7 @@ nothing.
 that the relay knows. A barred station has no session, windows or turn, it can't sign in, and a request
 on its old connection does nothing. A bar changes no frame or credit, and costs no other station its
 windows or its turn.
-- That the relay knows the name of every token, and what the station and the operator are told of a
-  bar, are tested.
-
-Reading the options, and parsing and wording lines, are only tested too. Overflow and lookups by id
-are checked at run time.
+- That the relay knows the name of every token, and that a barred station gets `bye barred`, are tested.
 
 src/main.tests runs the whole relay on a simulated network and clock. One of its tests draws runs of
 sign-ins, windows, withdrawals, drops, bars, commands, frames and jumps of the clock, and
