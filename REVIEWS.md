@@ -1,5 +1,71 @@
 # Reviews
 
+## 2027-01-07, second review, at 8259baf
+
+One new bug, which takes about 200 stations. The code hasn't changed since the review below, so its bug
+is still open.
+
+### Bug: commands are lost while many stations declare their windows at once
+**Input.** The options are the defaults, and the wait at the start is over.
+1. The operator queues 200 commands of two bytes, and from then on says `send c0ffee` every 3 s.
+2. 200 stations sign in to transmit, as they might after a break in the relay's network. Then each writes
+   100 `window` lines in one go, for passes of 5 to 10 minutes, about 95 minutes apart.
+3. The sixth of them to write is in view now, and so gets the turn. It reads all the time. It answers each
+   `transmit` at once, with `sent`, or with `skipped` if the slot has already begun.
+
+**Right answer.** Each `transmit` reaches the holder before its slot, as README.md says of a busy holder,
+or else the `send` is refused. A command is `unknown` only if its station "had said nothing by five
+seconds after the slot's end", and one that's skipped is booked again (rule 12).
+
+**What it did.** The relay went on giving out slots, but told the holder of them late.
+
+| Stations | Runs | Time to take the windows | Latest `transmit`, after its slot began |
+|-|-|-|-|
+| 120, 150 | 1 each | 2 s, 5 s | none was late |
+| 200 | 6 | 9 to 10 s | 0.3 to 4.9 s, and late in every run |
+| 300 | 2 | 19 s | 4.8 and 8.3 s |
+| 500 | 1 | 63 s | 6.4 s |
+
+- In seven of those nine larger runs, one to three `send`s got `ok` within 5 ms, and reached the holder too
+  late to go on the air. The operator wasn't told.
+- Queued commands became `unknown` though the holder had answered. In one run with 300 stations, 18 did,
+  and nine of those had never gone on the air. They weren't booked again, and the rest of the upload went
+  out without them. With 500 stations, three were lost that way.
+- If a station that already held the turn was the last of 201 to write its windows, its `transmit`s were
+  on time. But 5 and 10 commands, in two runs, became `unknown` though it said `sent` at each slot's end.
+
+Nothing was late with 200 stations that waited for each `ok`, with 400 that declared 30 windows each, or
+when the holder only reported frames. Nor was it when 300 or 500 wrote their windows as soon as the relay
+had started, though with 300 that then waited for each `ok`, one `transmit` was 149 ms late.
+
+### For the owner to decide
+Each of these was seen, and could hurt a user. None is counted as a bug, since README.md allows it.
+- **Queuing an expired or canceled command again gets `ok`, and does nothing.** `queue 1 aa +100` expired.
+  `queue 1 aa +100000` then got `ok` and no notice, and wasn't sent in the pass that followed. The same
+  happened after a `cancel`. A retry needs a new ID. Should the reply give the state, as `cancel`'s does?
+- **The operator isn't told when a `send` is skipped.** The station said `skipped` and got `ok`, and the
+  operator had only its own `ok ann …`. So the relay knew that the command was lost, and didn't say.
+- **An operator that hangs up without reading its replies loses most of its upload.** It wrote its sign-in
+  and 500 `queue` lines, and closed the connection. One command was queued. README.md says that it can
+  "hand over a whole upload … and then go away", and doesn't say to wait for each `ok` first. One that
+  closed only its sending side had all 1,000 queued.
+
+### What else was tried, and held
+All of this was on the built relay.
+- Twelve random runs of 25 s, mixing windows, withdrawals, drops, bars, frames and the queue, with an
+  operator who kept dropping and resuming. About 11,700 slots kept to their grants and gaps. No command was
+  booked again without a skip, and about 16,000 reports came once each, with the right totals.
+- Strangers who filled every connection slot, silently or with one byte. The holder and the operator kept
+  their sessions, and another station could still sign in.
+- The relay frozen for 7 s in an upload, with `--station-timeout 2s`. No station that had kept pinging was
+  dropped, and the queue went on.
+- `--station-timeout 90s`, which dropped a station at 90 s, even partway through a line. An operator who
+  paused that long in a line was kept.
+- Half-closed connections whose last line was cut short, which wasn't carried out. A bad serial didn't
+  disturb the operator who was signed in.
+- Tokens that look like a path or a URL, or have colons, accents or 1,900 bytes, and a station named
+  `operator`. 18,000 sign-ins in a row left the relay at 3 MB.
+
 ## 2027-01-07, at c30483a
 
 One bug, with a narrow trigger.
