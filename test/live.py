@@ -3,87 +3,13 @@
 
 An argument sets how many stations fill their quota of windows. 500 take about three minutes.
 """
-import contextlib
-import os
 import random
-import resource
 import socket
-import subprocess
 import sys
 import threading
 import time
 
-PORT = int(os.environ["PORT"])
-HOUR = 3_600_000
-
-
-def now():
-    return time.time_ns() // 1_000_000
-
-
-def token(name):
-    return f"secret-token-of-{name}"
-
-
-@contextlib.contextmanager
-def relay(names, *flags):
-    env = dict(
-        os.environ,
-        OPERATOR_TOKEN=token("operator"),
-        STATION_TOKENS=",".join(f"{name}:{token(name)}" for name in names),
-    )
-    command = [os.environ["PROGRAM"], "--listen", f"127.0.0.1:{PORT}", *flags]
-    server = subprocess.Popen(command, env=env, stdout=subprocess.PIPE)
-    try:
-        assert server.stdout.readline().startswith(b"listening on")
-        yield
-        server.terminate()
-        assert server.wait(20) == 0
-    finally:
-        server.kill()
-        server.wait()
-
-
-class Client:
-    def __init__(self, greeting):
-        self.socket = socket.create_connection(("127.0.0.1", PORT), timeout=60)
-        self.file = self.socket.makefile()
-        self.notices = []
-        self.send([greeting])
-        self.welcome = self.read()
-        assert self.welcome[0] == "welcome", self.welcome
-
-    def send(self, lines):
-        self.socket.sendall("".join(f"{line}\n" for line in lines).encode())
-
-    def read(self):
-        words = self.file.readline().split()
-        assert words, "the relay hung up"
-        return words
-
-    def reply(self):
-        while (words := self.read())[0] not in ("ok", "error"):
-            self.notices.append(words)
-        return words
-
-    def ask(self, *lines):
-        self.send(lines)
-        return [self.reply() for _ in lines]
-
-    def received(self, kind):
-        return [words[1:] for words in self.notices if words[0] == kind]
-
-    def close(self):
-        self.file.close()
-        self.socket.close()
-
-
-def station(name):
-    return Client(f"station {token(name)} transmit")
-
-
-def operator(position=""):
-    return Client(f"operator {token('operator')} {position}")
+from harness import HOUR, now, operator, relay, run, station
 
 
 def commands_stay_apart_through_handovers():
@@ -130,7 +56,7 @@ def the_backlog_fills_and_none_of_it_is_lost():
     names, limit = ["a", "b", "c", "d"], 100_000
     with relay(names):
         boss = operator()
-        run = boss.welcome[2]
+        started = boss.welcome[2]
         boss.socket.shutdown(socket.SHUT_WR)
         boss.file.read()  # until the relay has seen the operator go
         stations, done = [station(name) for name in names], []
@@ -152,7 +78,7 @@ def the_backlog_fills_and_none_of_it_is_lost():
         # The operator hangs up after each batch, with more reports on their way to it.
         reports = []
         while len(reports) < limit:
-            boss, goal = operator(f"{run} {len(reports)}"), len(reports) + 20_000
+            boss, goal = operator(f"{started} {len(reports)}"), len(reports) + 20_000
             while len(reports) < goal:
                 if (words := boss.read())[0] in ("frame", "credit"):
                     reports.append(words)
@@ -164,7 +90,7 @@ def the_backlog_fills_and_none_of_it_is_lost():
         assert len({(words[2], words[3]) for words in reports}) == limit
 
         assert stations[0].ask(f"frame {limit} ff") == [["ok"]]
-        boss = operator(f"{run} 0")
+        boss = operator(f"{started} 0")
         assert [boss.read(), boss.read()] == [["quiet"], ["missed", "1"]]
 
 
@@ -308,10 +234,8 @@ def the_largest_upload_crosses_handovers():
         assert boss.received("command") == [[str(n), "canceled"] for n in range(1000)]
 
 
-_, most_files = resource.getrlimit(resource.RLIMIT_NOFILE)
-resource.setrlimit(resource.RLIMIT_NOFILE, (min(most_files, 8192), most_files))
 station_count = int(sys.argv[1]) if sys.argv[1:] else 100
-for check, *arguments in [
+run(
     (commands_stay_apart_through_handovers,),
     (the_backlog_fills_and_none_of_it_is_lost,),
     (every_station_fills_its_quota_of_windows, station_count),
@@ -319,7 +243,4 @@ for check, *arguments in [
     (a_command_reaches_a_busy_holder_in_time,),
     (a_station_is_barred_in_a_burst_of_requests,),
     (the_largest_upload_crosses_handovers,),
-]:
-    began = time.monotonic()
-    check(*arguments)
-    print(f"{check.__name__}: {time.monotonic() - began:.1f} s", flush=True)
+)
