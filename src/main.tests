@@ -545,6 +545,34 @@ test "after a restart, the next turn waits for the slots that were given out bef
   })
 }
 
+test "a relay that's still stopping gives no slot, so another can start as soon as the port is free" {
+  flags: [Str] = ["--gap", "500ms", "--horizon", "4s"]
+  scenarios.run(main, autostart: false, settings: tokens, () => {
+    move_clock(Moment.from_ms(origin) - Clock.now())
+    arguments = (listen + flags).join(" ")
+    stopping = scenarios.start_command(arguments)
+    wait_until(0.1s)
+    join("ann")
+    _ = send("ann", "window +0 +100000\n")
+    _ = dial_operator()
+    _ = send("operator", List.filled_by(5, id => "queue {id} {large}\n").join(""))
+    wait_until(6.6s)
+    expect send("ann", "frame 7 ab").ends_with("\ntransmit @4.75 @8.46 {large}\n")
+    wait_until(6.85s)
+    stopping.signal(:term)
+    wait_until(6.9s)
+    _ = scenarios.start_command(arguments)
+    wait_until(7s)
+    join("bob")
+    _ = send("bob", "window +0 @100\n")
+    _ = dial_operator("", "again")
+    wait_until(11.41s)
+    expect send("again", "send cd\n") == "link bob @11.4 @100\nok bob @11.66 @11.97\n"
+    expect_goodbye("ann", "", "shutdown")
+    expect stopping.exit_code() == 0
+  })
+}
+
 test "the shortest horizon has room for the largest command" {
   with_relay(flags: ["--station-timeout", "1h", "--horizon", "3964ms"], () => {
     join("ann")
