@@ -13,6 +13,7 @@ import ./access
 import ./protocol
 import ./radio { BitRate, Radio }
 import ./relay { Shared }
+import ./right
 import ./talk
 import ./timer
 
@@ -20,6 +21,11 @@ import ./timer
 claim never uses relay.Relay.sign_in_operator except [talk.sign_in]
 claim never uses relay.Relay.sign_in_station except [talk.sign_in]
 claim never uses relay.Relay.handle except [talk.answer]
+
+// A stopping relay has freed its port, and the next one may be running. So a turn or a slot only
+// comes from these functions, each of which claims to see first that SIGTERM hasn't come.
+claim never uses right.Right.grant except [talk.sign_in, talk.sign_out, talk.answer, timer.run]
+claim never uses right.Right.book except [talk.answer, timer.run]
 
 data Options is cli.Cli {
   listen: net.Address,              // where stations and the operator connect

@@ -3,7 +3,7 @@
 import sim
 import tasks
 import server/scenarios {
-  checkpoint, close, kill, move_clock, send_sigterm, start, wait, write_bytes,
+  checkpoint, close, kill, move_clock, send_sigterm, start, wait, write_bytes, write_bytes_until,
 }
 import ./witness { Witness }
 
@@ -1028,6 +1028,83 @@ test "a skip that races a cancel books the command again only if it came first" 
       expect send("ann", "skipped {slot + 320}\n") == "ok\n"
       expect receive("operator") == "command 1 canceled\n"
     }
+  })
+}
+
+// Sends SIGTERM, and runs `meanwhile` as the relay stops, which it has to do in good time.
+fn while_stopping(meanwhile: concurrent fn()) {
+  since = checkpoint()
+  tasks.all(
+    () => {
+      send_sigterm()
+      expect since.exit_codes() == [0] and checkpoint().at - since.at < 5000
+    },
+    () => {
+      wait(10ms)
+      meanwhile()
+    },
+  )
+}
+
+type Party = ann | bob | operator | stranger
+
+// `choice` picks a line, of which the client has written the start when SIGTERM comes. After
+// `delay` tenths of a second, it writes the rest or hangs up.
+data Straggler { choice: Soon, delay: Length, hangs_up: Bool }
+
+fn line_of(party: Party, choice: Soon) -> Str {
+  lines: [Str] = match party {
+    :ann => ["clear", "withdraw +0 +9000", "window +0 +900000", "frame 7 ab"]
+    :bob => ["window +0 +900000", "clear", "ping", "dance"]
+    :operator => ["send c0ffee", "queue 99 ab", "bar ann", "cancel all"]
+    :stranger => [
+      "station ann-secret-token-1 transmit",
+      "station cy-secret-token-1 transmit",
+      "operator operator-secret-token",
+      "station bob-secret-token-1 listen",
+    ]
+  }
+
+  lines[choice]
+}
+
+// As the relay stops, a queued command is about to be booked, or Ann's turn to pass to Bob.
+test "from SIGTERM on, the relay does nothing for anyone" (
+  stragglers: [Straggler?; 4],
+  has_upload: Bool,
+) {
+  with_relay(flags: ["--station-timeout", "1h", "--gap", "0s"], () => {
+    for name in ["ann", "bob"] { join(name) }
+    _ = send("ann", "window @0 @{if has_upload { 50.0 } else { 9.6 }}\n")
+    _ = send("bob", "window @0 @100\n")
+    _ = dial_operator()
+    wait_until(9s)
+    if has_upload {
+      _ = send("operator", List.filled_by(9, id => "queue {id} ab\n").join(""))
+    }
+
+    for at, party in Party.all {
+      if stragglers[at] is some(straggler) {
+        _ = write_bytes(party.name, line_of(party, straggler.choice)[..2], 0s)
+      }
+    }
+
+    // Nothing is due in the moment before SIGTERM, so all that's owed can be read first.
+    wait_until(9.3s)
+    _ = tasks.map(["ann", "bob", "operator"], name => collect(name))
+    while_stopping(() => tasks.each_index(4, at => {
+      party = Party.all[at]
+      if stragglers[at] is some(straggler) {
+        wait(100ms * straggler.delay)
+        if straggler.hangs_up { return close(party.name) }
+        _ = write_bytes(party.name, "{line_of(party, straggler.choice)[2..]}\n", 0s)
+      } else if party is :stranger {
+        return
+      }
+
+      told = write_bytes_until(party.name, "", 5s, reply => reply.is_closed()).bytes().utf8_lossy()
+      expect told.trim_prefix("error stopping\n") == "bye shutdown\n"
+    }))
   })
 }
 

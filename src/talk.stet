@@ -22,6 +22,8 @@ pub const options: listener.Options = listener.Options {
 unique type SignedIn { id: SessionId } cleanup sign_out(id)
 
 fn sign_out(id: SessionId) {
+  claim before relay.Relay.sign_out { last listener.is_stopping returned false }
+
   shared_state.change(Shared, (state, tx) => state.sign_out(edit tx, timer.now(), id))
 }
 
@@ -65,6 +67,10 @@ fn sign_in(
         given == token and owner == name
       }
   }
+
+  // Nobody is signed in from SIGTERM on.
+  claim before relay.Relay.sign_in_operator { last listener.is_stopping returned false }
+  claim before relay.Relay.sign_in_station { last listener.is_stopping returned false }
 
   claim if succeeds {
     relay.Relay.sign_in_operator returned result.id
@@ -118,6 +124,9 @@ fn answer(id: SessionId, line: [u8]) {
   claim before relay.Relay.handle(now: time, id: sender) {
     sender == id and last timer.now returned time
   }
+
+  // None is carried out from SIGTERM on.
+  claim before carry_out { last listener.is_stopping returned false }
 
   now = timer.now()
   request = protocol.parse_request(line, now) else fail protocol.Refusal.bad_line

@@ -1,6 +1,7 @@
 // Starts and ends turns on time, and keeps the command queue moving.
 import shared_state
 import tasks
+import server/listener
 import ./plan { Time }
 import ./relay { Shared }
 
@@ -10,6 +11,8 @@ const max_sleep = 1s
 pub fn now() -> Time { Clock.now().ms() }
 
 pub fn run() {
+  claim before relay.Relay.catch_up { last listener.is_stopping returned false }
+
   while not tasks.is_canceled() {
     due = shared_state.change(Shared, (state, tx) => {
       state.catch_up(edit tx, now())
