@@ -19,7 +19,8 @@
    without its token.
 8. When the holder drops, clears or is barred, the transmitter is free within one horizon plus one gap.
 9. Two stations' slots are always a gap apart, even across a kill and a restart with the same options
-   and a true clock.
+   and a true clock. That holds even if the old relay is still stopping, since from SIGTERM on it gives
+   no slot, starts no turn and carries out no request.
 10. A barred station can do nothing, and only I can bar or unbar one.
 11. A queued command is booked again only if its station said `skipped`, and is never booked after I
     cancel it.
@@ -77,6 +78,8 @@ These are the program's own choices:
 - The relay keeps the latest 100,000 reports, counting frames and credits alike. A copy of a frame
   whose first report is older than that is taken for a new frame.
 - An operator who resumes with the RUN from before a restart gets this run's reports from the start.
+- From SIGTERM on, a sign-in with a good token gets `bye shutdown`. Nobody is told of the turns or
+  sessions that the stop ends, so there's no `release`, `quiet` or `left`.
 - Only frames and credits wait for an operator who is away. Other notices are dropped.
 - A client with over 256 KB of unsent replies and notices is disconnected. So is an operator who
   leaves its output blocked for a minute, and a station that does so for its timeout.

@@ -66,6 +66,7 @@ pub type Refusal =
   | id_in_use
   | too_many_commands
   | unknown_command
+  | stopping
 
 pub fn parse_greeting(line: [u8]) -> Greeting? {
   match (try line.utf8()).words().list() {

@@ -24,7 +24,8 @@ unique type SignedIn { id: SessionId } cleanup sign_out(id)
 fn sign_out(id: SessionId) {
   claim before relay.Relay.sign_out { last listener.is_stopping returned false }
 
-  shared_state.change(Shared, (state, tx) => state.sign_out(edit tx, timer.now(), id))
+  now = timer.now_if_serving() else return
+  shared_state.change(Shared, (state, tx) => state.sign_out(edit tx, now, id))
 }
 
 pub fn handle_connection(
@@ -43,7 +44,7 @@ pub fn handle_connection(
   greeting = protocol.parse_greeting(connection.read_line(max_line_size))
     else return connection.send("bye bad_line\n")
   session = sign_in(edit connection, tokens, station_timeout, greeting) catch refusal {
-    return connection.send("bye {refusal.name}\n")
+    return connection.send("bye {if refusal is :stopping { "shutdown" } else { refusal.name }}\n")
   }
 
   serve_session(edit connection, session)
@@ -81,16 +82,16 @@ fn sign_in(
     :operator(token, position) => {
       tokens.check_operator(connection.socket, token)
       connection.idle_timeout = forever  // It may only listen for hours. TCP keepalive still runs.
-      shared_state.change(Shared, (state, tx) => {
-        state.sign_in_operator(edit tx, timer.now(), position)
-      })
+      now = timer.now_if_serving() else fail protocol.Refusal.stopping
+      shared_state.change(Shared, (state, tx) => state.sign_in_operator(edit tx, now, position))
     }
     :station(token, ability) => {
       name = tokens.station_name(connection.socket, token)
       connection.idle_timeout = station_timeout
       connection.write_timeout = station_timeout
+      now = timer.now_if_serving() else fail protocol.Refusal.stopping
       shared_state.change(Shared, (state, tx) => {
-        state.sign_in_station(edit tx, timer.now(), name, ability is :transmit)
+        state.sign_in_station(edit tx, now, name, ability is :transmit)
       })
     }
   }
@@ -128,7 +129,7 @@ fn answer(id: SessionId, line: [u8]) {
   // None is carried out from SIGTERM on.
   claim before carry_out { last listener.is_stopping returned false }
 
-  now = timer.now()
+  now = timer.now_if_serving() else fail protocol.Refusal.stopping
   request = protocol.parse_request(line, now) else fail protocol.Refusal.bad_line
   shared_state.change(Shared, (state, tx) => carry_out(edit state, edit tx, now, id, request))
 }
