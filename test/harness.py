@@ -19,22 +19,27 @@ def token(name):
 
 
 @contextlib.contextmanager
-def relay(names, *flags):
+def process(names, *flags):
     env = dict(
         os.environ,
         OPERATOR_TOKEN=token("operator"),
         STATION_TOKENS=",".join(f"{name}:{token(name)}" for name in names),
     )
     command = [os.environ["PROGRAM"], "--listen", f"127.0.0.1:{PORT}", *flags]
-    server = subprocess.Popen(command, env=env, stdout=subprocess.PIPE)
-    try:
+    with subprocess.Popen(command, env=env, stdout=subprocess.PIPE) as server:
+        try:
+            yield server
+        finally:
+            server.kill()
+
+
+@contextlib.contextmanager
+def relay(names, *flags):
+    with process(names, *flags) as server:
         assert server.stdout.readline().startswith(b"listening on")
-        yield
+        yield server
         server.terminate()
         assert server.wait(20) == 0
-    finally:
-        server.kill()
-        server.wait()
 
 
 class Client:
