@@ -78,6 +78,7 @@ These are the program's own choices:
 - The relay keeps the latest 100,000 reports, counting frames and credits alike. A copy of a frame
   whose first report is older than that is taken for a new frame.
 - An operator who resumes with the RUN from before a restart gets this run's reports from the start.
+- The wait at the start, and RUN, count from the moment when the relay has its port.
 - From SIGTERM on, a sign-in with a good token gets `bye shutdown`. Nobody is told of the turns or
   sessions that the stop ends, so there's no `release`, `quiet` or `left`.
 - Only frames and credits wait for an operator who is away. Other notices are dropped.

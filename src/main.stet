@@ -5,6 +5,7 @@
 
 import cli
 import net
+import shared_state
 import system
 import tasks
 import server/config
@@ -67,7 +68,11 @@ fn main() {
       options.listen.host,
       options.listen.port,
       talk.options,
-      port => Console.line("listening on {options.listen.line_with_port(port)}"),
+      port => {
+        // Until now, another relay may have had the port, and so been giving out slots.
+        shared_state.change(Shared, (state, _) => relay.start_afresh(edit state, timer.now()))
+        Console.line("listening on {options.listen.line_with_port(port)}")
+      },
       connection => talk.handle_connection(edit connection, tokens, options.station_timeout),
       talk.send_goodbye,
       background: timer.run,

@@ -154,6 +154,16 @@ pub fn new(now: Time, gap: Size, horizon: Size, radio: Radio, names: [Text]) -> 
   shared_state.new(relay, Relay.visit_tables)
 }
 
+// Makes it a new relay with the same settings, whose wait at the start counts from `now`.
+pub fn start_afresh(edit relay: Relay, now: Time) {
+  relay = Relay {
+    run: now,
+    radio: relay.radio,
+    standings: all_allowed(relay.standings.keys()),
+    uplink: Uplink(now, relay.uplink.right.gap, relay.uplink.right.horizon),
+  }
+}
+
 fn all_allowed(names: [Text]) -> Table<Text, Standing> {
   var standings = Table<Text, Standing>()
   for name in names { standings.put(name, :allowed) }
