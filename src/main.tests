@@ -1046,6 +1046,24 @@ fn while_stopping(meanwhile: concurrent fn()) {
   )
 }
 
+test "a command that got `ok` reaches the holder before the goodbye, and a later one is refused" {
+  (before, after) = each(("", "send c0ffee\n"), ("send c0ff", "ee\n"))
+  with_relay(() => {
+    join("ann")
+    _ = send("ann", "window @0 @100\n")
+    _ = dial_operator()
+    _ = send("stranger", "sta")
+    wait_until(5s)
+    expect send("operator", "send aa\n{before}") == "ok ann @5.25 @5.56\n"
+    while_stopping(() => {
+      wait(1.5s)
+      expect send("operator", after).trim_prefix("error stopping\n") == "bye shutdown\n"
+    })
+
+    expect receive("ann") == "transmit @5.25 @5.56 aa\nbye shutdown\n"
+  })
+}
+
 type Party = ann | bob | operator | stranger
 
 // `choice` picks a line, of which the client has written the start when SIGTERM comes. After

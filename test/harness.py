@@ -68,6 +68,9 @@ class Client:
         self.send(lines)
         return [self.reply() for _ in lines]
 
+    def read_to_goodbye(self):
+        return list(iter(self.read, ["bye", "shutdown"]))
+
     def received(self, kind):
         return [words[1:] for words in self.notices if words[0] == kind]
 
