@@ -1046,6 +1046,10 @@ fn while_stopping(meanwhile: concurrent fn()) {
   )
 }
 
+fn read_to_end(connection: Str) -> Text {
+  write_bytes_until(connection, "", 5s, reply => reply.is_closed()).bytes().utf8_lossy()
+}
+
 test "a command that got `ok` reaches the holder before the goodbye, and a later one is refused" {
   (before, after) = each(("", "send c0ffee\n"), ("send c0ff", "ee\n"))
   with_relay(() => {
@@ -1120,9 +1124,39 @@ test "from SIGTERM on, the relay does nothing for anyone" (
         return
       }
 
-      told = write_bytes_until(party.name, "", 5s, reply => reply.is_closed()).bytes().utf8_lossy()
-      expect told.trim_prefix("error stopping\n") == "bye shutdown\n"
+      expect read_to_end(party.name).trim_prefix("error stopping\n") == "bye shutdown\n"
     }))
+  })
+}
+
+// Nobody reads until after SIGTERM. The network holds about 60 of the largest frames or commands,
+// and the rest wait in the relay. Ann and the operator may be partway through a line, and Bob
+// reports some more frames just as the signal comes.
+test "whatever got `ok` is delivered before the goodbye" {
+  (frames, commands) = each((0, 0), (1, 1), (250, 0), (0, 250), (250, 250))
+  (is_queued, has_half_lines) = (each(false, true), each(false, true))
+  with_relay(flags: ["--bit-rate", "10000000", "--overhead", "0s"], () => {
+    for name in ["ann", "bob"] { join(name) }
+    _ = send("ann", "window @0 @100\n")
+    _ = dial_operator()
+    half_line = if has_half_lines { "pi" } else { "" }
+    _ = send("ann", half_line)
+    upload =
+      List.filled_by(commands, id => "{if is_queued { "queue {id}" } else { "send" }} {large}\n")
+    replies = send("operator", upload.join("") + half_line)
+    oks = send("bob", List.filled_by(frames, n => "frame {n} {large}\n").join(""))
+    _ = write_bytes("bob", List.filled_by(20, n => "frame {frames + n} ab\n").join(""), 0s)
+    while_stopping(() => {
+      wait(0.5s)
+      [ann, bob, operator] =
+        tasks.map(["ann", "bob", "operator"], name => read_to_end(name)) else panic("not three")
+      expect [ann, bob, operator].all(told => told.ends_with("bye shutdown\n"))
+      reports = operator.lines().filter(line => line.starts_with("frame "))
+      expect reports.map(line => line.words().get(2)?.to_int())
+        == List.filled_by((oks + bob).count("ok\n"), n => some(n))
+      expect ann.count("transmit ")
+        == replies.count("ok ann ") + (replies + operator).count(" booked ann ")
+    })
   })
 }
 
