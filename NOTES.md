@@ -31,6 +31,7 @@
     unless it offers it again.
 15. A withdrawal takes nothing from the station's windows outside the period, and nothing from any other
     station's.
+16. If I'm connected and keeping up, every frame that got `ok` reaches me, even when the relay stops.
 
 ## Other rules that a user would notice
 The owner has settled these:

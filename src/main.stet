@@ -75,7 +75,7 @@ fn main() {
       },
       connection => talk.handle_connection(edit connection, tokens, options.station_timeout),
       talk.send_goodbye,
-      background: timer.run,
+      background: () => { _ = tasks.all(timer.run, talk.wake_sessions_at_sigterm) },
     )
     if not has_listened { tasks.quit(1) }
   }

@@ -1046,8 +1046,8 @@ fn while_stopping(meanwhile: concurrent fn()) {
   )
 }
 
-fn read_to_end(connection: Str) -> Text {
-  write_bytes_until(connection, "", 5s, reply => reply.is_closed()).bytes().utf8_lossy()
+fn read_to_end(connection: Str, last_words: Str = "") -> Text {
+  write_bytes_until(connection, last_words, 5s, reply => reply.is_closed()).bytes().utf8_lossy()
 }
 
 test "a command that got `ok` reaches the holder before the goodbye, and a later one is refused" {
@@ -1116,15 +1116,16 @@ test "from SIGTERM on, the relay does nothing for anyone" (
     _ = tasks.map(["ann", "bob", "operator"], name => collect(name))
     while_stopping(() => tasks.each_index(4, at => {
       party = Party.all[at]
+      var rest = ""
       if stragglers[at] is some(straggler) {
         wait(100ms * straggler.delay)
         if straggler.hangs_up { return close(party.name) }
-        _ = write_bytes(party.name, "{line_of(party, straggler.choice)[2..]}\n", 0s)
+        rest = "{line_of(party, straggler.choice)[2..]}\n"
       } else if party is :stranger {
         return
       }
 
-      expect read_to_end(party.name).trim_prefix("error stopping\n") == "bye shutdown\n"
+      expect read_to_end(party.name, rest).trim_prefix("error stopping\n") == "bye shutdown\n"
     }))
   })
 }

@@ -822,6 +822,8 @@ fn Relay.wake_operator(self, edit tx: Tx) {
   if @sessions.find(:operator) is some(id) { tx.wake_all(sessions.output_notify(id)) }
 }
 
+pub fn Relay.session_ids(self) -> List<SessionId> { @sessions.ids() }
+
 pub fn Relay.has_output(self, id: SessionId) -> Bool {
   if @sessions.has_output(id) { return true }
   @sessions.find(:operator) == id and (@is_plan_unsent or @downlink.has_unsent())

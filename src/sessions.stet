@@ -59,6 +59,8 @@ pub fn Sessions.remove(edit self, id: SessionId) {
   @open.remove(id)
 }
 
+pub fn Sessions.ids(self) -> List<SessionId> { @open.keys() }
+
 pub fn Sessions.find(self, client: Client) -> SessionId? { @signed_in.get(client) }
 
 // Returns none if the session has been replaced or barred, and so may no longer act.

@@ -99,6 +99,8 @@ fn sign_in(
   SignedIn { id }
 }
 
+// This never calls `mark_idle`, since at SIGTERM the listener cuts an idle session off, whatever
+// it's still owed. It gives the others until its `shutdown_timeout`.
 fn serve_session(edit connection: listener.Connection, session: SignedIn) {
   id = session.id
   loop {
@@ -106,17 +108,30 @@ fn serve_session(edit connection: listener.Connection, session: SignedIn) {
     connection.send(output.text)
     connection.flush()  // or a command would wait for all the requests that have already arrived
     if output.is_last { return }
+    if listener.is_stopping() {
+      if has_output(id) { continue }
+      return connection.send("bye shutdown\n")
+    }
 
-    connection.mark_idle()
     line = connection.read_line_or(
       max_line_size,
       sessions.output_notify(id),
-      () => shared_state.read(Shared, state => state.has_output(id)),
+      () => has_output(id) or listener.is_stopping(),
     ) else continue
 
     answer(id, line) catch refusal {
       shared_state.change(Shared, (state, _) => state.refuse(id, refusal))
     }
+  }
+}
+
+fn has_output(id: SessionId) -> Bool { shared_state.read(Shared, state => state.has_output(id)) }
+
+// At SIGTERM, each session has to stop waiting for its client's next line.
+pub fn wake_sessions_at_sigterm() {
+  _ = Signal.wait_for_term()
+  for id in shared_state.read(Shared, state => state.session_ids()) {
+    sessions.output_notify(id).wake_all()
   }
 }
 
