@@ -7,14 +7,16 @@ An argument sets how many stations there are. 1,000 take about five minutes.
 import contextlib
 import random
 import selectors
+import socket
 import sys
 import threading
 import time
 from concurrent.futures import ThreadPoolExecutor
 
-from harness import now, operator, relay, run, station
+from harness import PORT, now, operator, relay, run, station, token
 
 MINUTE = 60_000
+LEAD = 250
 rng = random.Random(1)
 
 
@@ -57,15 +59,26 @@ class Upload:
         self.is_over, self.writing = threading.Event(), threading.Lock()
         self.arrivals = {}  # when each slot's `transmit` reached the holder
         self.oks, self.told = 0, []
+        self.pinged, self.longest_wait = 0, 0
 
     def write_as_holder(self, lines):
         with self.writing:
             self.holder.send(lines)
 
+    def ping(self):
+        """The holder then pings again after each reply, to see how long it's kept waiting."""
+        if not self.is_over.is_set():
+            self.pinged = now()
+            self.write_as_holder(["ping"])
+
     def hold(self):
         while (words := self.holder.read())[0] != "bye":
             assert words[0] in ("grant", "transmit", "ok"), words
             self.oks += words == ["ok"]
+            if words[0] == "ok" and words[1:]:
+                self.longest_wait = max(self.longest_wait, now() - self.pinged)
+                time.sleep(0.005)
+                self.ping()
             if words[0] == "transmit":
                 self.arrivals[int(words[1])] = now()
                 self.write_as_holder([f"sent {words[1]}"])
@@ -127,7 +140,9 @@ def the_sixth_to_declare_its_windows_gets_the_turn(count):
         assert not any(words[0] == "left" for words in upload.told)
 
 
-def the_holder_is_the_last_to_declare_its_windows(count):
+def nothing_that_the_others_do_holds_up_the_holder(count):
+    """The holder is the last to declare its windows. Then the others all make each kind of request
+    at once, sign in again and hang up. Meanwhile the holder is answered within the lead."""
     names = [f"s{i}" for i in range(count)]
     with relay(names, "--horizon", "4s", "--gap", "0s") as server:
         *others, holder = [station(name) for name in names]
@@ -137,12 +152,35 @@ def the_holder_is_the_last_to_declare_its_windows(count):
                 client.send(passes())
             upload.write_as_holder(passes(is_in_view=True))
             await_oks(others, 100)
+            upload.ping()
+            for lines in [
+                ["withdraw +0 +10"] * 3,
+                ["plan"] * 5,
+                ["stations"] * 5,
+                [f"frame {n} ab" for n in range(30)],
+                ["sent 5", "skipped 5", "ping"] * 10,
+            ]:
+                for client in others:
+                    client.send(lines)
+                await_oks(others, len(lines))
+            assert not any(words[0] == "left" for words in upload.told)
+
+            again = [socket.create_connection(("127.0.0.1", PORT)) for _ in others[0::3]]
+            for name, connection in zip(names[0::3], again):
+                connection.sendall(f"station {token(name)} transmit\n".encode())
+            for client in others[1::3]:
+                client.close()
+            for client in others[2::3]:
+                client.send(["clear"])
+            await_oks(others[2::3], 1)
+            assert all(connection.recv(99).startswith(b"welcome") for connection in again)
         upload.check(100)
-        assert not any(words[0] == "left" for words in upload.told)
+        assert sum(words[0] == "left" for words in upload.told) == len(others) - len(others[2::3])
+        assert upload.longest_wait < LEAD, f"the holder waited {upload.longest_wait} ms"
 
 
 station_count = int(sys.argv[1]) if sys.argv[1:] else 400
 run(
     (the_sixth_to_declare_its_windows_gets_the_turn, station_count),
-    (the_holder_is_the_last_to_declare_its_windows, station_count),
+    (nothing_that_the_others_do_holds_up_the_holder, station_count),
 )
