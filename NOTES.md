@@ -32,6 +32,7 @@
 15. A withdrawal takes nothing from the station's windows outside the period, and nothing from any other
     station's.
 16. If I'm connected and keeping up, every frame that got `ok` reaches me, even when the relay stops.
+17. Other stations' windows never make a holder that keeps up miss a slot or lose its word on one.
 
 ## Other rules that a user would notice
 The owner has settled these:
@@ -79,6 +80,9 @@ These are the program's own choices:
 - The relay keeps the latest 100,000 reports, counting frames and credits alike. A copy of a frame
   whose first report is older than that is taken for a new frame.
 - An operator who resumes with the RUN from before a restart gets this run's reports from the start.
+- Stations wait in one line, a request at a time, for `window`, `withdraw`, `clear`, `plan` and
+  `stations`, and to sign in again or be signed out. The operator, the holder and a station with a booked
+  command don't wait. The wait doesn't count as silence, and `+N` counts from the end of it.
 - The wait at the start, and RUN, count from the moment when the relay has its port.
 - From SIGTERM on, a sign-in with a good token gets `bye shutdown`. Nobody is told of the turns or
   sessions that the stop ends, so there's no `release`, `quiet` or `left`.

@@ -11,6 +11,7 @@ import tasks
 import server/config
 import server/listener
 import ./access
+import ./crowd
 import ./protocol
 import ./radio { BitRate, Radio }
 import ./relay { Shared }
@@ -63,7 +64,8 @@ fn main() {
 
   horizon = milliseconds("--horizon", options.horizon)
   tokens = access.read_tokens()
-  with Shared = relay.new(timer.now(), gap, horizon, radio, tokens.station_names()) {
+  with Shared = relay.new(timer.now(), gap, horizon, radio, tokens.station_names()),
+      crowd.Line = crowd.new_line() {
     has_listened = listener.serve(
       options.listen.host,
       options.listen.port,

@@ -103,6 +103,11 @@ pub fn parse_request(line: [u8], now: Time) -> Request? {
   }
 }
 
+// Whether a request takes longer the more windows there are.
+pub fn is_about_windows(line: [u8]) -> Bool {
+  line.utf8()?.words().first() is some("window" | "withdraw" | "clear" | "plan" | "stations")
+}
+
 fn parse_count(word: Str) -> Size? { Size.of(try word.to_u64()) }
 
 fn parse_payload(hex: Str) -> Payload? { Payload.of(try codec.from_hex(hex)) }

@@ -824,6 +824,17 @@ fn Relay.wake_operator(self, edit tx: Tx) {
 
 pub fn Relay.session_ids(self) -> List<SessionId> { @sessions.ids() }
 
+pub fn Relay.session_of(self, name: Str) -> SessionId? { @sessions.find(:station(name)) }
+
+// Whether a slot, or a word on one, could be lost if the session were kept waiting. A station's
+// `sent` may be behind its other requests, and it counts even after its turn.
+pub fn Relay.is_urgent(self, id: SessionId) -> Bool {
+  station = @stations.get(id) else return true
+  @has_output(id)
+    or @uplink.right.holder?.station == id
+    or @queue.commands.value.any(it => it.state is :booked(slot) and slot.station == station.name)
+}
+
 pub fn Relay.has_output(self, id: SessionId) -> Bool {
   if @sessions.has_output(id) { return true }
   @sessions.find(:operator) == id and (@is_plan_unsent or @downlink.has_unsent())

@@ -5,6 +5,7 @@ import shared_state { Tx }
 import tasks
 import server/listener
 import ./access
+import ./crowd
 import ./plan { Time }
 import ./protocol { Request, max_line_size }
 import ./relay { Relay, Shared }
@@ -24,6 +25,7 @@ unique type SignedIn { id: SessionId } cleanup sign_out(id)
 fn sign_out(id: SessionId) {
   claim before relay.Relay.sign_out { last listener.is_stopping returned false }
 
+  crowd.wait_in_line(id)
   now = timer.now_if_serving() else return
   shared_state.change(Shared, (state, tx) => state.sign_out(edit tx, now, id))
 }
@@ -89,6 +91,12 @@ fn sign_in(
       name = tokens.station_name(connection.socket, token)
       connection.idle_timeout = station_timeout
       connection.write_timeout = station_timeout
+
+      // Replacing a session drops its windows.
+      if shared_state.read(Shared, state => state.session_of(name)) is some(previous) {
+        crowd.wait_in_line(previous)
+      }
+
       now = timer.now_if_serving() else fail protocol.Refusal.stopping
       shared_state.change(Shared, (state, tx) => {
         state.sign_in_station(edit tx, now, name, ability is :transmit)
@@ -119,6 +127,7 @@ fn serve_session(edit connection: listener.Connection, session: SignedIn) {
       () => has_output(id) or listener.is_stopping(),
     ) else continue
 
+    if protocol.is_about_windows(line) { crowd.wait_in_line(id) }
     answer(id, line) catch refusal {
       shared_state.change(Shared, (state, _) => state.refuse(id, refusal))
     }

@@ -58,7 +58,7 @@ class Upload:
         assert self.boss.ask(*[f"queue {n} {n:04x}" for n in range(200)]) == [["ok"]] * 200
         self.is_over, self.writing = threading.Event(), threading.Lock()
         self.arrivals = {}  # when each slot's `transmit` reached the holder
-        self.oks, self.told = 0, []
+        self.oks, self.told = 0, self.boss.notices
         self.pinged, self.longest_wait = 0, 0
 
     def write_as_holder(self, lines):
