@@ -95,8 +95,11 @@ pub fn Uplink.set_windows(edit self, station: StationId, windows: [Window]) {
     }
   }
 
-  others = @windows.value.filter(window => window.station != station and now < window.end)
-  @windows = Frozen.of(others + windows)
+  // They're kept in order because the planner sorts them, which is then far quicker.
+  var all = @windows.value.filter(window => window.station != station and now < window.end)
+  all.extend(windows)
+  all.sort_by(window => window.start)
+  @windows = Frozen.of(all)
   @upcoming = Frozen.of(replan(edit @right, @windows.value))
 }
 
