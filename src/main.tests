@@ -887,6 +887,41 @@ test "commands can be queued with no link, and asking again is safe" {
   })
 }
 
+test "repeating a command that's over says so, and doesn't send it" {
+  with_relay(() => {
+    join_operator()
+    wait_until(5.1s)
+    expect write_bytes("operator", "queue 1 aa +100\n", 0s).bytes().is_empty()
+    wait_until(5.21s)
+    expect collect("operator") == "ok\ncommand 1 expired\n"
+    expect send("operator", "queue 1 aa +100000\nqueue 1 bb\n") == "ok expired\nerror id_in_use\n"
+    expect send("operator", "queue 2 bb\nqueue 2 bb\n") == "ok\nok waiting\n"
+    expect send("operator", "cancel 2\nqueue 2 bb\n")
+      == "command 2 canceled\nok canceled\nok canceled\n"
+
+    join("ann")
+    expect send("ann", "window @10 @20\n") == "ok\n"
+    wait_until(21s)
+    expect receive("ann") == "grant @10 @20\nrelease\n"
+  })
+}
+
+test "repeating a command that has a slot says so, and doesn't give it another" {
+  with_relay(() => {
+    join("ann")
+    _ = send("ann", "window @0 @100\n")
+    _ = dial_operator()
+    wait_until(5s)
+    expect send("operator", "queue 3 cc\nqueue 3 cc\n")
+      == "ok\ncommand 3 booked ann @5.25 @5.56\nok booked\n"
+    ["transmit", slot, _, "cc"] = collect("ann").words().list() else panic("not one slot")
+    expect post("ann", "sent {slot}") == "ok\n"
+    expect send("operator", "queue 3 cc\n") == "command 3 sent ann @5.25 @5.56\nok sent\n"
+    wait_until(20s)
+    expect receive("ann") == ""
+  })
+}
+
 test "a restart empties the queue" {
   with_relay(() => {
     join_operator()
