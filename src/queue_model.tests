@@ -82,7 +82,8 @@ pub fn Model.send(edit self, hex: Str) -> Text {
 
 pub fn Model.queue(edit self, id: Int, hex: Str, until: Int?) -> Text {
   if @entries.any(entry => entry.id == id and entry.hex != hex) { return "error id_in_use" }
-  if not @entries.any(entry => entry.id == id) { @entries.push(Entry { id, hex, until }) }
+  if @entries.first_where(entry => entry.id == id) is some(known) { return "ok {known.state}" }
+  @entries.push(Entry { id, hex, until })
   "ok"
 }
 

@@ -471,9 +471,14 @@ pub fn Relay.handle(edit self, edit tx: Tx, now: Time, id: SessionId, request: R
         | :frame(_)
         | :bar(_)
         | :unbar(_)
-        | :queue(..)
         | :confirm(..)
         | :cancel_all => @sessions.unsent(id).ends_with("ok\n")
+      // Plain `ok` means that the command is new.
+      :queue(command_id, ..) => if (old @queue).find(command_id) is some(known) {
+        @sessions.unsent(id).ends_with("ok {known.state.word()}\n")
+      } else {
+        @sessions.unsent(id).ends_with("ok\n")
+      }
       :cancel(command_id) => @queue.find(command_id) is some(command)
         and @sessions.unsent(id).ends_with("ok {command.state.word()}\n")
       :ping | :plan | :stations | :commands => true
