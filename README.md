@@ -68,7 +68,7 @@ Each later line gets one reply, which starts with `ok` or `error`. Notices may c
 | `clear` | a station | `ok`. It withdraws all of the station's windows, and ends its turn |
 | `frame NUMBER HEX` | a station | `ok`, or `error backlog_full` if 100,000 reports are waiting for the operator |
 | `send HEX` | the operator | `ok NAME START END`, with its slot. Or `error no_link` between turns, `error station_busy` if over 128 KB is waiting to be written to the station, `error no_time` if it doesn't fit in the turn, or else `error queue_full` if it would end more than a horizon from now. A refused command isn't kept |
-| `queue ID HEX [UNTIL]` | the operator | `ok`, with or without a link. Or `error id_in_use` if ID is remembered with other bytes, or `error too_many_commands` if 1,000 are unfinished |
+| `queue ID HEX [UNTIL]` | the operator | `ok`, with or without a link. A repeat gets `ok` and the first word of its state. Or `error id_in_use` if ID is remembered with other bytes, or `error too_many_commands` if 1,000 are unfinished |
 | `cancel ID` | the operator | `ok` and the first word of its state afterwards, or `error unknown_command` |
 | `cancel all` | the operator | `ok` |
 | `commands` | the operator | `command ID STATE` for each remembered command, in the order queued, and then `ok` |
@@ -121,8 +121,10 @@ goes on from where it left off, so reports that were lost with a connection aren
 
 The operator can hand over a whole upload with `queue`, even before the pass, and then go away. ID is
 its own number for a command, from 0 to 2^64 - 1. Repeating a remembered ID with the same bytes changes
-nothing, whatever UNTIL says, so it's safe to ask again after a lost reply. The relay remembers 1,000
-commands. To make room it forgets the earliest queued of the finished ones, whose ID is then new again.
+nothing, whatever UNTIL says, so it's safe to ask again after a lost reply. Only a new command gets plain
+`ok`. After `ok expired` or `ok canceled` nothing will be sent, so a retry needs a new ID. The relay
+remembers 1,000 commands. To make room it forgets the earliest queued of the finished ones, whose ID is
+then new again.
 
 Waiting commands are booked in the order queued, and none overtakes another. The first is booked as
 soon as `send` would accept it, and its slot would start within the lead plus one second and end by its

@@ -881,7 +881,7 @@ test "commands can be queued with no link, and asking again is safe" {
     join_operator()
     expect send("operator", "commands\nqueue 9 c0ffee\nqueue 18446744073709551615 ab\nqueue 0 ab\n")
       == "ok\n".repeat(4)
-    expect send("operator", "queue 09 C0FFEE\nqueue 9 beef\n") == "ok\nerror id_in_use\n"
+    expect send("operator", "queue 09 C0FFEE\nqueue 9 beef\n") == "ok waiting\nerror id_in_use\n"
     expect send("operator", "commands\n")
       == "command 9 waiting\ncommand 18446744073709551615 waiting\ncommand 0 waiting\nok\n"
   })
@@ -1030,7 +1030,7 @@ test "an upload crosses a handover while the operator is away" {
     expect send("again", "commands\n")
       == "command 1 sent ann @10.25 @13.96\ncommand 2 sent ann @13.96 @17.68\n"
         + "command 3 sent bob @21.25 @24.96\ncommand 4 sent bob @24.96 @25.28\nok\n"
-    expect send("again", "queue 4 C0FFEE\nqueue 4 beef\n") == "ok\nerror id_in_use\n"
+    expect send("again", "queue 4 C0FFEE\nqueue 4 beef\n") == "ok sent\nerror id_in_use\n"
     wait_until(60s)
     expect receive("bob") == "" and receive("again") == ""
   })

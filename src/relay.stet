@@ -605,8 +605,9 @@ pub fn Relay.handle(edit self, edit tx: Tx, now: Time, id: SessionId, request: R
       "ok"
     }
     :queue(command_id, payload, until) => {
+      answer = if @queue.find(command_id) is some(known) { "ok {known.state.word()}" } else { "ok" }
       @queue.add(command_id, payload, until)
-      "ok"
+      answer
     }
     :confirm(outcome, start) => {
       @update_queue(edit tx, :confirm(outcome, @stations.at(id).name, start))

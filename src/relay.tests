@@ -135,7 +135,7 @@ test "the queue remembers 1,000 commands, and forgets the earliest that's finish
   _ = relay.drain(operator)
   for id in 1..=1000 { expect relay.ask(0, operator, "queue {id} ab") == "ok\n" }
   expect relay.ask(0, operator, "queue 1001 ab") == "error too_many_commands\n"
-  expect relay.ask(0, operator, "queue 3 ab") == "ok\n"
+  expect relay.ask(0, operator, "queue 3 ab") == "ok waiting\n"
   expect relay.ask(0, operator, "queue 3 cd") == "error id_in_use\n"
 
   for id in [7, 5] { _ = relay.ask(0, operator, "cancel {id}") }
@@ -340,7 +340,8 @@ test "a slot may end on its command's UNTIL" {
 test "a command that can't end by its UNTIL holds up the next until it expires" {
   var pass = before_pass()
   expect pass.ask("queue 1 c0ffee 569") == "ok\n" and pass.ask("queue 2 c0ffee") == "ok\n"
-  expect pass.ask("queue 1 c0ffee 9000") == "ok\n" and pass.ask("queue 2 c0ffee +0") == "ok\n"
+  expect pass.ask("queue 1 c0ffee 9000") == "ok waiting\n"
+  expect pass.ask("queue 2 c0ffee +0") == "ok waiting\n"
   expect pass.run_until(1000) == ["569: command 1 expired", "569: command 2 booked ann 819 1139"]
 }
 
@@ -387,7 +388,7 @@ test "a canceled command that's skipped after its UNTIL is canceled, and not exp
   _ = pass.ask("queue 1 c0ffee 570")
   _ = pass.run_until(1000)
   _ = pass.ask(each("cancel 1", "cancel all"))
-  expect pass.ask("queue 1 c0ffee") == "ok\n"
+  expect pass.ask("queue 1 c0ffee") == "ok booked\n"
   expect pass.say(pass.ann, "skipped 250") == "command 1 canceled\n"
 }
 
