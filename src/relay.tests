@@ -464,6 +464,20 @@ test "a withdrawal may touch no window, or several" {
     == "plan 2\nturn ann 0 5000\nturn ann 45000 50000\n"
 }
 
+test "of two stations with the very same window, the turn stays with the one that signed in first" {
+  var pass = signed_in()
+  (window, nothing) = ("window 60000 70000", "withdraw +0 +10")
+  expect pass.say(pass.ann, window) == "plan 1\nturn ann 60000 70000\n"
+  expect pass.say(pass.bob, window) == ""
+  var requests = [pass.ann, pass.bob].flat_map(station => [(station, nothing), (station, window)])
+  while not requests.is_empty() {
+    (station, line) = requests.remove(each(0..requests.size))
+    expect pass.say(station, line) == ""
+  }
+
+  expect pass.ask("plan") == "plan 1\nturn ann 60000 70000\nok\n"
+}
+
 test "a holder keeps its turn up to the period that it withdraws" {
   var pass = with_spare(now: 10_000)
   expect pass.ask_as_ann("withdraw 40000 200000") == "grant 0 40000\nok\n"
