@@ -58,6 +58,7 @@ pub spec fn is_best(turns: [Turn], windows: [Window], from: Int, gap: Int) -> Bo
   is_safe(turns, windows, from, gap)
     and covers_usable_time(turns, windows, from, gap)
     and lasts_longest(turns, windows)
+    and settles_ties(turns, windows)
 }
 
 // Each turn is in a window of its own station, and a quiet gap separates any two.
@@ -94,6 +95,23 @@ pub spec fn lasts_longest(turns: [Turn], windows: [Window]) -> Bool {
   every turn in turns {
     every window in windows {
       if window.start <= turn.start { window.end <= turn.end }
+    }
+  }
+}
+
+// Of windows that last equally long, the one that opened first gets the turn, and if several did,
+// the one with the lowest id. So the order of the list never matters.
+pub spec fn settles_ties(turns: [Turn], windows: [Window]) -> Bool {
+  every turn in turns {
+    any own in windows {
+      own.station == turn.station
+        and own.start <= turn.start
+        and own.end == turn.end
+        and every other in windows {
+          if other.end == own.end and other.start <= own.start {
+            other.start == own.start and own.station <= other.station
+          }
+        }
     }
   }
 }

@@ -568,6 +568,26 @@ test "slots in withdrawn time hold back the next turn, and are booked again only
   expect pass.relay.drain(pass.ann) == "release\n"
 }
 
+// Windows are whole multiples of 10 s, so that many are the same.
+type Offers = List<(Who, Few, Few)> where it.size <= 8
+
+fn Pass.offer(edit self, who: Who, after: Few, extra: Few) -> Text {
+  (start, end) = (10_000 * after, 10_000 * (after + extra + 1))
+  @say(if who is :ann { @ann } else { @bob }, "window {start} {end}")
+}
+
+test "the plan depends on the windows, and not on who spoke last" (offers: Offers) {
+  var pass = signed_in(), reversed = signed_in()
+  for (who, after, extra) in offers { _ = pass.offer(who, after, extra) }
+  for (who, after, extra) in reverse offers { _ = reversed.offer(who, after, extra) }
+  expect pass.ask("plan") == reversed.ask("plan")
+
+  for (who, after, extra) in offers {
+    expect pass.offer(who, after, extra) == ""
+    for station in [pass.ann, pass.bob] { expect pass.say(station, "withdraw +0 +10") == "" }
+  }
+}
+
 // In a drawn run, every time is a whole number of ticks, and a byte takes one.
 const tick = 250
 
