@@ -55,7 +55,8 @@ The owner has settled these:
 
 These are the program's own choices:
 - A station keeps its turn to the end of its window, even if a better one turns up.
-- Of stations that would last equally long, the one whose window opened first gets the turn.
+- Of stations that would last equally long, the one whose window opened first gets the turn. If their
+  windows are the very same, it goes to the one whose present session signed in first.
 - A station's windows that overlap or touch count as one.
 - A station's windows end with its connection, so it has to declare them again when it dials back in.
 - When the holder drops, clears, withdraws time or is barred, the gap starts only after the last slot

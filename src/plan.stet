@@ -31,6 +31,7 @@ fn sweep(windows: [Window], from: Time, gap: Size) -> List<Turn> {
     invariant every i in 0..next { windows[i].end <= free_at }
     invariant every turn in turns { turn.end + gap <= free_at }
     invariant is_safe(turns, windows, from, gap) and lasts_longest(turns, windows)
+    invariant settles_ties(turns, windows)
     invariant every time: Int {
       if from <= time < free_at and is_usable(windows, time) { is_covered(turns, gap, time) }
     }
@@ -43,7 +44,12 @@ fn sweep(windows: [Window], from: Time, gap: Size) -> List<Turn> {
     start = max(free_at, windows[next].start)
     var best = next
     while next < windows.size and windows[next].start <= start {
-      if windows[next].end > windows[best].end { best = next }
+      invariant every i in 0..next { not outranks(windows[i], windows[best]) }
+      invariant every i in 0..next {
+        if windows[i].end == windows[best].end { windows[best].start <= windows[i].start }
+      }
+
+      if outranks(windows[next], windows[best]) { best = next }
       next += 1
     }
 
@@ -52,6 +58,12 @@ fn sweep(windows: [Window], from: Time, gap: Size) -> List<Turn> {
   }
 
   turns
+}
+
+// `later` didn't open before `best`. A station's id is lower if it signed in earlier.
+fn outranks(later: Window, best: Window) -> Bool {
+  later.end > best.end
+    or (later.end == best.end and later.start == best.start and later.station < best.station)
 }
 
 pub spec fn is_best(turns: [Turn], windows: [Window], from: Int, gap: Int) -> Bool {

@@ -26,8 +26,10 @@ test "a window that ends during the gap is of no use" {
   expect shown(make([window(1, 0, 100), window(2, 50, 105)], 0, 5)) == "1:0-100"
 }
 
-test "a tie goes to the window that opened first, and then to the one that's listed first" {
-  expect shown(make([window(1, 5, 100), window(2, 0, 100), window(3, 0, 100)], 10, 5)) == "2:10-100"
+test "a tie goes to the window that opened first, and then to the lowest id" {
+  windows = [window(1, 5, 100), window(2, 0, 100), window(3, 0, 100)]
+  expect shown(make(windows, 10, 5)) == "2:10-100"
+  expect shown(make(windows.reversed(), 10, 5)) == "2:10-100"
 }
 
 type Tick = Int where 0 <= it <= 12
