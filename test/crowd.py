@@ -142,12 +142,14 @@ def the_sixth_to_declare_its_windows_gets_the_turn(count):
 
 def nothing_that_the_others_do_holds_up_the_holder(count):
     """The holder is the last to declare its windows. Then the others all make each kind of request
-    at once, sign in again and hang up. Meanwhile the holder is answered within the lead."""
+    at once, sign in again and hang up. Meanwhile the holder is answered within the lead. The
+    others wait longer than their timeout for their last replies, and aren't dropped for that."""
     names = [f"s{i}" for i in range(count)]
-    with relay(names, "--horizon", "4s", "--gap", "0s") as server:
-        *others, holder = [station(name) for name in names]
+    with relay(names, "--horizon", "4s", "--gap", "0s", "--station-timeout", "6s") as server:
+        holder = station(names[-1])
         assert holder.ask(f"window +0 +{10 * MINUTE}") == [["ok"]]
         with uploading(server, holder, 4000) as upload:
+            others = [station(name) for name in names[:-1]]
             for client in others:
                 client.send(passes())
             upload.write_as_holder(passes(is_in_view=True))
