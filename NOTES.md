@@ -1,10 +1,7 @@
 # Notes
 
 ## Open questions about the spec
-- **What becomes of slots that a holder was already given, if it then withdraws their time?** Taken as
-  for `clear`. The answer is `ok` and its turn ends at the period's start, but the slots aren't taken
-  back, so the gap starts only after the last of them (rules 1 and 9). Rule 2 is read as being about the
-  moment when a slot is given. The alternative is to refuse such a withdrawal.
+None.
 
 ## Rules that must always hold
 1. Only one station has the right to transmit at any moment, and there's a quiet gap at each
@@ -43,6 +40,9 @@ The owner has settled these:
 - A `send` that doesn't fit is refused, and not kept for the next station.
 - A frame is known by its number and bytes together. Two with one number but different bytes both
   reach the operator, and a remembered frame that the satellite repeats exactly is a copy.
+- A holder may withdraw the time of slots that it was already given, and they aren't taken back. Rule 2
+  is about the moment when a slot is given.
+- An operator who signs in again without RUN and SERIAL isn't told what was lost with its connection.
 - The relay's clock is trusted.
 - A station is trusted until the operator bars it. There are no quotas, and no longest window.
 - Nothing is saved across a restart.

@@ -31,6 +31,12 @@ After each start, nobody has a turn for one horizon plus one gap, since a statio
 what the last run gave it. Plans show that wait, and everything else works meanwhile. **If you restart
 with a shorter horizon or gap, you have to wait out the difference first,** with the relay stopped.
 
+**From SIGTERM on,** the relay carries out no request, gives no slot and starts no turn, so another can
+be started as soon as the port is free. A request that's answered at all gets `error stopping`. Each
+client is sent all that it was already owed, including reports and `transmit`s, and then `bye shutdown`.
+The relay exits with 0 within five seconds, whatever its clients do. **A client has about three seconds
+to read what it's owed, so an operator who is away or too slow loses what's left.**
+
 ## A session
 
 Clients send lines of text, marked `>` here. The times are shortened.
@@ -59,7 +65,8 @@ includes its start but not its end. HEX is 1 to 512 bytes, and a line has at mos
 The first line is `station TOKEN transmit`, `station TOKEN listen` or `operator TOKEN`. The answer is
 `welcome NAME` or `welcome operator RUN`. Signing in again replaces the earlier session.
 
-Each later line gets one reply, which starts with `ok` or `error`. Notices may come before it.
+Each later line gets one reply, which starts with `ok` or `error`, unless a `bye` comes first. Notices
+may come before it.
 
 | Request | From | Reply |
 |-|-|-|
@@ -119,7 +126,8 @@ goes on from where it left off, so reports that were lost with a connection aren
 
 ## The command queue
 
-The operator can hand over a whole upload with `queue`, even before the pass, and then go away. ID is
+The operator can hand over a whole upload with `queue`, even before the pass, and then go away. **It has
+to read every `ok` before it hangs up,** or the commands that weren't answered may never be queued. ID is
 its own number for a command, from 0 to 2^64 - 1. Repeating a remembered ID with the same bytes changes
 nothing, whatever UNTIL says, so it's safe to ask again after a lost reply. Only a new command gets plain
 `ok`. After `ok expired` or `ok canceled` nothing will be sent, so a retry needs a new ID. The relay
@@ -145,6 +153,14 @@ its name, even after its turn or a new sign-in. The queue never waits for one.
 ## Limits
 
 - **A skipped command may go out after later ones,** which may be booked by the time the relay hears.
+- **A skipped `send` brings no notice.** To learn what became of a command, use `queue`.
+- **A holder that hangs uses up queued commands.** They're booked to it until it's dropped, end as
+  `unknown`, and aren't booked again.
+- **Repeating an upload of over 1,000 commands may send all of it again,** since each repeat makes the
+  relay forget the next ID.
+- **In a crowd, stations wait for their replies.** The largest that's tested is 400 stations that each
+  write 100 windows at once, which takes about 15 s. The holder and the operator go ahead of them, and
+  nobody is dropped for waiting. A run by hand with 1,000 stations held too, and took two minutes.
 - **`sent` is only the station's word,** and so is `skipped`. If a station says `skipped` of a command
   that went on the air, it goes out twice.
 - **A turn can be too short to use.** The plan covers all the usable time, and doesn't aim for the most
@@ -174,9 +190,11 @@ each turn, and one is released before the next is granted the right.
 
 **Restarts.** Nobody has a turn for a horizon and a gap after the relay starts. So each slot of one run
 ends at least a gap before any slot of a later run, if the options are the same, the clock hasn't gone
-back, and the old relay has exited before the new one starts.
-- Nothing checks that it has exited. After SIGTERM, a relay frees its port at once but may give out slots
-  for a few seconds more, so **wait for it to exit** before you start another (see REVIEWS.md).
+back, and the old relay gave its last slot before the new one started. Each sign-in, sign-out, request and
+run of the timer first sees that SIGTERM hasn't come, and nothing else starts a turn or gives a slot.
+- That a relay keeps its port until it has seen SIGTERM, and that the next one's wait counts from when it
+  has that port, are tested. Nothing protects two relays on different ports from each other.
+- That clients get what they're owed before `bye shutdown`, and the five seconds, are tested.
 
 **Commands.** Only the operator's `send` and the queue give out a slot, and the holder is told of it,
 with the command's bytes. A slot has time for every bit. When it's given, it starts at least `--lead`
@@ -185,15 +203,15 @@ overlap, and those of different stations are a gap apart. A `send` is refused on
 the holder is behind with its reading, or the next free slot would end past the turn or the horizon.
 - A slot is never taken back. It can end up outside the turn if its station then withdraws that time,
   clears, drops or is barred. The gap before another station's slot still holds.
-- Which error a `send` gets, and what counts as behind, are tested. So is that a command reaches a busy
-  holder before its slot.
+- Which error a `send` gets, and what counts as behind, are tested. So is that a command reaches the
+  holder before its slot, and its word is read in time, while it or a crowd of others is busy.
 
 **The queue.** Only the operator queues or cancels a command. A command keeps its bytes, its UNTIL and
 its place, and is forgotten only when it's the earliest finished one and room is needed. Only a waiting
 command is booked, with none left waiting ahead of it, in a slot that ends by its UNTIL and starts within
 the lead plus a second. It waits again only if the station that it's booked to says `skipped` of that
 slot, and never once it has been canceled. Each time that the queue runs, it books, expires or marks as
-unknown every command that's due.
+unknown every command that's due. A repeat changes nothing, and its reply gives the command's state.
 - That it runs whenever it should is tested: around each request, on time between requests, and once a
   holder has caught up with its reading. So is which error a refused `queue` gets.
 
@@ -212,10 +230,12 @@ withdrawal that's refused changes no windows.
 
 **The plan.** It gives a station only time that's in its windows. The transmitter is free one gap after
 the last turn and its slots are over. From then on, each moment in a transmitting station's window is in
-a turn or in the gap after one, and no plan that does the same has fewer turns. When a holder drops,
-clears or is barred, the transmitter is free within a horizon and a gap of the latest time that the
-clock has shown.
+a turn or in the gap after one, and no plan that does the same has fewer turns. Of windows that last
+equally long, the turn goes to the one that opened first, and then to the session that signed in first.
+When a holder drops, clears or is barred, the transmitter is free within a horizon and a gap of the latest
+time that the clock has shown.
 - That the timer starts and ends turns on time is tested. A turn that starts late loses that time.
+- That a request that changes no window brings no new plan is tested.
 
 **Frames.** A station's frame gets a report in that station's name, unless the backlog is full. Each
 new report adds one to that station's total, and to nobody else's. Reports leave the backlog in order,
@@ -242,7 +262,8 @@ sign-ins, windows, withdrawals, drops, bars, commands, frames and jumps of the c
 src/witness.tests checks the rules on what the clients were told. src/relay.tests draws runs with queued
 commands too, and compares them with the plain model in src/queue_model.tests. test/live.py runs the
 built program with a full backlog of the largest frames, which takes about 130 MB, with 10,000 windows
-that are declared and withdrawn, and with a full queue of the largest commands.
+that are declared and withdrawn, and with a full queue of the largest commands. test/crowd.py runs an
+upload beside 400 busy stations, and test/stopping.py stops and starts the relay with real signals.
 
 ## The code
 
@@ -250,4 +271,5 @@ In src/, plan.stet makes a plan, right.stet guards the right to transmit, and up
 two in step. visibility.stet merges and cuts a station's windows, orders.stet tells stations when to
 transmit, command_queue.stet keeps each queued command's state, and downlink.stet merges frames.
 relay.stet carries out requests on all of that and books queued commands, talk.stet handles a
-connection, and timer.stet starts and ends turns and keeps the queue moving.
+connection, crowd.stet keeps stations in line, and timer.stet starts and ends turns and keeps the queue
+moving.

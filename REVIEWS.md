@@ -1,5 +1,8 @@
 # Reviews
 
+Both bugs below have since been fixed, and the owner has settled each question. README.md and NOTES.md
+say what holds today.
+
 ## 2027-01-07, second review, at 8259baf
 
 One new bug, which takes about 200 stations. The code hasn't changed since the review below, so its bug
