@@ -346,6 +346,18 @@ test "the relay replans when the holder hangs up, dials in again or clears its w
   })
 }
 
+test "a line of 2,048 bytes is only refused, but a longer one costs the holder its turn" {
+  with_relay(() => {
+    declare_pass()
+    wait_until(30s)
+    expect send("ann", "{"x".repeat(2048)}\n") == "grant @10 @100\nerror bad_line\n"
+    expect receive("operator") == "link ann @10 @100\n"
+    wait_until(40s)
+    expect_goodbye("ann", "{"x".repeat(2049)}\n", "too_long")
+    expect receive("operator") == "left ann\nquiet\nplan 2\nturn bob @42 @95\nturn cy @97 @200\n"
+  })
+}
+
 test "a holder that extends its window keeps its turn" {
   with_relay(() => {
     declare_pass()
@@ -975,6 +987,33 @@ test "the timer books a command that's due before it was going to wake" {
   })
 }
 
+test "the options set the wait at the start, each slot, and when it's booked" {
+  flags = "--bit-rate 9600 --overhead 50ms --lead 100ms --gap 1s --horizon 2s"
+  scenarios.run(main, autostart: false, settings: tokens, () => {
+    move_clock(Moment.from_ms(origin) - Clock.now())
+    _ = scenarios.start_command("{listen.join(" ")} {flags}")
+    wait_until(0.1s)
+    welcome = post("operator", "operator operator-secret-token")
+    run = welcome.words().get(2)?.to_int() else panic("no welcome")
+    join("ann")
+    _ = post("ann", "window {run} {run + 60_000}")
+    expect post("operator", List.filled_by(4, id => "queue {id + 1} {large}").join("\n"))
+      == "joined ann\nplan 1\nturn ann {run + 3000} {run + 60_000}\n{"ok\n".repeat(4)}"
+
+    wait_until(3.01s)
+    (link, notices) = collect("operator").cut('\n')
+    start = link.words().get(2)?.to_int() else panic("no link")
+    booked = [(1, 100, 577), (2, 577, 1054), (3, 1054, 1531), (4, 1531, 2008)].map(
+      ((id, begins, ends)) => "command {id} booked ann {start + begins} {start + ends}\n"
+    )
+    expect notices == booked[..3].join("")
+    wait(Moment.from_ms(start + 420) - Clock.now())
+    expect collect("operator") == ""
+    wait(Moment.from_ms(start + 435) - Clock.now())
+    expect collect("operator") == booked[3]
+  })
+}
+
 test "the queue waits for a holder that isn't reading, and goes on as soon as it does" {
   with_relay(flags: ["--bit-rate", "10000000", "--overhead", "0s"], () => {
     join("ann")
@@ -1100,6 +1139,22 @@ test "a command that got `ok` reaches the holder before the goodbye, and a later
     })
 
     expect receive("ann") == "transmit @5.25 @5.56 aa\nbye shutdown\n"
+  })
+}
+
+test "a first line that's finished after SIGTERM is still judged, but signs nobody in" {
+  (line, reason) = each(
+    ("station ann-secret-token-1 transmit", "shutdown"),
+    ("operator operator-secret-token", "shutdown"),
+    ("station guess transmit", "bad_token"),
+    ("dance", "bad_line"),
+  )
+  with_relay(() => {
+    expect send("stranger", line[..2]) == ""
+    while_stopping(() => {
+      wait(500ms)
+      expect read_to_end("stranger", "{line[2..]}\n") == "bye {reason}\n"
+    })
   })
 }
 

@@ -295,6 +295,17 @@ test "a word that's too late doesn't count, even if the timer is late too" {
   expect pass.say(pass.ann, "sent 3964") == "command 2 {state} ann 3964 7678\n"
 }
 
+test "an unknown command stays so, whatever the operator or its station says later" {
+  var pass = before_pass(ann_end: 300_000)
+  _ = pass.run_until(0)
+  expect pass.ask("queue 1 aa") == "ok\ncommand 1 booked ann 250 557\n"
+  expect pass.run_until(6000) == ["5557: command 1 unknown ann 250 557"]
+  for line in ["queue 1 aa", "cancel 1"] { expect pass.ask(line) == "ok unknown\n" }
+  expect pass.ask_as_ann("sent 250") == "grant 0 300000\ntransmit 250 557 aa\nok\n"
+  expect pass.ask("queue 1 AA") == "ok unknown\n"
+  expect pass.run_until(60_000) == [] and pass.relay.drain(pass.ann) == ""
+}
+
 test "a command that a dropped station skipped goes to the next, in its old place" {
   var pass = with_upload(), tx = Tx.for_test()
   _ = pass.run_until(3000)
@@ -476,6 +487,40 @@ test "of two stations with the very same window, the turn stays with the one tha
   }
 
   expect pass.ask("plan") == "plan 1\nturn ann 60000 70000\nok\n"
+}
+
+test "a station that signs in again goes to the back in a tie" {
+  var pass = signed_in(), tx = Tx.for_test()
+  window = "window 60000 70000"
+  expect pass.say(pass.bob, window) == "plan 1\nturn bob 60000 70000\n"
+  expect pass.say(pass.ann, window) == "plan 1\nturn ann 60000 70000\n"
+  again = pass.relay.sign_in_station(edit tx, pass.now, "ann", true)
+  expect pass.say(again, window) == "left ann\njoined ann\nplan 1\nturn bob 60000 70000\n"
+}
+
+test "a plan shows only its next 500 turns" {
+  var tx = Tx.for_test()
+  names = List.filled_by(6, i => "s{i}")
+  var relay = Relay {
+    run: 0,
+    radio: Radio { bit_rate: 1200, overhead: 300, lead: 250 },
+    standings: all_allowed(names),
+    uplink: Uplink(0, 2000, 10_000),
+  }
+
+  var ids = List<SessionId>(), turns = List<Text>()
+  for i, name in names {
+    ids.push(relay.sign_in_station(edit tx, 0, name, true))
+    for k in 0..100 {
+      start = 3_600_000 + (100 * i + k) * 10_000
+      _ = relay.ask(0, ids[i], "window {start} {start + 5000}")
+      turns.push("turn {name} {start} {start + 5000}\n")
+    }
+  }
+
+  expect relay.ask(0, ids[0], "plan") == "plan 500\n{turns[..500].join("")}ok\n"
+  expect relay.ask(0, ids[0], "clear") == "ok\n"
+  expect relay.ask(0, ids[0], "plan") == "plan 500\n{turns[100..].join("")}ok\n"
 }
 
 test "a holder keeps its turn up to the period that it withdraws" {
