@@ -1,6 +1,5 @@
 // Remembers the commands that the operator has queued, and what has become of each.
-import ./plan { Time }
-import ./protocol { CommandId, Outcome, Payload, Refusal }
+import ./protocol { CommandId, Outcome, Payload, Refusal, Time }
 
 const max_commands = 1000
 const patience = 5000  // how long after a slot's end its station's word still counts

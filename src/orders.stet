@@ -27,7 +27,7 @@ pub fn Orders.new() -> Orders { Orders {} }
 // The holder has been told of its turn, and any other station that had one has been released.
 pub spec fn Orders.agree_with(self, holder: Turn?) -> Bool {
   every id: SessionId {
-    @grants.get(id) == if holder?.station == id { holder } else { none }
+    @grants.get(id) == if holder?.session == id { holder } else { none }
   }
 }
 
@@ -44,7 +44,7 @@ pub fn Orders.hand_over(
 
   if holder == previous { return }
   if previous is some(turn) and not right.is_same_turn(holder, turn) {
-    @release(edit sessions, edit tx, turn.station)
+    @release(edit sessions, edit tx, turn.session)
   }
 
   if holder is some(turn) { @grant(edit sessions, edit tx, turn) }
@@ -59,13 +59,13 @@ fn Orders.release(edit self, edit sessions: Sessions, edit tx: Tx, id: SessionId
 
 fn Orders.grant(edit self, edit sessions: Sessions, edit tx: Tx, turn: Turn) {
   proved require every id: SessionId {
-    if @grants.get(id) is some(held) { id == turn.station and held.start == turn.start }
+    if @grants.get(id) is some(held) { id == turn.session and held.start == turn.start }
   }
 
-  claim sessions.was_told(old sessions, turn.station, "grant {turn.start} {turn.end}")
+  claim sessions.was_told(old sessions, turn.session, "grant {turn.start} {turn.end}")
 
-  sessions.tell(edit tx, turn.station, "grant {turn.start} {turn.end}")
-  @grants = proof_only(@grants.with_entry(turn.station, turn))
+  sessions.tell(edit tx, turn.session, "grant {turn.start} {turn.end}")
+  @grants = proof_only(@grants.with_entry(turn.session, turn))
 }
 
 pub fn Orders.transmit(
@@ -76,14 +76,14 @@ pub fn Orders.transmit(
   command: Payload,
 ) {
   // A slot lies in the turn that its station was last granted, and there's room for the notice.
-  proved require @grants.get(slot.station) is some(turn)
+  proved require @grants.get(slot.session) is some(turn)
     and turn.start <= slot.start
     and slot.end <= turn.end
-  proved require not sessions.is_behind(slot.station)
-  claim sessions.unsent(slot.station)
-    == "{(old sessions).unsent(slot.station)}transmit {slot.start} {slot.end} {codec.hex(command)}\n"
+  proved require not sessions.is_behind(slot.session)
+  claim sessions.unsent(slot.session)
+    == "{(old sessions).unsent(slot.session)}transmit {slot.start} {slot.end} {codec.hex(command)}\n"
 
-  sessions.tell(edit tx, slot.station, "transmit {slot.start} {slot.end} {codec.hex(command)}")
+  sessions.tell(edit tx, slot.session, "transmit {slot.start} {slot.end} {codec.hex(command)}")
   @slots = proof_only(@slots + [slot])
   @commands = proof_only(@commands + [command])
 }

@@ -1,14 +1,13 @@
 // Plans a chain of turns at the transmitter, with as few handovers as the windows allow.
+import ./protocol { Time }
+import ./sessions { SessionId }
 
-// Milliseconds since 1970. A period includes its start, and doesn't include its end.
-pub type Time = Int
-pub type StationId = Int
-
-// A period in which a station sees the satellite and can transmit.
-pub data Window { station: StationId, start: Time, end: Time } where start < end
+// A period in which a station sees the satellite and can transmit. A station is known here by its
+// session, so one that signs in again starts afresh.
+pub data Window { session: SessionId, start: Time, end: Time } where start < end
 
 // A period in which a station has the right to transmit.
-pub data Turn { station: StationId, start: Time, end: Time }
+pub data Turn { session: SessionId, start: Time, end: Time }
 
 // Returns the turns from the time `from` on, with at least `gap` of silence after each.
 // Each goes to the station that's in view at its start and will stay in view the longest.
@@ -53,17 +52,17 @@ fn sweep(windows: [Window], from: Time, gap: Size) -> List<Turn> {
       next += 1
     }
 
-    turns.push(Turn { station: windows[best].station, start, end: windows[best].end })
+    turns.push(Turn { session: windows[best].session, start, end: windows[best].end })
     free_at = windows[best].end + gap
   }
 
   turns
 }
 
-// `later` didn't open before `best`. A station's id is lower if it signed in earlier.
+// `later` didn't open before `best`. Of two sessions, the one with the lower id signed in first.
 fn outranks(later: Window, best: Window) -> Bool {
   later.end > best.end
-    or (later.end == best.end and later.start == best.start and later.station < best.station)
+    or (later.end == best.end and later.start == best.start and later.session < best.session)
 }
 
 pub spec fn is_best(turns: [Turn], windows: [Window], from: Int, gap: Int) -> Bool {
@@ -83,7 +82,7 @@ pub spec fn is_safe(turns: [Turn], windows: [Window], from: Int, gap: Int) -> Bo
 
 pub spec fn is_offered(turn: Turn, windows: [Window]) -> Bool {
   any window in windows {
-    window.station == turn.station and window.start <= turn.start and turn.end <= window.end
+    window.session == turn.session and window.start <= turn.start and turn.end <= window.end
   }
 }
 
@@ -112,16 +111,16 @@ pub spec fn lasts_longest(turns: [Turn], windows: [Window]) -> Bool {
 }
 
 // Of windows that last equally long, the one that opened first gets the turn, and if several did,
-// the one with the lowest id. So the order of the list never matters.
+// the one whose session signed in first. So the order of the list never matters.
 pub spec fn settles_ties(turns: [Turn], windows: [Window]) -> Bool {
   every turn in turns {
     any own in windows {
-      own.station == turn.station
+      own.session == turn.session
         and own.start <= turn.start
         and own.end == turn.end
         and every other in windows {
           if other.end == own.end and other.start <= own.start {
-            other.start == own.start and own.station <= other.station
+            other.start == own.start and own.session <= other.session
           }
         }
     }

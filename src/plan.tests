@@ -1,7 +1,7 @@
-fn window(station: StationId, start: Time, end: Time) -> Window { Window { station, start, end } }
+fn window(session: SessionId, start: Time, end: Time) -> Window { Window { session, start, end } }
 
 fn shown(turns: [Turn]) -> Text {
-  turns.map(turn => "{turn.station}:{turn.start}-{turn.end}").join(" ")
+  turns.map(turn => "{turn.session}:{turn.start}-{turn.end}").join(" ")
 }
 
 expect shown(make([], 0, 5)) == ""
@@ -59,6 +59,6 @@ test "a plan is as short as the best that a search finds" (
   gap: SmallGap,
 ) {
   var windows = List<Window>()
-  for station, (start, length) in periods { windows.push(window(station, start, start + length)) }
+  for session, (start, length) in periods { windows.push(window(session, start, start + length)) }
   expect make(windows, from, gap).size == fewest_by_search(windows, gap)[from]
 }

@@ -1,10 +1,12 @@
 // Reads the lines that clients send. README.md describes them.
 import codec
-import ./plan { Time }
 
 pub const max_line_size = 2048
 pub const max_payload_size = 512
 const max_time = 253_402_300_800_000  // the end of the year 9999
+
+// Milliseconds since 1970. A period includes its start, and doesn't include its end.
+pub type Time = Int
 
 pub type Client = operator | station(name: Text)
 pub type Ability = transmit | listen

@@ -6,8 +6,8 @@ import tasks
 import ./command_queue { Booking, Command, CommandQueue, Event }
 import ./downlink { Downlink, Report }
 import ./orders { Orders }
-import ./plan { Time, Turn, Window }
-import ./protocol { Client, Frame, Payload, Position, Refusal, Request }
+import ./plan { Turn, Window }
+import ./protocol { Client, Frame, Payload, Position, Refusal, Request, Time }
 import ./radio { Radio }
 import ./right
 import ./sessions { Outbox, SessionId, Sessions }
@@ -32,7 +32,6 @@ type Station { name: Text, can_transmit: Bool, windows: List<Window> = [] }
 
 type Standing = allowed | barred
 
-// The uplink knows a station by its session's id, so one that dials in again starts afresh.
 pub type Relay {
   run: Time,  // when the relay started, which tells its serials from those before a restart
   radio: Radio,
@@ -116,7 +115,7 @@ pub type Relay {
 
   // The planner has the windows of the stations that are signed in to transmit, and no others.
   claim every window in @uplink.windows.value {
-    @stations.get(window.station) is some(station)
+    @stations.get(window.session) is some(station)
       and station.can_transmit
       and station.windows.has(window)
   }
@@ -127,7 +126,7 @@ pub type Relay {
       id <= @sessions.last_id
         and visibility.are_apart(station.windows)
         and every window in station.windows {
-          window.station == id
+          window.session == id
             and if station.can_transmit and @uplink.right.now < window.end {
               @uplink.windows.value.has(window)
             }
@@ -182,7 +181,7 @@ pub fn Relay.advance(edit self, edit tx: Tx, now: Time) {
   // If the relay is late for a turn, it may miss it, or find a better station in view by then.
   if planned is some(turn) and turn.start <= @uplink.right.now {
     holder = @uplink.right.holder
-    if holder?.station != turn.station or holder?.end != turn.end { @announce_plan(edit tx) }
+    if holder?.session != turn.session or holder?.end != turn.end { @announce_plan(edit tx) }
   }
 }
 
@@ -236,7 +235,7 @@ spec fn Relay.may_book(self, command: Command, now: Int) -> Bool {
   start = max(@uplink.right.now + @radio.lead, @uplink.right.busy_until)
   end = start + @radio.overhead + (command.payload.value.size * 8000).ceil_div(@radio.bit_rate)
   @uplink.right.holder is some(turn)
-    and not @sessions.is_behind(turn.station)
+    and not @sessions.is_behind(turn.session)
     and end <= min(turn.end, now + @uplink.right.horizon)
     and start <= now + @radio.lead + 1000
     and if command.until is some(until) { end <= until }
@@ -276,7 +275,7 @@ spec fn Relay.booked_as_send_would(self, before: Relay, now: Time) -> Bool {
 spec fn Relay.is_booked_in(self, command: Command, at: Int) -> Bool {
   @orders.slots.get(at) is some(slot)
     and @orders.commands.get(at) == command.payload.value
-    and @stations.get(slot.station) is some(station)
+    and @stations.get(slot.session) is some(station)
     and command.state
       == :booked(Booking { station: station.name, start: slot.start, end: slot.end })
 }
@@ -299,7 +298,7 @@ fn Relay.booking_time(self) -> Time? {
   holder = try @uplink.right.holder
   start = @uplink.right.next_start(@radio.lead)
   end = start + @radio.airtime(command.payload.value.size)
-  if @sessions.is_behind(holder.station) or end > holder.end { return none }
+  if @sessions.is_behind(holder.session) or end > holder.end { return none }
   if command.until is some(until) and end > until { return none }
   max(start - @radio.lead - max_early, end - @uplink.right.horizon)
 }
@@ -326,7 +325,7 @@ fn Relay.book_next(edit self, edit tx: Tx, now: Time) {
 
   payload = copy (@queue.next() else panic("a command is waiting")).payload
   slot = @send_command(edit tx, now, payload.value) catch _ { panic("it's due to be booked") }
-  booking = Booking { station: @stations.at(slot.station).name, start: slot.start, end: slot.end }
+  booking = Booking { station: @stations.at(slot.session).name, start: slot.start, end: slot.end }
   booked = @queue.book_next(booking)
   @sessions.tell_operator(edit tx, booked.line())
 }
@@ -393,7 +392,7 @@ spec fn Relay.spares_others(self, before: Relay, leaving: SessionId?, now: Int) 
   (every id: SessionId {
     if before.stations.has(id) and leaving != id { @stations.get(id) == before.stations.get(id) }
   })
-    and if before.uplink.right.holder is some(turn) and leaving != turn.station and now < turn.end {
+    and if before.uplink.right.holder is some(turn) and leaving != turn.session and now < turn.end {
       @keeps_turn(turn)
     }
 }
@@ -463,7 +462,7 @@ pub fn Relay.handle(edit self, edit tx: Tx, now: Time, id: SessionId, request: R
   claim if succeeds and sender is not none {
     match request {
       :send(_) => @orders.slots.last() is some(slot)
-        and @stations.get(slot.station) is some(station)
+        and @stations.get(slot.session) is some(station)
         and @sessions.unsent(id).ends_with("ok {station.name} {slot.start} {slot.end}\n")
       :window(_, _)
         | :withdraw(_, _)
@@ -490,7 +489,7 @@ pub fn Relay.handle(edit self, edit tx: Tx, now: Time, id: SessionId, request: R
   claim if fails and sender == :operator and request is :send(command) {
     @uplink.right.now == max(old @uplink.right.now, now)
       and if @uplink.right.holder is some(turn) {
-        @sessions.is_behind(turn.station)
+        @sessions.is_behind(turn.session)
           or max(@uplink.right.now + @radio.lead, @uplink.right.busy_until)
               + @radio.airtime(command.size)
             > min(turn.end, now + @uplink.right.horizon)
@@ -500,10 +499,10 @@ pub fn Relay.handle(edit self, edit tx: Tx, now: Time, id: SessionId, request: R
   // The only request that cuts a turn short is its holder's `clear` or `withdraw`, or a `bar` of
   // its holder.
   claim if old @uplink.right.holder is some(turn) and now < turn.end {
-    if succeeds and turn.station == id and request is :withdraw(start, _) {
+    if succeeds and turn.session == id and request is :withdraw(start, _) {
       @keeps_turn_until(turn, start)
     } else {
-      @keeps_turn(turn) or (request is :clear and turn.station == id) or expelled == turn.station
+      @keeps_turn(turn) or (request is :clear and turn.session == id) or expelled == turn.session
     }
   }
 
@@ -594,7 +593,7 @@ pub fn Relay.handle(edit self, edit tx: Tx, now: Time, id: SessionId, request: R
     }
     :send(command) => {
       slot = @send_command(edit tx, now, command)
-      "ok {@stations.at(slot.station).name} {slot.start} {slot.end}"
+      "ok {@stations.at(slot.session).name} {slot.start} {slot.end}"
     }
     :bar(name) => {
       @set_standing(edit tx, name, :barred)
@@ -634,7 +633,7 @@ spec fn Relay.can_send(self, slot: right.Slot, command: Payload, now: Int) -> Bo
   now + @radio.lead <= slot.start
     and slot.end <= now + @uplink.right.horizon
     and (slot.end - slot.start - @radio.overhead) * @radio.bit_rate >= command.size * 8 * 1000
-    and @stations.get(slot.station) is some(station)
+    and @stations.get(slot.session) is some(station)
     and station.can_transmit
     and any window in station.windows { window.start <= slot.start and slot.end <= window.end }
 }
@@ -659,7 +658,7 @@ fn Relay.send_command(edit self, edit tx: Tx, now: Time, command: Payload) -> ri
   claim if succeeds { @can_send(result, command, now) }
 
   holder = @uplink.right.holder else fail Refusal.no_link
-  if @sessions.is_behind(holder.station) { fail Refusal.station_busy }
+  if @sessions.is_behind(holder.session) { fail Refusal.station_busy }
   slot = @uplink.book(now, @radio, command.size)
   @orders.transmit(edit @sessions, edit tx, slot, command)
   slot
@@ -684,7 +683,7 @@ fn Relay.add_window(edit self, edit tx: Tx, id: SessionId, start: Time, end: Tim
 
   now = @uplink.right.now
   if end <= max(start, now) { fail Refusal.bad_window }
-  windows = visibility.add(@stations.at(id).windows, Window { station: id, start, end }, now)
+  windows = visibility.add(@stations.at(id).windows, Window { session: id, start, end }, now)
   if windows.size > max_windows { fail Refusal.too_many_windows }
   @set_windows(edit tx, id, windows)
 }
@@ -697,7 +696,7 @@ fn Relay.withdraw(edit self, edit tx: Tx, id: SessionId, start: Time, end: Time)
 
   // A withdrawal costs no other station its turn, and costs the holder nothing before the period.
   claim if old @uplink.right.holder is some(turn) {
-    if turn.station == id { @keeps_turn_until(turn, start) } else { @keeps_turn(turn) }
+    if turn.session == id { @keeps_turn_until(turn, start) } else { @keeps_turn(turn) }
   }
 
   now = @uplink.right.now
@@ -738,7 +737,7 @@ spec fn Relay.has_lost(self, before: Relay, id: SessionId, start: Int, end: Int)
 pub proof fn has_turns_only_when_offering(relay: Relay, turn: Turn, time: Int) {
   require relay.uplink.right.holder == turn or relay.uplink.upcoming.value.has(turn)
   require turn.start <= time < turn.end
-  claim relay.is_offering(turn.station, time)
+  claim relay.is_offering(turn.session, time)
 }
 
 spec fn Relay.is_offering(self, id: SessionId, time: Int) -> Bool {
@@ -746,7 +745,7 @@ spec fn Relay.is_offering(self, id: SessionId, time: Int) -> Bool {
 }
 
 fn Relay.set_windows(edit self, edit tx: Tx, id: SessionId, windows: [Window]) {
-  proved require every window in windows { window.station == id }
+  proved require every window in windows { window.session == id }
   proved require visibility.are_apart(windows)
   claim @stations.get(id) is some(station)
     and station.windows == windows
@@ -759,10 +758,10 @@ fn Relay.set_windows(edit self, edit tx: Tx, id: SessionId, windows: [Window]) {
 
   claim @uplink.right.now == old @uplink.right.now
   claim if old @uplink.right.holder is some(turn) {
-    if turn.station != id or plan.is_offered(turn, windows) { @keeps_turn(turn) }
+    if turn.session != id or plan.is_offered(turn, windows) { @keeps_turn(turn) }
   }
 
-  claim if old @uplink.right.holder is some(turn) and turn.station == id {
+  claim if old @uplink.right.holder is some(turn) and turn.session == id {
     every window in windows {
       if window.start <= turn.start and @uplink.right.now < window.end {
         @uplink.right.holder == Turn { ..turn, end: window.end }
@@ -821,7 +820,7 @@ fn Relay.station_line(self, name: Str) -> Text {
 }
 
 fn Relay.describe(self, turn: Turn) -> Text {
-  "{@stations.at(turn.station).name} {turn.start} {turn.end}"
+  "{@stations.at(turn.session).name} {turn.start} {turn.end}"
 }
 
 fn Relay.wake_operator(self, edit tx: Tx) {
@@ -837,7 +836,7 @@ pub fn Relay.session_of(self, name: Str) -> SessionId? { @sessions.find(:station
 pub fn Relay.is_urgent(self, id: SessionId) -> Bool {
   station = @stations.get(id) else return true
   @has_output(id)
-    or @uplink.right.holder?.station == id
+    or @uplink.right.holder?.session == id
     or @queue.commands.value.any(it => it.state is :booked(slot) and slot.station == station.name)
 }
 

@@ -1,9 +1,10 @@
 // The right to transmit, which one station holds at a time, and the commands that are sent with it.
-import ./plan { StationId, Time, Turn }
-import ./protocol { Refusal }
+import ./plan { Turn }
+import ./protocol { Refusal, Time }
+import ./sessions { SessionId }
 
 // The period in which a station transmits one command.
-pub data Slot { station: StationId, start: Time, end: Time }
+pub data Slot { session: SessionId, start: Time, end: Time }
 
 pub type Right {
   pub readonly gap: Size,
@@ -43,13 +44,13 @@ pub type Right {
   // first station dropped out after its command was booked.
   claim every i in 0..@slots.size {
     every j in i + 1..@slots.size {
-      is_clear_of(@slots[i], @slots[j].station, @slots[j].start, @gap)
+      is_clear_of(@slots[i], @slots[j].session, @slots[j].start, @gap)
     }
   }
   claim every slot in @slots { slot.end <= @busy_until }
   claim if @holder is some(turn) {
     every slot in @slots {
-      slot.station == turn.station or slot.end + @gap <= turn.start
+      slot.session == turn.session or slot.end + @gap <= turn.start
     }
   }
 
@@ -79,8 +80,8 @@ pub type Right {
   }
   claim every method except [book] { @busy_until == old @busy_until }
 
-spec fn is_clear_of(earlier: Slot, station: Int, start: Int, gap: Int) -> Bool {
-  earlier.end + (if earlier.station == station { 0 } else { gap }) <= start
+spec fn is_clear_of(earlier: Slot, session: Int, start: Int, gap: Int) -> Bool {
+  earlier.end + (if earlier.session == session { 0 } else { gap }) <= start
 }
 
 spec fn only_grew<T: Exact>(before: [T], after: [T]) -> Bool {
@@ -89,7 +90,7 @@ spec fn only_grew<T: Exact>(before: [T], after: [T]) -> Bool {
 
 // A turn is still the same one after its end has moved.
 pub fn is_same_turn(one: Turn?, other: Turn) -> Bool {
-  one is some(turn) and turn.station == other.station and turn.start == other.start
+  one is some(turn) and turn.session == other.session and turn.start == other.start
 }
 
 // The first gap comes after a horizon, since a station may still have slots from before a restart.
@@ -116,10 +117,10 @@ pub fn Right.advance(edit self, now: Time) {
   }
 }
 
-pub fn Right.grant(edit self, station: StationId, end: Time) {
+pub fn Right.grant(edit self, session: SessionId, end: Time) {
   proved require @holder is none and @free_at <= @now < end
 
-  @holder = Turn { station, start: @now, end }
+  @holder = Turn { session, start: @now, end }
   @free_at = end + @gap
 }
 
@@ -160,7 +161,7 @@ pub fn Right.book(edit self, asked_at: Time, lead: Size, airtime: Size) -> Slot 
       and @busy_until == result.end
       and @slots == old @slots + [result]
       and @holder is some(turn)
-      and result.station == turn.station
+      and result.session == turn.session
       and turn.start <= result.start
       and result.end <= turn.end
   } else {
@@ -169,7 +170,7 @@ pub fn Right.book(edit self, asked_at: Time, lead: Size, airtime: Size) -> Slot 
 
   turn = @holder else fail Refusal.no_link
   start = @next_start(lead)
-  slot = Slot { station: turn.station, start, end: start + airtime }
+  slot = Slot { session: turn.session, start, end: start + airtime }
   if slot.end > turn.end { fail Refusal.no_time }
   if slot.end > asked_at + @horizon { fail Refusal.queue_full }
   @busy_until = slot.end

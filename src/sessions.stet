@@ -6,7 +6,7 @@ import ./protocol { Client }
 const max_outbox_size = 256 << 10
 const output_added = tasks.Notify.new()
 
-// Each connection that signs in gets a new one.
+// Each sign-in gets a higher one than any before it, which the planner relies on to settle ties.
 pub type SessionId = Int
 
 // What a client has yet to be sent. If `is_last` is set, its connection ends after that.

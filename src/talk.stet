@@ -6,8 +6,7 @@ import tasks
 import server/listener
 import ./access
 import ./crowd
-import ./plan { Time }
-import ./protocol { Request, max_line_size }
+import ./protocol { Request, Time, max_line_size }
 import ./relay { Relay, Shared }
 import ./sessions { SessionId }
 import ./timer

@@ -2,7 +2,7 @@
 import shared_state
 import tasks
 import server/listener
-import ./plan { Time }
+import ./protocol { Time }
 import ./relay { Shared }
 
 // Windows are in calendar time, so a long sleep could miss a change to the clock.

@@ -1,8 +1,9 @@
 // Keeps the plan up to date as windows come and go, and passes the right to transmit along it.
-import ./plan { StationId, Time, Turn, Window }
-import ./protocol { Refusal }
+import ./plan { Turn, Window }
+import ./protocol { Refusal, Time }
 import ./radio { Radio }
 import ./right { Right, Slot }
+import ./sessions { SessionId }
 import ./visibility
 
 // The lists are frozen because each change to the relay copies this record.
@@ -17,7 +18,7 @@ pub type Uplink {
 
   // The current turn lasts for as long as its station stays in view.
   claim if @right.holder is some(turn) {
-    not visibility.sees(@windows.value, turn.station, turn.end)
+    not visibility.sees(@windows.value, turn.session, turn.end)
   }
 
   // A turn that's due has been granted.
@@ -54,22 +55,22 @@ pub fn Uplink.advance(edit self, now: Time) {
 
 // Replaces all of one station's windows. The holder keeps its turn for as long as it still offers
 // it, since leaving early could never save a handover.
-pub fn Uplink.set_windows(edit self, station: StationId, windows: [Window]) {
-  proved require every window in windows { window.station == station }
+pub fn Uplink.set_windows(edit self, session: SessionId, windows: [Window]) {
+  proved require every window in windows { window.session == session }
   proved require visibility.are_apart(windows)
 
   // The station's windows are the given ones, and no other station loses any time to come.
   claim every window in @windows.value {
-    if window.station == station { windows.has(window) } else { (old @windows.value).has(window) }
+    if window.session == session { windows.has(window) } else { (old @windows.value).has(window) }
   }
 
   claim every window in windows { @windows.value.has(window) }
   claim every window in old @windows.value {
-    if window.station != station and @right.now < window.end { @windows.value.has(window) }
+    if window.session != session and @right.now < window.end { @windows.value.has(window) }
   }
 
   // One station can't end another's turn.
-  claim if old @right.holder is some(turn) and turn.station != station { @right.holder == turn }
+  claim if old @right.holder is some(turn) and turn.session != session { @right.holder == turn }
 
   // The holder keeps a turn that it still offers.
   claim if old @right.holder is some(turn) and plan.is_offered(turn, windows) {
@@ -77,7 +78,7 @@ pub fn Uplink.set_windows(edit self, station: StationId, windows: [Window]) {
   }
 
   // If it offers only the first part, and some of that is still to come, it keeps that part.
-  claim if old @right.holder is some(turn) and turn.station == station {
+  claim if old @right.holder is some(turn) and turn.session == session {
     every window in windows {
       if window.start <= turn.start and @right.now < window.end {
         @right.holder == Turn { ..turn, end: window.end }
@@ -88,7 +89,7 @@ pub fn Uplink.set_windows(edit self, station: StationId, windows: [Window]) {
   claim @right.now == old @right.now
 
   now = @right.now
-  if @right.holder is some(turn) and turn.station == station {
+  if @right.holder is some(turn) and turn.session == session {
     match windows.first_where(window => window.start <= turn.start and now < window.end) {
       some(window) => @right.move_end(window.end)
       none => @right.revoke()
@@ -96,7 +97,7 @@ pub fn Uplink.set_windows(edit self, station: StationId, windows: [Window]) {
   }
 
   // They're kept in order because the planner sorts them, which is then far quicker.
-  var all = @windows.value.filter(window => window.station != station and now < window.end)
+  var all = @windows.value.filter(window => window.session != session and now < window.end)
   all.extend(windows)
   all.sort_by(window => window.start)
   @windows = Frozen.of(all)
@@ -117,7 +118,7 @@ pub fn Uplink.book(edit self, asked_at: Time, radio: Radio, byte_count: Size) ->
   // The station can see the satellite until the last bit is out.
   claim if succeeds {
     any window in @windows.value {
-      window.station == result.station and window.start <= result.start and result.end <= window.end
+      window.session == result.session and window.start <= result.start and result.end <= window.end
     }
   }
 
@@ -132,7 +133,7 @@ pub fn Uplink.book(edit self, asked_at: Time, radio: Radio, byte_count: Size) ->
 fn replan(edit right: Right, windows: [Window]) -> List<Turn> {
   turns = plan.make(windows, max(right.now, right.free_at), right.gap)
   if turns.first() is some(first) and first.start == right.now {
-    right.grant(first.station, first.end)
+    right.grant(first.session, first.end)
     return turns[1..]
   }
 

@@ -3,24 +3,24 @@ const bob = 2
 const cy = 3
 
 // The gap is 5, the horizon is 100, and the wait at the start is over by the time 0.
-fn uplink_with(periods: [(StationId, Time, Time)]) -> Uplink {
+fn uplink_with(periods: [(SessionId, Time, Time)]) -> Uplink {
   var uplink = Uplink(-105, 5, 100)
-  for (station, start, end) in periods { uplink.offer(station, start, end) }
+  for (session, start, end) in periods { uplink.offer(session, start, end) }
   uplink.advance(0)
   uplink
 }
 
-fn Uplink.offer(edit self, station: StationId, start: Time, end: Time) {
-  @set_windows(station, [Window { station, start, end }])
+fn Uplink.offer(edit self, session: SessionId, start: Time, end: Time) {
+  @set_windows(session, [Window { session, start, end }])
 }
 
 fn Uplink.shown(self) -> Text {
-  @turns().map(turn => "{turn.station}:{turn.start}-{turn.end}").join(" ")
+  @turns().map(turn => "{turn.session}:{turn.start}-{turn.end}").join(" ")
 }
 
-fn Uplink.holder_at(edit self, now: Time) -> StationId? {
+fn Uplink.holder_at(edit self, now: Time) -> SessionId? {
   @advance(now)
-  @right.holder?.station
+  @right.holder?.session
 }
 
 test "the right passes along the plan, and nobody has it during the gap" {

@@ -1,13 +1,14 @@
 // Keeps one station's windows.
-import ./plan { Time, Turn, Window }
+import ./plan { Turn, Window }
+import ./protocol { Time }
 
 // Adds a window, and forgets those that are over. Windows that overlap or touch become one, so that
 // a station never hands over to itself in the middle of a pass.
 pub fn add(windows: [Window], added: Window, now: Time) -> List<Window> {
   proved require are_apart(windows)
-  proved require every window in windows { window.station == added.station }
+  proved require every window in windows { window.session == added.session }
   claim are_apart(result) and result.size <= windows.size + 1
-  claim every window in result { window.station == added.station }
+  claim every window in result { window.session == added.session }
 
   // A window that isn't over may grow, but it's never cut or split.
   claim every window in windows {
@@ -82,7 +83,7 @@ pub fn remove(windows: [Window], start: Time, end: Time, now: Time) -> List<Wind
 }
 
 spec fn is_part_left(part: Window, window: Window, start: Int, end: Int) -> Bool {
-  part.station == window.station
+  part.session == window.session
     and ((part.start == window.start and part.end == min(window.end, start))
       or (part.start == max(window.start, end) and part.end == window.end))
 }
@@ -91,7 +92,7 @@ spec fn is_part_left(part: Window, window: Window, start: Int, end: Int) -> Bool
 pub spec fn are_apart(windows: [Window]) -> Bool {
   every one in windows {
     every other in windows {
-      if one.station == other.station and touches(one, other.start, other.end) { one == other }
+      if one.session == other.session and touches(one, other.start, other.end) { one == other }
     }
   }
 }
@@ -102,12 +103,12 @@ spec fn touches(window: Window, start: Int, end: Int) -> Bool {
 
 // The station offered each moment of the turn, though perhaps not all of them in one window.
 pub spec fn is_in_view(turn: Turn, windows: [Window]) -> Bool {
-  turn.start < turn.end and every time in turn.start..turn.end { sees(windows, turn.station, time) }
+  turn.start < turn.end and every time in turn.start..turn.end { sees(windows, turn.session, time) }
 }
 
-pub spec fn sees(windows: [Window], station: Int, time: Int) -> Bool {
+pub spec fn sees(windows: [Window], session: Int, time: Int) -> Bool {
   any window in windows {
-    window.station == station and window.start <= time < window.end
+    window.session == session and window.start <= time < window.end
   }
 }
 
@@ -118,8 +119,8 @@ pub proof fn is_in_one_window(turn: Turn, windows: [Window]) {
 
   // Nothing touches the end of the window that the turn starts in, so the turn can't go past it.
   prove every window in windows {
-    if window.station == turn.station and window.start <= turn.start < window.end {
-      not sees(windows, turn.station, window.end) and turn.end <= window.end
+    if window.session == turn.session and window.start <= turn.start < window.end {
+      not sees(windows, turn.session, window.end) and turn.end <= window.end
     }
   }
 }
@@ -127,7 +128,7 @@ pub proof fn is_in_one_window(turn: Turn, windows: [Window]) {
 fn after_adding(periods: [(Time, Time)], now: Time) -> List<(Time, Time)> {
   var windows = List<Window>()
   for (start, end) in periods {
-    windows = add(windows, Window { station: 1, start, end }, now)
+    windows = add(windows, Window { session: 1, start, end }, now)
   }
 
   windows.map(window => (window.start, window.end)).sorted()
@@ -141,7 +142,7 @@ expect after_adding([(10, 20), (30, 40)], 20) == [(30, 40)]
 fn after_removing(start: Time, end: Time, now: Time) -> List<(Time, Time)> {
   require start < end
 
-  windows = [Window { station: 1, start: 10, end: 20 }, Window { station: 1, start: 30, end: 40 }]
+  windows = [Window { session: 1, start: 10, end: 20 }, Window { session: 1, start: 30, end: 40 }]
   remove(windows, start, end, now).map(window => (window.start, window.end))
 }
 
