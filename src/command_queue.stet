@@ -21,7 +21,8 @@ pub data Command {
   payload: Frozen<Payload>,
   until: Time?,  // when its slot has to end by
   state: State = :waiting,
-  is_withdrawn: Bool = false,  // It was canceled while it was booked, so it mustn't wait again.
+  // If so, it mustn't wait again.
+  was_canceled_while_booked: Bool = false,
 }
 
 // The list is frozen because each change to the relay copies this record. Every request also asks
@@ -51,7 +52,7 @@ spec fn is_sound(commands: [Command]) -> Bool {
       every j in i + 1..commands.size { commands[i].id != commands[j].id }
     })
     and every command in commands {
-      not (command.is_withdrawn and command.state is :waiting)
+      not (command.was_canceled_while_booked and command.state is :waiting)
         and if command.state is :booked(slot) and command.until is some(until) { slot.end <= until }
     }
 }
@@ -209,7 +210,8 @@ pub spec fn is_effect(before: Command, event: Event, after: Command) -> Bool {
   is_overdue = event is :time(now) and deadline_of(before) is some(time) and time <= now
   is_canceling = event is :cancel_all or event == :cancel(before.id)
   is_same_command(before, after)
-    and after.is_withdrawn == (before.is_withdrawn or (is_canceling and before.state is :booked(_)))
+    and after.was_canceled_while_booked
+      == (before.was_canceled_while_booked or (is_canceling and before.state is :booked(_)))
     and match before.state {
       :waiting => after.state
         == if is_canceling { :canceled } else if is_overdue { :expired } else { :waiting }
@@ -219,7 +221,7 @@ pub spec fn is_effect(before: Command, event: Event, after: Command) -> Bool {
         } else if event == :confirm(:sent, slot.station, slot.start) {
           :sent(slot)
         } else if event == :confirm(:skipped, slot.station, slot.start) {
-          if before.is_withdrawn { :canceled } else { :waiting }
+          if before.was_canceled_while_booked { :canceled } else { :waiting }
         } else {
           before.state
         }
@@ -246,16 +248,20 @@ fn Command.after(self, event: Event) -> Command {
     (:booked(slot), :confirm(outcome, station, start))
       if slot.station == station and slot.start == start => match outcome {
         :sent => :sent(slot)
-        :skipped => if @is_withdrawn { :canceled } else { :waiting }
+        :skipped => if @was_canceled_while_booked { :canceled } else { :waiting }
       }
     else => @state
   }
 
-  Command { ..self, state, is_withdrawn: @is_withdrawn or (is_canceling and state is :booked(_)) }
+  Command {
+    ..self,
+    state,
+    was_canceled_while_booked: @was_canceled_while_booked or (is_canceling and state is :booked(_)),
+  }
 }
 
 spec fn is_stopped(command: Command) -> Bool {
-  not is_pending(command) or (command.state is :booked(_) and command.is_withdrawn)
+  not is_pending(command) or (command.state is :booked(_) and command.was_canceled_while_booked)
 }
 
 fn Command.is_finished(self) -> Bool { @state is not :waiting | :booked(_) }

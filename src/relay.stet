@@ -191,10 +191,10 @@ pub fn Relay.next_change(self) -> Time? {
     if not (result is some(due) and due <= now) { @has_nothing_due(now) }
   }
 
-  earlier(@uplink.next_change(), earlier(@queue.next_deadline, @booking_time()))
+  soonest(@uplink.next_change(), soonest(@queue.next_deadline, @booking_time()))
 }
 
-fn earlier(one: Time?, other: Time?) -> Time? {
+fn soonest(one: Time?, other: Time?) -> Time? {
   if one is some(a) and other is some(b) { min(a, b) } else { one else other }
 }
 
