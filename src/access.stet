@@ -2,7 +2,7 @@
 import net
 import server/auth_throttle
 import server/config
-import ./protocol { Refusal }
+import ./protocol { Goodbye }
 
 const max_name_size = 32
 
@@ -36,7 +36,7 @@ fn is_station_name(name: Str) -> Bool {
 expect is_station_name("PA/G0XYZ-7")
 expect not is_station_name(each("", "two words", "a\nb", "a".repeat(33)))
 
-pub fn Tokens.check_operator(self, socket: net.Conn, token: Str) fails Refusal {
+pub fn Tokens.check_operator(self, socket: net.Conn, token: Str) fails Goodbye {
   claim if succeeds {
     any auth_throttle.verify_token_text(_, given, tokens) returned :valid(_) {
       given == token and identical(tokens, @operator)
@@ -46,7 +46,7 @@ pub fn Tokens.check_operator(self, socket: net.Conn, token: Str) fails Refusal {
   _ = owner_of(socket, token, @operator)
 }
 
-pub fn Tokens.station_name(self, socket: net.Conn, token: Str) -> Text fails Refusal {
+pub fn Tokens.station_name(self, socket: net.Conn, token: Str) -> Text fails Goodbye {
   claim if succeeds {
     any auth_throttle.verify_token_text(_, given, tokens) returned :valid(name) {
       given == token and identical(tokens, @stations) and name == result
@@ -56,10 +56,10 @@ pub fn Tokens.station_name(self, socket: net.Conn, token: Str) -> Text fails Ref
   owner_of(socket, token, @stations)
 }
 
-fn owner_of(socket: net.Conn, token: Str, tokens: config.Tokens) -> Text fails Refusal {
+fn owner_of(socket: net.Conn, token: Str, tokens: config.Tokens) -> Text fails Goodbye {
   match auth_throttle.verify_token_text(socket, token, tokens) {
     :valid(name) => name
-    :invalid => fail Refusal.bad_token
-    :try_later => fail Refusal.try_later
+    :invalid => fail Goodbye.bad_token
+    :try_later => fail Goodbye.try_later
   }
 }

@@ -21,8 +21,7 @@ pub data Command {
   payload: Frozen<Payload>,
   until: Time?,  // when its slot has to end by
   state: State = :waiting,
-  // If so, it mustn't wait again.
-  was_canceled_while_booked: Bool = false,
+  was_canceled_while_booked: Bool = false,  // If so, it mustn't wait again.
 }
 
 // The list is frozen because each change to the relay copies this record. Every request also asks

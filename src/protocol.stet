@@ -1,4 +1,4 @@
-// Reads the lines that clients send. README.md describes them.
+// The lines that clients send, and the reasons that they can be given. README.md describes them.
 import codec
 
 pub const max_line_size = 2048
@@ -49,13 +49,9 @@ pub type Request =
   | commands
   | confirm(Outcome, start: Time)
 
-// Why a line was refused. The client is sent the case's name.
+// Why a request was refused. The client is sent `error` and the case's name, and stays signed in.
 pub type Refusal =
   | bad_line
-  | bad_token
-  | try_later
-  | bad_serial
-  | barred
   | not_allowed
   | bad_window
   | too_many_windows
@@ -69,6 +65,22 @@ pub type Refusal =
   | too_many_commands
   | unknown_command
   | stopping
+
+// Why a sign-in was refused, or a connection ends. The client is sent `bye` and the case's name.
+pub type Goodbye =
+  | bad_line
+  | bad_token
+  | try_later
+  | bad_serial
+  | barred
+  | replaced
+  | silent
+  | too_slow
+  | too_long
+  | full
+  | shutdown
+
+pub fn Goodbye.line(self) -> Text { "bye {@name}\n" }
 
 pub fn parse_greeting(line: [u8]) -> Greeting? {
   match (try line.utf8()).words().list() {

@@ -7,7 +7,7 @@ import ./command_queue { Booking, Command, CommandQueue, Event }
 import ./downlink { Downlink, Report }
 import ./orders { Orders }
 import ./plan { Turn, Window }
-import ./protocol { Client, Frame, Payload, Position, Refusal, Request, Time }
+import ./protocol { Client, Frame, Goodbye, Payload, Position, Refusal, Request, Time }
 import ./radio { Radio }
 import ./right
 import ./sessions { Outbox, SessionId, Sessions }
@@ -331,7 +331,7 @@ fn Relay.book_next(edit self, edit tx: Tx, now: Time) {
 }
 
 pub fn Relay.sign_in_operator(edit self, edit tx: Tx, now: Time, position: Position?) -> SessionId
-    fails Refusal {
+    fails Goodbye {
   claim if old @uplink.right.holder is some(turn) and now < turn.end { @keeps_turn(turn) }
 
   @advance(edit tx, now)
@@ -339,7 +339,7 @@ pub fn Relay.sign_in_operator(edit self, edit tx: Tx, now: Time, position: Posit
   @sessions.tell(edit tx, id, "welcome operator {@run}\n{@link_line()}")
   if position is some(Position { run, serial }) {
     last = if run == @run { serial } else { 0 }
-    if last >= @downlink.never_sent { fail Refusal.bad_serial }
+    if last >= @downlink.never_sent { fail Goodbye.bad_serial }
     missed = @downlink.resume_after(last)
     if missed > 0 { @sessions.tell(edit tx, id, "missed {missed}") }
   }
@@ -354,7 +354,7 @@ pub fn Relay.sign_in_station(
   now: Time,
   name: Str,
   can_transmit: Bool,
-) -> SessionId fails Refusal {
+) -> SessionId fails Goodbye {
   claim fails == (old self).is_barred(name)
   claim if succeeds {
     @stations.get(result) is some(station)
@@ -367,7 +367,7 @@ pub fn Relay.sign_in_station(
 
   claim @spares_others(old self, (old @sessions).find(:station(name)), now)
 
-  if @is_barred(name) { fail Refusal.barred }
+  if @is_barred(name) { fail Goodbye.barred }
   @advance(edit tx, now)
   if @sessions.find(:station(name)) is some(previous) { @drop_station(edit tx, previous) }
   id = @sessions.add(edit tx, :station(name))
@@ -420,7 +420,7 @@ fn Relay.set_standing(edit self, edit tx: Tx, name: Str, standing: Standing) fai
   if not @standings.has(name) { fail Refusal.unknown_station }
   if standing is :barred and @sessions.find(:station(name)) is some(id) {
     @drop_station(edit tx, id)
-    @sessions.expel(edit tx, id, "barred")
+    @sessions.expel(edit tx, id, :barred)
   }
 
   @standings.put(name, standing)

@@ -1,7 +1,7 @@
 // Who is signed in, and what each of them has yet to be sent.
 import shared_state { Table, Tx, Visitor }
 import tasks
-import ./protocol { Client }
+import ./protocol { Client, Goodbye }
 
 const max_outbox_size = 256 << 10
 const output_added = tasks.Notify.new()
@@ -41,7 +41,7 @@ pub fn Sessions.add(edit self, edit tx: Tx, client: Client) -> SessionId {
   claim result > old @last_id and @find(client) == result
   claim every other: Client { other == client or @find(other) == (old self).find(other) }
 
-  if @find(client) is some(previous) { @dismiss(edit tx, previous, "replaced") }
+  if @find(client) is some(previous) { @dismiss(edit tx, previous, :replaced) }
   @last_id += 1
   @open.put(@last_id, Session { client })
   @signed_in.put(client, @last_id)
@@ -49,7 +49,7 @@ pub fn Sessions.add(edit self, edit tx: Tx, client: Client) -> SessionId {
 }
 
 // The session can't act from now on, though its connection lasts until it has taken its output.
-pub fn Sessions.expel(edit self, edit tx: Tx, id: SessionId, reason: Str) {
+pub fn Sessions.expel(edit self, edit tx: Tx, id: SessionId, reason: Goodbye) {
   if @client(id) is some(client) { @signed_in.remove(client) }
   @dismiss(edit tx, id, reason)
 }
@@ -90,7 +90,7 @@ pub fn Sessions.tell(edit self, edit tx: Tx, id: SessionId, line: Str) {
 
   edit outbox = @open.at_to_edit(id).outbox
   if outbox.is_last { return }
-  if outbox.text.size > max_outbox_size { return @dismiss(edit tx, id, "too_slow") }
+  if outbox.text.size > max_outbox_size { return @dismiss(edit tx, id, :too_slow) }
   outbox.text.add("{line}\n")
   tx.wake_all(output_notify(id))
 }
@@ -108,10 +108,10 @@ pub fn Sessions.tell_operator(edit self, edit tx: Tx, line: Str) {
   if @find(:operator) is some(id) { @tell(edit tx, id, line) }
 }
 
-fn Sessions.dismiss(edit self, edit tx: Tx, id: SessionId, reason: Str) {
+fn Sessions.dismiss(edit self, edit tx: Tx, id: SessionId, reason: Goodbye) {
   edit session = @open.at_to_edit(id)
   if session.outbox.is_last { return }
-  session.goodbye = "bye {reason}\n"
+  session.goodbye = reason.line()
   session.outbox.is_last = true
   tx.wake_all(output_notify(id))
 }

@@ -6,7 +6,7 @@ import tasks
 import server/listener
 import ./access
 import ./crowd
-import ./protocol { Request, Time, max_line_size }
+import ./protocol { Goodbye, Request, Time, max_line_size }
 import ./relay { Relay, Shared }
 import ./sessions { SessionId }
 import ./timer
@@ -43,9 +43,9 @@ pub fn handle_connection(
 
   // A bad first line closes the connection, since the client may be speaking some other protocol.
   greeting = protocol.parse_greeting(connection.read_line(max_line_size))
-    else return connection.send("bye bad_line\n")
-  session = sign_in(edit connection, tokens, station_timeout, greeting) catch refusal {
-    return connection.send("bye {if refusal is :stopping { "shutdown" } else { refusal.name }}\n")
+    else return connection.send(Goodbye.bad_line.line())
+  session = sign_in(edit connection, tokens, station_timeout, greeting) catch goodbye {
+    return connection.send(goodbye.line())
   }
 
   serve_session(edit connection, session)
@@ -83,7 +83,7 @@ fn sign_in(
     :operator(token, position) => {
       tokens.check_operator(connection.socket, token)
       connection.idle_timeout = forever  // It may only listen for hours. TCP keepalive still runs.
-      now = timer.now_if_serving() else fail protocol.Refusal.stopping
+      now = timer.now_if_serving() else fail Goodbye.shutdown
       shared_state.change(Shared, (state, tx) => state.sign_in_operator(edit tx, now, position))
     }
     :station(token, ability) => {
@@ -96,7 +96,7 @@ fn sign_in(
         crowd.wait_in_line(previous)
       }
 
-      now = timer.now_if_serving() else fail protocol.Refusal.stopping
+      now = timer.now_if_serving() else fail Goodbye.shutdown
       shared_state.change(Shared, (state, tx) => {
         state.sign_in_station(edit tx, now, name, ability is :transmit)
       })
@@ -117,7 +117,7 @@ fn serve_session(edit connection: listener.Connection, session: SignedIn) {
     if output.is_last { return }
     if listener.is_stopping() {
       if has_output(id) { continue }
-      return connection.send("bye shutdown\n")
+      return connection.send(Goodbye.shutdown.line())
     }
 
     line = connection.read_line_or(
@@ -171,13 +171,13 @@ pub fn carry_out(edit state: Relay, edit tx: Tx, now: Time, id: SessionId, reque
 
 // The listener calls this whenever a connection ends, unless handle_connection returned normally.
 pub fn send_goodbye(socket: net.Conn, reason: listener.EndReason) {
-  word = match reason {
-    :full => "full"
-    :idle => "silent"
-    :draining => "shutdown"
-    :too_long => "too_long"
+  goodbye: Goodbye = match reason {
+    :full => :full
+    :idle => :silent
+    :draining => :shutdown
+    :too_long => :too_long
     :stopped(_) | :closed | :aborted => return
   }
 
-  _ = Net.write(socket, "bye {word}\n")
+  _ = Net.write(socket, goodbye.line())
 }
