@@ -10,7 +10,7 @@ import ./plan { Turn, Window }
 import ./protocol { Client, Frame, Goodbye, Payload, Position, Refusal, Request, Time }
 import ./radio { Radio }
 import ./right
-import ./sessions { Outbox, SessionId, Sessions }
+import ./sessions { Output, SessionId, Sessions }
 import ./uplink { Uplink }
 import ./visibility
 
@@ -437,7 +437,7 @@ spec fn Relay.lost_only(self, before: Relay, leaving: SessionId?) -> Bool {
     }
 }
 
-// Carries out a request, and adds the reply to the session's outbox.
+// Carries out a request, and adds the reply to what the session has yet to be sent.
 pub fn Relay.handle(edit self, edit tx: Tx, now: Time, id: SessionId, request: Request)
     fails Refusal {
   spec sender = old @sessions.client(id)
@@ -845,8 +845,8 @@ pub fn Relay.has_output(self, id: SessionId) -> Bool {
   @sessions.find(:operator) == id and (@is_plan_unsent or @downlink.has_unsent())
 }
 
-// Reports wait in the downlink and not in an outbox, so that they outlast the operator's session.
-pub fn Relay.take_output(edit self, edit tx: Tx, id: SessionId) -> Outbox {
+// Reports wait in the downlink and not in the operator's session, so that they outlast it.
+pub fn Relay.take_output(edit self, edit tx: Tx, id: SessionId) -> Output {
   claim result.text.starts_with((old @sessions).unsent(id))
 
   // Reports are only handed to the operator's session, and not once it has been told `bye`.

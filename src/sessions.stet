@@ -3,17 +3,20 @@ import shared_state { Table, Tx, Visitor }
 import tasks
 import ./protocol { Client, Goodbye }
 
-const max_outbox_size = 256 << 10
+const max_unsent_size = 256 << 10
 const output_added = tasks.Notify.new()
 
 // Each sign-in gets a higher one than any before it, which the planner relies on to settle ties.
 pub type SessionId = Int
 
-// What a client has yet to be sent. If `is_last` is set, its connection ends after that.
-pub data Outbox { text: Text = "", is_last: Bool = false }
+// A session that's ending is owed a goodbye, which goes after all else, even a reply that's added
+// later. It has ended once its connection has taken that.
+type Stage = live | ending(Goodbye) | ended
 
-// The goodbye is kept apart from the outbox, so that a last reply can still go before it.
-type Session { client: Client, outbox: Outbox = Outbox {}, goodbye: Text = "" }
+type Session { client: Client, unsent: Text = "", stage: Stage = :live }
+
+// What a connection has taken, to write to its client. If `is_last` is set, it closes after that.
+pub data Output { text: Text, is_last: Bool }
 
 pub type Sessions {
   open: Table<SessionId, Session> = Table(),
@@ -71,16 +74,16 @@ pub fn Sessions.client(self, id: SessionId) -> Client? {
 
 // Whether a client has so much waiting that it shouldn't be given more work.
 pub fn Sessions.is_behind(self, id: SessionId) -> Bool {
-  outbox = @open.at(id).outbox
-  outbox.is_last or outbox.text.size > max_outbox_size / 2
+  session = @open.at(id)
+  session.stage is not :live or session.unsent.size > max_unsent_size / 2
 }
 
-pub spec fn Sessions.unsent(self, id: SessionId) -> Text { @open.get(id)?.outbox.text else "" }
+pub spec fn Sessions.unsent(self, id: SessionId) -> Text { @open.get(id)?.unsent else "" }
 
 // The line comes after all that was waiting, unless the client has been told `bye`.
 pub spec fn Sessions.was_told(self, before: Sessions, id: SessionId, line: Str) -> Bool {
   @open.get(id) is some(session)
-    and (session.outbox.is_last or session.outbox.text == "{before.unsent(id)}{line}\n")
+    and (session.stage is not :live or session.unsent == "{before.unsent(id)}{line}\n")
 }
 
 // Sends a notice, or dismisses the client if it has fallen too far behind.
@@ -88,10 +91,10 @@ pub fn Sessions.tell(edit self, edit tx: Tx, id: SessionId, line: Str) {
   claim @was_told(old self, id, line)
   claim every other: SessionId { other == id or @unsent(other) == (old self).unsent(other) }
 
-  edit outbox = @open.at_to_edit(id).outbox
-  if outbox.is_last { return }
-  if outbox.text.size > max_outbox_size { return @dismiss(edit tx, id, :too_slow) }
-  outbox.text.add("{line}\n")
+  edit session = @open.at_to_edit(id)
+  if session.stage is not :live { return }
+  if session.unsent.size > max_unsent_size { return @dismiss(edit tx, id, :too_slow) }
+  session.unsent.add("{line}\n")
   tx.wake_all(output_notify(id))
 }
 
@@ -100,7 +103,7 @@ pub fn Sessions.tell(edit self, edit tx: Tx, id: SessionId, line: Str) {
 pub fn Sessions.reply(edit self, id: SessionId, line: Str) {
   claim @unsent(id) == "{(old self).unsent(id)}{line}\n"
 
-  @open.at_to_edit(id).outbox.text.add("{line}\n")
+  @open.at_to_edit(id).unsent.add("{line}\n")
 }
 
 // If the operator is away, the line is dropped.
@@ -110,9 +113,8 @@ pub fn Sessions.tell_operator(edit self, edit tx: Tx, line: Str) {
 
 fn Sessions.dismiss(edit self, edit tx: Tx, id: SessionId, reason: Goodbye) {
   edit session = @open.at_to_edit(id)
-  if session.outbox.is_last { return }
-  session.goodbye = reason.line()
-  session.outbox.is_last = true
+  if session.stage is not :live { return }
+  session.stage = :ending(reason)
   tx.wake_all(output_notify(id))
 }
 
@@ -121,11 +123,16 @@ pub fn output_notify(id: SessionId) -> tasks.Notify { output_added.derive(id) }
 
 pub fn Sessions.has_output(self, id: SessionId) -> Bool {
   session = @open.at(id)
-  session.outbox.text != "" or session.goodbye != ""
+  session.unsent != "" or session.stage is :ending(_)
 }
 
-pub fn Sessions.take_output(edit self, id: SessionId) -> Outbox {
+pub fn Sessions.take_output(edit self, id: SessionId) -> Output {
   edit session = @open.at_to_edit(id)
-  text = replace(edit session.outbox.text, "") + replace(edit session.goodbye, "")
-  Outbox { text, is_last: session.outbox.is_last }
+  var text = replace(edit session.unsent, "")
+  if session.stage is :ending(goodbye) {
+    text.add(goodbye.line())
+    session.stage = :ended
+  }
+
+  Output { text, is_last: session.stage is :ended }
 }
