@@ -5,13 +5,13 @@
 
 import cli
 import net
-import shared_state
 import system
 import tasks
 import server/config
 import server/listener
 import ./access
 import ./crowd
+import ./lifetime
 import ./protocol
 import ./radio { BitRate, Radio }
 import ./relay { Shared }
@@ -28,6 +28,9 @@ claim never uses relay.Relay.handle except [talk.answer]
 // comes from these functions, each of which claims to see first that SIGTERM hasn't come.
 claim never uses right.Right.grant except [talk.sign_in, talk.sign_out, talk.answer, timer.run]
 claim never uses right.Right.book except [talk.answer, timer.run]
+
+// Nothing else moves RUN or the wait at the start.
+claim never uses relay.Relay.start_at except [lifetime.start]
 
 data Options is cli.Cli {
   listen: net.Address,              // where stations and the operator connect
@@ -64,20 +67,19 @@ fn main() {
 
   horizon = milliseconds("--horizon", options.horizon)
   tokens = access.read_tokens()
-  with Shared = relay.new(timer.now(), gap, horizon, radio, tokens.station_names()),
+  with Shared = relay.new(lifetime.now(), gap, horizon, radio, tokens.station_names()),
       crowd.Line = crowd.new_line() {
     has_listened = listener.serve(
       options.listen.host,
       options.listen.port,
       talk.options,
       port => {
-        // Until now, another relay may have had the port, and so been giving out slots.
-        shared_state.change(Shared, (state, _) => relay.start_afresh(edit state, timer.now()))
+        lifetime.start()
         Console.line("listening on {options.listen.line_with_port(port)}")
       },
       connection => talk.handle_connection(edit connection, tokens, options.station_timeout),
       talk.send_goodbye,
-      background: () => { _ = tasks.all(timer.run, talk.wake_sessions_at_sigterm) },
+      background: () => { _ = tasks.all(timer.run, lifetime.wake_sessions_at_sigterm) },
     )
     if not has_listened { tasks.quit(1) }
   }

@@ -49,6 +49,11 @@ pub type Relay {
   claim @orders.agree_with(@uplink.right.holder)
   claim @orders.slots == @uplink.right.slots
 
+  // Until the first sign-in there's no station or slot, so `start_at` can keep these claims too.
+  claim if @sessions.last_id == 0 {
+    @orders.slots.is_empty() and every id: SessionId { not @stations.has(id) }
+  }
+
   // There's no other way to give out a slot.
   claim every method except [handle, send_command, catch_up, book_next] {
     @orders.slots == old @orders.slots
@@ -142,31 +147,25 @@ fn Relay.visit_tables(edit self, edit visitor: Visitor) {
   @downlink.visit_tables(edit visitor)
 }
 
-pub fn new(now: Time, gap: Size, horizon: Size, radio: Radio, names: [Text]) -> SharedState<Relay> {
-  relay = Relay {
-    run: now,
-    radio,
-    standings: all_allowed(names),
-    uplink: Uplink(now, gap, horizon),
-  }
-
-  shared_state.new(relay, Relay.visit_tables)
-}
-
-// Makes it a new relay with the same settings, whose wait at the start counts from `now`.
-pub fn start_afresh(edit relay: Relay, now: Time) {
-  relay = Relay {
-    run: now,
-    radio: relay.radio,
-    standings: all_allowed(relay.standings.keys()),
-    uplink: Uplink(now, relay.uplink.right.gap, relay.uplink.right.horizon),
-  }
-}
-
-fn all_allowed(names: [Text]) -> Table<Text, Standing> {
+fn Relay.new(now: Time, gap: Size, horizon: Size, radio: Radio, names: [Text]) -> Relay {
   var standings = Table<Text, Standing>()
   for name in names { standings.put(name, :allowed) }
-  standings
+  Relay { run: now, radio, standings, uplink: Uplink(now, gap, horizon) }
+}
+
+pub fn new(now: Time, gap: Size, horizon: Size, radio: Radio, names: [Text]) -> SharedState<Relay> {
+  shared_state.new(Relay(now, gap, horizon, radio, names), Relay.visit_tables)
+}
+
+// Counts RUN and the wait at the start from `now`. The listener needs the relay before it asks for
+// the port, and until it has that, an earlier run may be giving out slots.
+pub fn Relay.start_at(edit self, now: Time) {
+  require @sessions.last_id == 0  // Nobody has signed in, so the uplink has nothing to lose.
+  claim @run == now
+    and @uplink.right.free_at == now + old @uplink.right.horizon + old @uplink.right.gap
+
+  @run = now
+  @uplink = Uplink(now, @uplink.right.gap, @uplink.right.horizon)
 }
 
 pub fn Relay.advance(edit self, edit tx: Tx, now: Time) {

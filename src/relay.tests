@@ -4,13 +4,8 @@ import ./queue_model { Model }
 import ./talk
 
 fn with_backlog_of(capacity: downlink.Capacity) -> Relay {
-  Relay {
-    run: 0,
-    radio: Radio { bit_rate: 1200, overhead: 0, lead: 0 },
-    standings: all_allowed(["ann"]),
-    uplink: Uplink(0, 0, 0),
-    downlink: Downlink(capacity),
-  }
+  radio = Radio { bit_rate: 1200, overhead: 0, lead: 0 }
+  Relay { ..Relay(0, 0, 0, radio, ["ann"]), downlink: Downlink(capacity) }
 }
 
 fn frame(number: Int, size: Size = 1) -> Request {
@@ -66,12 +61,8 @@ test "reports outlast an operator who is dismissed for falling behind" {
 // operator's too.
 fn with_turn_until(end: Time) -> (Relay, SessionId, SessionId) {
   var tx = Tx.for_test()
-  var relay = Relay {
-    run: 0,
-    radio: Radio { bit_rate: 1200, overhead: 300, lead: 250 },
-    standings: all_allowed(["ann"]),
-    uplink: Uplink(-12_000, 2000, 10_000),
-  }
+  var relay =
+    Relay(-12_000, 2000, 10_000, Radio { bit_rate: 1200, overhead: 300, lead: 250 }, ["ann"])
 
   ann = relay.sign_in_station(edit tx, 0, "ann", true)
   expect relay.ask(0, ann, "window 0 {end}") == "welcome ann\ngrant 0 {end}\nok\n"
@@ -158,12 +149,9 @@ type Pass { relay: Relay, ann: SessionId, bob: SessionId, operator: SessionId, n
 // Everyone but Cy is signed in, and nobody has a window yet.
 fn signed_in(horizon: Size = 10_000) -> Pass {
   var tx = Tx.for_test()
-  var relay = Relay {
-    run: 0,
-    radio: Radio { bit_rate: 1200, overhead: 300, lead: 250 },
-    standings: all_allowed(["ann", "bob", "cy"]),
-    uplink: Uplink(-20_000, 2000, horizon),
-  }
+  var relay = Relay(-20_000, 2000, horizon, Radio { bit_rate: 1200, overhead: 300, lead: 250 }, [
+    "ann", "bob", "cy",
+  ])
 
   now = -1000
   ann = relay.sign_in_station(edit tx, now, "ann", true)
@@ -501,12 +489,7 @@ test "a station that signs in again goes to the back in a tie" {
 test "a plan shows only its next 500 turns" {
   var tx = Tx.for_test()
   names = List.filled_by(6, i => "s{i}")
-  var relay = Relay {
-    run: 0,
-    radio: Radio { bit_rate: 1200, overhead: 300, lead: 250 },
-    standings: all_allowed(names),
-    uplink: Uplink(0, 2000, 10_000),
-  }
+  var relay = Relay(0, 2000, 10_000, Radio { bit_rate: 1200, overhead: 300, lead: 250 }, names)
 
   var ids = List<SessionId>(), turns = List<Text>()
   for i, name in names {
@@ -753,12 +736,9 @@ test "the queue agrees with a plain model" (moves: Moves, has_gap: Bool, has_sho
   gap = if has_gap { 2 * tick } else { 0 }
   horizon = if has_short_horizon { 5 * tick } else { 12 * tick }
   var trial = Trial {
-    relay: Relay {
-      run: 0,
-      radio: Radio { bit_rate: 8000 / tick, overhead: 0, lead: tick },
-      standings: all_allowed(["ann", "bob"]),
-      uplink: Uplink(-20_000, gap, horizon),
-    },
+    relay: Relay(-20_000, gap, horizon, Radio { bit_rate: 8000 / tick, overhead: 0, lead: tick }, [
+      "ann", "bob",
+    ]),
     model: Model(tick, horizon, tick),
   }
 

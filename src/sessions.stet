@@ -23,6 +23,8 @@ pub type Sessions {
   signed_in: Table<Client, SessionId> = Table(),  // leaves out a session that's replaced or barred
   pub readonly last_id: SessionId = 0,
 }
+  claim @last_id >= 0
+
   // A session belongs to one client, and an id is never used again.
   claim every client: Client {
     if @signed_in.get(client) is some(id) { @open.get(id)?.client == client }

@@ -6,10 +6,10 @@ import tasks
 import server/listener
 import ./access
 import ./crowd
+import ./lifetime
 import ./protocol { Goodbye, Request, Time, max_line_size }
 import ./relay { Relay, Shared }
 import ./sessions { SessionId }
-import ./timer
 
 pub const options: listener.Options = listener.Options {
   shutdown_timeout: 4s,
@@ -25,7 +25,7 @@ fn sign_out(id: SessionId) {
   claim before relay.Relay.sign_out { last listener.is_stopping returned false }
 
   crowd.wait_in_line(id)
-  now = timer.now_if_serving() else return
+  now = lifetime.now_if_serving() else return
   shared_state.change(Shared, (state, tx) => state.sign_out(edit tx, now, id))
 }
 
@@ -83,7 +83,7 @@ fn sign_in(
     :operator(token, position) => {
       tokens.check_operator(connection.socket, token)
       connection.idle_timeout = forever  // It may only listen for hours. TCP keepalive still runs.
-      now = timer.now_if_serving() else fail Goodbye.shutdown
+      now = lifetime.now_if_serving() else fail Goodbye.shutdown
       shared_state.change(Shared, (state, tx) => state.sign_in_operator(edit tx, now, position))
     }
     :station(token, ability) => {
@@ -96,7 +96,7 @@ fn sign_in(
         crowd.wait_in_line(previous)
       }
 
-      now = timer.now_if_serving() else fail Goodbye.shutdown
+      now = lifetime.now_if_serving() else fail Goodbye.shutdown
       shared_state.change(Shared, (state, tx) => {
         state.sign_in_station(edit tx, now, name, ability is :transmit)
       })
@@ -135,24 +135,16 @@ fn serve_session(edit connection: listener.Connection, session: SignedIn) {
 
 fn has_output(id: SessionId) -> Bool { shared_state.read(Shared, state => state.has_output(id)) }
 
-// At SIGTERM, each session has to stop waiting for its client's next line.
-pub fn wake_sessions_at_sigterm() {
-  _ = Signal.wait_for_term()
-  for id in shared_state.read(Shared, state => state.session_ids()) {
-    sessions.output_notify(id).wake_all()
-  }
-}
-
 fn answer(id: SessionId, line: [u8]) {
   // A request is carried out for the session that sent it, at a time that has just been read.
   claim before relay.Relay.handle(now: time, id: sender) {
-    sender == id and last timer.now returned time
+    sender == id and last lifetime.now returned time
   }
 
   // None is carried out from SIGTERM on.
   claim before carry_out { last listener.is_stopping returned false }
 
-  now = timer.now_if_serving() else fail protocol.Refusal.stopping
+  now = lifetime.now_if_serving() else fail protocol.Refusal.stopping
   request = protocol.parse_request(line, now) else fail protocol.Refusal.bad_line
   shared_state.change(Shared, (state, tx) => carry_out(edit state, edit tx, now, id, request))
 }

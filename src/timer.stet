@@ -2,33 +2,24 @@
 import shared_state
 import tasks
 import server/listener
-import ./protocol { Time }
+import ./lifetime
 import ./relay { Shared }
 
 // Windows are in calendar time, so a long sleep could miss a change to the clock.
 const max_sleep = 1s
 
-pub fn now() -> Time { Clock.now().ms() }
-
-// The time at which to change the relay, or none from SIGTERM on. The clock is read first, so the
-// time is one at which this relay still had its port, and before any later relay started.
-pub fn now_if_serving() -> Time? {
-  time = now()
-  if listener.is_stopping() { none } else { time }
-}
-
 pub fn run() {
   claim before relay.Relay.catch_up { last listener.is_stopping returned false }
 
   while not tasks.is_canceled() {
-    woke_at = now_if_serving() else return
+    woke_at = lifetime.now_if_serving() else return
     due = shared_state.change(Shared, (state, tx) => {
       state.catch_up(edit tx, woke_at)
       state.next_change()
     })
 
     sleep = if due is some(time) {
-      min(Duration.from_ms(time - now()), max_sleep)
+      min(Duration.from_ms(time - lifetime.now()), max_sleep)
     } else {
       max_sleep
     }
