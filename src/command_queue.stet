@@ -90,6 +90,10 @@ pub fn CommandQueue.find(self, id: CommandId) -> read Command? {
   @commands.value.first_where(command => command.id == id)
 }
 
+pub fn CommandQueue.is_booked_to(self, station: Str) -> Bool {
+  @commands.value.any(command => command.state is :booked(slot) and slot.station == station)
+}
+
 // A repeat changes nothing, so that the operator can ask again after a lost reply.
 pub fn CommandQueue.add(edit self, id: CommandId, payload: Payload, until: Time?) fails Refusal {
   claim if succeeds { @has_added(old self, id, payload, until) } else { identical(self, old self) }

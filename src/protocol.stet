@@ -31,6 +31,25 @@ pub type Greeting =
   | operator(token: Text, position: Position?)
   | station(token: Text, ability: Ability)
 
+// The first word of a request. One that's about windows takes longer the more windows there are.
+pub table Verb | is_about_windows: Bool {
+  ping         | false
+  plan         | true
+  stations     | true
+  window       | true
+  withdraw     | true
+  clear        | true
+  frame        | false
+  send         | false
+  bar          | false
+  unbar        | false
+  queue        | false
+  cancel       | false
+  commands     | false
+  sent         | false
+  skipped      | false
+}
+
 // Every later line.
 pub type Request =
   | ping
@@ -92,34 +111,32 @@ pub fn parse_greeting(line: [u8]) -> Greeting? {
   }
 }
 
+pub fn parse_verb(line: [u8]) -> Verb? { Verb.from_name(try line.utf8()?.words().first()) }
+
 pub fn parse_request(line: [u8], now: Time) -> Request? {
-  match (try line.utf8()).words().list() {
-    ["ping"] => :ping
-    ["plan"] => :plan
-    ["stations"] => :stations
-    ["window", start, end] => :window(try parse_time(start, now), try parse_time(end, now))
-    ["withdraw", start, end] => :withdraw(try parse_time(start, now), try parse_time(end, now))
-    ["clear"] => :clear
-    ["frame", number, hex] =>
+  words = (try line.utf8()).words().list()
+  match (try Verb.from_name(try words.first()), words[1..]) {
+    (:ping, []) => :ping
+    (:plan, []) => :plan
+    (:stations, []) => :stations
+    (:window, [start, end]) => :window(try parse_time(start, now), try parse_time(end, now))
+    (:withdraw, [start, end]) => :withdraw(try parse_time(start, now), try parse_time(end, now))
+    (:clear, []) => :clear
+    (:frame, [number, hex]) =>
       :frame(Frame { number: try number.to_u64(), payload: try parse_payload(hex) })
-    ["send", hex] => :send(try parse_payload(hex))
-    ["bar", name] => :bar(name)
-    ["unbar", name] => :unbar(name)
-    ["queue", id, hex] => :queue(try id.to_u64(), try parse_payload(hex), none)
-    ["queue", id, hex, until] =>
+    (:send, [hex]) => :send(try parse_payload(hex))
+    (:bar, [name]) => :bar(name)
+    (:unbar, [name]) => :unbar(name)
+    (:queue, [id, hex]) => :queue(try id.to_u64(), try parse_payload(hex), none)
+    (:queue, [id, hex, until]) =>
       :queue(try id.to_u64(), try parse_payload(hex), try parse_time(until, now))
-    ["cancel", "all"] => :cancel_all
-    ["cancel", id] => :cancel(try id.to_u64())
-    ["commands"] => :commands
-    ["sent", start] => :confirm(:sent, try parse_time(start, now))
-    ["skipped", start] => :confirm(:skipped, try parse_time(start, now))
+    (:cancel, ["all"]) => :cancel_all
+    (:cancel, [id]) => :cancel(try id.to_u64())
+    (:commands, []) => :commands
+    (:sent, [start]) => :confirm(:sent, try parse_time(start, now))
+    (:skipped, [start]) => :confirm(:skipped, try parse_time(start, now))
     else => none
   }
-}
-
-// Whether a request takes longer the more windows there are.
-pub fn is_about_windows(line: [u8]) -> Bool {
-  line.utf8()?.words().first() is some("window" | "withdraw" | "clear" | "plan" | "stations")
 }
 
 fn parse_count(word: Str) -> Size? { Size.of(try word.to_u64()) }
@@ -133,6 +150,8 @@ fn parse_time(word: Str, now: Time) -> Time? {
   if time <= max_time { time } else { none }
 }
 
+expect parse_verb(each(" window +0 +9", "window soon")) == :window
+expect parse_verb(each("", "windows", "WINDOW")) is none
 expect parse_request("window 1500 +2000", 1000) == :window(1500, 3000)
 
 expect parse_time(each("", "+", "++1", "-1", "1.5", "+253402300800000", "18446744073709551615"), 1)

@@ -830,13 +830,16 @@ pub fn Relay.session_ids(self) -> List<SessionId> { @sessions.ids() }
 
 pub fn Relay.session_of(self, name: Str) -> SessionId? { @sessions.find(:station(name)) }
 
-// Whether a slot, or a word on one, could be lost if the session were kept waiting. A station's
-// `sent` may be behind its other requests, and it counts even after its turn.
+// Whether the session goes ahead of the stations that are waiting in line. A station does if a
+// slot, or its word on one, could be lost. Its `sent` may be behind its other requests, and counts
+// even after its turn.
 pub fn Relay.is_urgent(self, id: SessionId) -> Bool {
-  station = @stations.get(id) else return true
-  @has_output(id)
-    or @uplink.right.holder?.session == id
-    or @queue.commands.value.any(it => it.state is :booked(slot) and slot.station == station.name)
+  match @sessions.client(id) {
+    some(:operator) => true
+    some(:station(name)) =>
+      @has_output(id) or @uplink.right.holder?.session == id or @queue.is_booked_to(name)
+    none => true  // It has been replaced or barred, so it has no work on windows to do.
+  }
 }
 
 pub fn Relay.has_output(self, id: SessionId) -> Bool {

@@ -419,7 +419,7 @@ test "a station doesn't wait in line while it has the turn, a notice to read or 
 
   again = pass.relay.sign_in_station(edit tx, 10_000, "ann", false)
   _ = pass.relay.drain(again)
-  expect pass.relay.is_urgent(again)
+  expect pass.relay.is_urgent(again) and pass.relay.is_urgent(pass.ann)
   _ = pass.say(again, "sent 3964")
   expect not pass.relay.is_urgent(again)
 

@@ -126,7 +126,8 @@ fn serve_session(edit connection: listener.Connection, session: SignedIn) {
       () => has_output(id) or listener.is_stopping(),
     ) else continue
 
-    if protocol.is_about_windows(line) { crowd.wait_in_line(id) }
+    // The rest of the line can't be parsed yet, since `+N` counts from the end of the wait.
+    if protocol.parse_verb(line) is some(verb) and verb.is_about_windows { crowd.wait_in_line(id) }
     answer(id, line) catch refusal {
       shared_state.change(Shared, (state, _) => state.refuse(id, refusal))
     }
