@@ -1,5 +1,7 @@
 // The state that all connections share. It carries out requests, and tells clients what changed.
 // A change runs on a draft, so one that fails or panics leaves the state as it was.
+part relay/signing_in, relay/barring, relay/windows
+
 import codec
 import shared_state { SharedState, Table, Tx, Visitor }
 import tasks
@@ -14,7 +16,6 @@ import ./sessions { Output, SessionId, Sessions }
 import ./uplink { Uplink }
 import ./visibility
 
-const max_windows = 100  // for each station
 const max_reports = 100_000
 const max_reports_per_write = 64
 const max_turns_shown = 500
@@ -29,8 +30,6 @@ pub const rescheduled = tasks.Notify.new()
 pub shared port Shared = SharedState<Relay>
 
 type Station { name: Text, can_transmit: Bool, windows: List<Window> = [] }
-
-type Standing = allowed | barred
 
 pub type Relay {
   run: Time,  // when the relay started, which tells its serials from those before a restart
@@ -329,113 +328,6 @@ fn Relay.book_next(edit self, edit tx: Tx, now: Time) {
   @sessions.tell_operator(edit tx, booked.line())
 }
 
-pub fn Relay.sign_in_operator(edit self, edit tx: Tx, now: Time, position: Position?) -> SessionId
-    fails Goodbye {
-  claim if old @uplink.right.holder is some(turn) and now < turn.end { @keeps_turn(turn) }
-
-  @advance(edit tx, now)
-  id = @sessions.add(edit tx, :operator)
-  @sessions.tell(edit tx, id, "welcome operator {@run}\n{@link_line()}")
-  if position is some(Position { run, serial }) {
-    last = if run == @run { serial } else { 0 }
-    if last >= @downlink.never_sent { fail Goodbye.bad_serial }
-    missed = @downlink.resume_after(last)
-    if missed > 0 { @sessions.tell(edit tx, id, "missed {missed}") }
-  }
-
-  @is_plan_unsent = true
-  id
-}
-
-pub fn Relay.sign_in_station(
-  edit self,
-  edit tx: Tx,
-  now: Time,
-  name: Str,
-  can_transmit: Bool,
-) -> SessionId fails Goodbye {
-  claim fails == (old self).is_barred(name)
-  claim if succeeds {
-    @stations.get(result) is some(station)
-      and station.name == name
-      and station.can_transmit == can_transmit
-      and station.windows.is_empty()
-  } else {
-    identical(self, old self)
-  }
-
-  claim @spares_others(old self, (old @sessions).find(:station(name)), now)
-
-  if @is_barred(name) { fail Goodbye.barred }
-  @advance(edit tx, now)
-  if @sessions.find(:station(name)) is some(previous) { @drop_station(edit tx, previous) }
-  id = @sessions.add(edit tx, :station(name))
-  @stations.put(id, Station { name, can_transmit })
-  if not @credits.has(name) { @credits.put(name, 0) }
-  @sessions.tell(edit tx, id, "welcome {name}")
-  @sessions.tell_operator(edit tx, "joined {name}")
-  id
-}
-
-// Forgets a session whose connection has ended.
-pub fn Relay.sign_out(edit self, edit tx: Tx, now: Time, id: SessionId) {
-  claim not @stations.has(id) and @spares_others(old self, id, now)
-
-  @advance(edit tx, now)
-  if @stations.has(id) { @drop_station(edit tx, id) }
-  @sessions.remove(id)
-}
-
-// Every station but the one that's leaving keeps its windows, and its turn.
-spec fn Relay.spares_others(self, before: Relay, leaving: SessionId?, now: Int) -> Bool {
-  (every id: SessionId {
-    if before.stations.has(id) and leaving != id { @stations.get(id) == before.stations.get(id) }
-  })
-    and if before.uplink.right.holder is some(turn) and leaving != turn.session and now < turn.end {
-      @keeps_turn(turn)
-    }
-}
-
-fn Relay.drop_station(edit self, edit tx: Tx, id: SessionId) {
-  claim not @stations.has(id) and @spares_others(old self, id, old @uplink.right.now)
-
-  @sessions.tell_operator(edit tx, "left {@stations.at(id).name}")
-  @set_windows(edit tx, id, [])
-  @stations.remove(id)
-}
-
-fn Relay.is_barred(self, name: Str) -> Bool { @standings.get(name) == :barred }
-
-fn Relay.set_standing(edit self, edit tx: Tx, name: Str, standing: Standing) fails Refusal {
-  spec expelled = if succeeds and standing is :barred {
-    (old @sessions).find(:station(name))
-  } else {
-    none
-  }
-
-  claim @lost_only(old self, expelled)
-  claim @spares_others(old self, expelled, old @uplink.right.now)
-
-  if not @standings.has(name) { fail Refusal.unknown_station }
-  if standing is :barred and @sessions.find(:station(name)) is some(id) {
-    @drop_station(edit tx, id)
-    @sessions.expel(edit tx, id, :barred)
-  }
-
-  @standings.put(name, standing)
-}
-
-// Nobody has signed in, and only `leaving` has gone.
-spec fn Relay.lost_only(self, before: Relay, leaving: SessionId?) -> Bool {
-  (every id: SessionId {
-    @stations.has(id) == (before.stations.has(id) and leaving != id)
-  })
-    and every client: Client {
-      session = before.sessions.find(client)
-      @sessions.find(client) == if session == leaving { none } else { session }
-    }
-}
-
 // Carries out a request, and adds the reply to what the session has yet to be sent.
 pub fn Relay.handle(edit self, edit tx: Tx, now: Time, id: SessionId, request: Request)
     fails Refusal {
@@ -671,114 +563,6 @@ fn Relay.hear(edit self, edit tx: Tx, id: SessionId, frame: Frame) fails Refusal
   @wake_operator(edit tx)
 }
 
-fn Relay.add_window(edit self, edit tx: Tx, id: SessionId, start: Time, end: Time) fails Refusal {
-  claim if succeeds { @has_gained(old self, id, start, end) }
-  claim if fails {
-    end <= max(start, @uplink.right.now) or @stations.at(id).windows.size >= max_windows
-  }
-
-  // Nobody loses a turn, or any of one, when a window is declared.
-  claim if old @uplink.right.holder is some(turn) { @keeps_turn(turn) }
-
-  now = @uplink.right.now
-  if end <= max(start, now) { fail Refusal.bad_window }
-  windows = visibility.add(@stations.at(id).windows, Window { session: id, start, end }, now)
-  if windows.size > max_windows { fail Refusal.too_many_windows }
-  @set_windows(edit tx, id, windows)
-}
-
-fn Relay.withdraw(edit self, edit tx: Tx, id: SessionId, start: Time, end: Time) fails Refusal {
-  claim if succeeds { @has_lost(old self, id, start, end) } else { identical(self, old self) }
-  claim every other: SessionId {
-    other == id or @stations.get(other) == (old @stations).get(other)
-  }
-
-  // A withdrawal costs no other station its turn, and costs the holder nothing before the period.
-  claim if old @uplink.right.holder is some(turn) {
-    if turn.session == id { @keeps_turn_until(turn, start) } else { @keeps_turn(turn) }
-  }
-
-  now = @uplink.right.now
-  if end <= max(start, now) { fail Refusal.bad_window }
-  windows = visibility.remove(@stations.at(id).windows, start, end, now)
-  if windows.size > max_windows { fail Refusal.too_many_windows }
-  @set_windows(edit tx, id, windows)
-}
-
-spec fn Relay.keeps_turn(self, turn: Turn) -> Bool {
-  @uplink.right.holder is some(held) and right.is_same_turn(held, turn) and turn.end <= held.end
-}
-
-spec fn Relay.keeps_turn_until(self, turn: Turn, time: Int) -> Bool {
-  if @uplink.right.now < time { @keeps_turn(Turn { ..turn, end: min(turn.end, time) }) }
-}
-
-// From now on, the station offers what it did before, and the period from `start` to `end`.
-spec fn Relay.has_gained(self, before: Relay, id: SessionId, start: Int, end: Int) -> Bool {
-  every time: Int {
-    if @uplink.right.now <= time {
-      @is_offering(id, time) == (before.is_offering(id, time) or start <= time < end)
-    }
-  }
-}
-
-// From now on, the station offers what it did before, but not the period from `start` to `end`.
-spec fn Relay.has_lost(self, before: Relay, id: SessionId, start: Int, end: Int) -> Bool {
-  every time: Int {
-    if @uplink.right.now <= time {
-      @is_offering(id, time) == (before.is_offering(id, time) and not (start <= time < end))
-    }
-  }
-}
-
-// No turn of a station's, present or planned, includes a moment that it isn't offering. So time
-// that it has withdrawn is in none of them, until it gains that time again.
-pub proof fn has_turns_only_when_offering(relay: Relay, turn: Turn, time: Int) {
-  require relay.uplink.right.holder == turn or relay.uplink.upcoming.value.has(turn)
-  require turn.start <= time < turn.end
-  claim relay.is_offering(turn.session, time)
-}
-
-spec fn Relay.is_offering(self, id: SessionId, time: Int) -> Bool {
-  @stations.get(id) is some(station) and plan.is_usable(station.windows, time)
-}
-
-fn Relay.set_windows(edit self, edit tx: Tx, id: SessionId, windows: [Window]) {
-  proved require every window in windows { window.session == id }
-  proved require visibility.are_apart(windows)
-  claim @stations.get(id) is some(station)
-    and station.windows == windows
-    and (old @stations).get(id) is some(before)
-    and station.name == before.name
-    and station.can_transmit == before.can_transmit
-  claim every other: SessionId {
-    other == id or @stations.get(other) == (old @stations).get(other)
-  }
-
-  claim @uplink.right.now == old @uplink.right.now
-  claim if old @uplink.right.holder is some(turn) {
-    if turn.session != id or plan.is_offered(turn, windows) { @keeps_turn(turn) }
-  }
-
-  claim if old @uplink.right.holder is some(turn) and turn.session == id {
-    every window in windows {
-      if window.start <= turn.start and @uplink.right.now < window.end {
-        @uplink.right.holder == Turn { ..turn, end: window.end }
-      }
-    }
-  }
-
-  edit station = @stations.at_to_edit(id)
-  station.windows = windows
-  if not station.can_transmit { return }
-
-  previous = @uplink
-  @uplink.set_windows(id, windows)
-  @orders.hand_over(edit @sessions, edit tx, previous.right.holder, @uplink.right.holder)
-  @announce_link(edit tx, previous.right.holder)
-  if @uplink.turns() != previous.turns() { @announce_plan(edit tx) }
-}
-
 fn Relay.announce_plan(edit self, edit tx: Tx) {
   @is_plan_unsent = true
   @wake_operator(edit tx)
@@ -825,10 +609,6 @@ fn Relay.describe(self, turn: Turn) -> Text {
 fn Relay.wake_operator(self, edit tx: Tx) {
   if @sessions.find(:operator) is some(id) { tx.wake_all(sessions.output_notify(id)) }
 }
-
-pub fn Relay.session_ids(self) -> List<SessionId> { @sessions.ids() }
-
-pub fn Relay.session_of(self, name: Str) -> SessionId? { @sessions.find(:station(name)) }
 
 // Whether the session goes ahead of the stations that are waiting in line. A station does if a
 // slot, or its word on one, could be lost. Its `sent` may be behind its other requests, and counts
