@@ -1,6 +1,6 @@
 // The state that all connections share. It carries out requests, and tells clients what changed.
 // A change runs on a draft, so one that fails or panics leaves the state as it was.
-part relay/signing_in, relay/barring, relay/windows
+part relay/signing_in, relay/barring, relay/windows, relay/booking, relay/output, relay/wording
 
 import codec
 import shared_state { SharedState, Table, Tx, Visitor }
@@ -17,12 +17,6 @@ import ./uplink { Uplink }
 import ./visibility
 
 const max_reports = 100_000
-const max_reports_per_write = 64
-const max_turns_shown = 500
-
-// A queued command is booked no more than this long before it has to be, to leave room for a
-// `send`.
-const max_early = 1000
 
 // This is woken whenever `next_change` may have a new answer.
 pub const rescheduled = tasks.Notify.new()
@@ -217,117 +211,6 @@ pub fn Relay.catch_up(edit self, edit tx: Tx, now: Time) {
   }
 }
 
-// No command should have expired, become unknown or been booked by now.
-pub spec fn Relay.has_nothing_due(self, now: Int) -> Bool {
-  @has_nothing_overdue(now) and not (@queue.next() is some(command) and @may_book(command, now))
-}
-
-spec fn Relay.has_nothing_overdue(self, now: Int) -> Bool {
-  every command in @queue.commands.value {
-    if command_queue.deadline_of(command) is some(time) { now < time }
-  }
-}
-
-// `send` would accept it, and its slot would start within the lead plus a second and end in time.
-spec fn Relay.may_book(self, command: Command, now: Int) -> Bool {
-  start = max(@uplink.right.now + @radio.lead, @uplink.right.busy_until)
-  end = start + @radio.overhead + (command.payload.value.size * 8000).ceil_div(@radio.bit_rate)
-  @uplink.right.holder is some(turn)
-    and not @sessions.is_behind(turn.session)
-    and end <= min(turn.end, now + @uplink.right.horizon)
-    and start <= now + @radio.lead + 1000
-    and if command.until is some(until) { end <= until }
-}
-
-// Each command has just got older, or else it has been booked in a new slot, with none left waiting
-// ahead of it.
-spec fn Relay.booked_in_order(self, before: Relay, now: Time) -> Bool {
-  (earlier, later) = (before.queue.commands.value, @queue.commands.value)
-  later.size == earlier.size and every i in 0..later.size {
-    command_queue.is_effect(earlier[i], :time(now), later[i])
-      or (earlier[i].state is :waiting
-        and later[i] == Command { ..earlier[i], state: later[i].state }
-        and (every ahead in 0..i { later[ahead].state is not :waiting })
-        and any at in before.orders.slots.size..@orders.slots.size { @is_booked_in(later[i], at) })
-  }
-}
-
-// Each new slot is for a command that was waiting, and is now booked in it.
-spec fn Relay.booked_only_waiting(self, before: Relay) -> Bool {
-  (earlier, later) = (before.queue.commands.value, @queue.commands.value)
-  later.size == earlier.size and every at in before.orders.slots.size..@orders.slots.size {
-    any i in 0..later.size { earlier[i].state is :waiting and @is_booked_in(later[i], at) }
-  }
-}
-
-// Each new slot is one that `send` could have given, and starts soon enough to leave room for one.
-spec fn Relay.booked_as_send_would(self, before: Relay, now: Time) -> Bool {
-  before.orders.slots.size <= @orders.slots.size
-    and every at in before.orders.slots.size..@orders.slots.size {
-      @can_send(@orders.slots[at], @orders.commands[at], now)
-        and @orders.slots[at].start <= now + @radio.lead + 1000
-    }
-}
-
-// The command's state names the station and the slot in which its bytes were ordered to be sent.
-spec fn Relay.is_booked_in(self, command: Command, at: Int) -> Bool {
-  @orders.slots.get(at) is some(slot)
-    and @orders.commands.get(at) == command.payload.value
-    and @stations.get(slot.session) is some(station)
-    and command.state
-      == :booked(Booking { station: station.name, start: slot.start, end: slot.end })
-}
-
-fn Relay.update_queue(edit self, edit tx: Tx, event: Event) {
-  claim @queue.follows(old @queue, event)
-
-  changed = @queue.apply(event)
-  for command in changed { @sessions.tell_operator(edit tx, command.line()) }
-}
-
-// From when the first waiting command may be booked, or none if time alone won't help it.
-fn Relay.booking_time(self) -> Time? {
-  claim every now: Time {
-    (result is some(time) and time <= now)
-      == (@queue.next() is some(command) and @may_book(command, now))
-  }
-
-  command = try @queue.next()
-  holder = try @uplink.right.holder
-  start = @uplink.right.next_start(@radio.lead)
-  end = start + @radio.airtime(command.payload.value.size)
-  if @sessions.is_behind(holder.session) or end > holder.end { return none }
-  if command.until is some(until) and end > until { return none }
-  max(start - @radio.lead - max_early, end - @uplink.right.horizon)
-}
-
-fn Relay.book_next(edit self, edit tx: Tx, now: Time) {
-  proved require now <= @uplink.right.now
-  proved require @queue.next() is some(command) and @may_book(command, now)
-  claim @booked_as_send_would(old self, now)
-  claim @orders.slots.size == old @orders.slots.size + 1
-  claim every at in 0..old @orders.slots.size {
-    @orders.slots[at] == old @orders.slots[at] and @orders.commands[at] == old @orders.commands[at]
-  }
-
-  claim @queue.commands.value.size == old @queue.commands.value.size
-  claim every i in 0..@queue.commands.value.size {
-    (earlier, later) = (old @queue.commands.value[i], @queue.commands.value[i])
-    if command_queue.is_first_waiting(old @queue.commands.value, i) {
-      later == Command { ..earlier, state: later.state }
-        and @is_booked_in(later, old @orders.slots.size)
-    } else {
-      later == earlier
-    }
-  }
-
-  payload = copy (@queue.next() else panic("a command is waiting")).payload
-  slot = @send_command(edit tx, now, payload.value) catch _ { panic("it's due to be booked") }
-  booking = Booking { station: @stations.at(slot.session).name, start: slot.start, end: slot.end }
-  booked = @queue.book_next(booking)
-  @sessions.tell_operator(edit tx, booked.line())
-}
-
 // Carries out a request, and adds the reply to what the session has yet to be sent.
 pub fn Relay.handle(edit self, edit tx: Tx, now: Time, id: SessionId, request: Request)
     fails Refusal {
@@ -518,17 +401,6 @@ pub fn Relay.handle(edit self, edit tx: Tx, now: Time, id: SessionId, request: R
   @sessions.reply(id, reply)
 }
 
-// The station has time to get the command, and offered to transmit until the last bit is out,
-// which is within the horizon.
-spec fn Relay.can_send(self, slot: right.Slot, command: Payload, now: Int) -> Bool {
-  now + @radio.lead <= slot.start
-    and slot.end <= now + @uplink.right.horizon
-    and (slot.end - slot.start - @radio.overhead) * @radio.bit_rate >= command.size * 8 * 1000
-    and @stations.get(slot.session) is some(station)
-    and station.can_transmit
-    and any window in station.windows { window.start <= slot.start and slot.end <= window.end }
-}
-
 table may_request(client: Client, request: Request) -> Bool {
   _           | :ping or :plan or :stations          => true
   :station(_) | :window(_, _) or :clear or :frame(_) => true
@@ -543,71 +415,12 @@ pub fn Relay.refuse(edit self, id: SessionId, refusal: Refusal) {
   @sessions.reply(id, "error {refusal.name}")
 }
 
-fn Relay.send_command(edit self, edit tx: Tx, now: Time, command: Payload) -> right.Slot
-    fails Refusal {
-  proved require now <= @uplink.right.now
-  claim if succeeds { @can_send(result, command, now) }
-
-  holder = @uplink.right.holder else fail Refusal.no_link
-  if @sessions.is_behind(holder.session) { fail Refusal.station_busy }
-  slot = @uplink.book(now, @radio, command.size)
-  @orders.transmit(edit @sessions, edit tx, slot, command)
-  slot
-}
-
 fn Relay.hear(edit self, edit tx: Tx, id: SessionId, frame: Frame) fails Refusal {
   name = @stations.at(id).name
   is_news = @downlink.hear(name, frame) catch _ { fail Refusal.backlog_full }
   if not is_news { return }
   @credits.at_to_edit(name) += 1
   @wake_operator(edit tx)
-}
-
-fn Relay.announce_plan(edit self, edit tx: Tx) {
-  @is_plan_unsent = true
-  @wake_operator(edit tx)
-  tx.wake_all(rescheduled)
-}
-
-fn Relay.announce_link(edit self, edit tx: Tx, previous: Turn?) {
-  if @uplink.right.holder != previous { @sessions.tell_operator(edit tx, @link_line()) }
-}
-
-fn Relay.link_line(self) -> Text {
-  if @uplink.right.holder is some(turn) { "link {@describe(turn)}" } else { "quiet" }
-}
-
-fn Relay.plan_lines(self) -> Text {
-  turns = @uplink.turns()
-  shown = turns.first_items(max_turns_shown)
-  var text = "plan {shown.size}"
-  for turn in shown { text.add("\nturn {@describe(turn)}") }
-  text
-}
-
-fn Relay.listed_names(self) -> List<Text> {
-  @standings.keys_where((name, standing) => standing is :barred or @credits.has(name)).sorted()
-}
-
-// Ends with the station's current or next window, if it has one.
-fn Relay.station_line(self, name: Str) -> Text {
-  heard = @credits.get(name) else 0  // It may have been barred before it ever signed in.
-  start = "station {name} {heard}"
-  if @is_barred(name) { return "{start} barred" }
-  id = @sessions.find(:station(name)) else return "{start} away"
-  station = @stations.at(id)
-  ability = if station.can_transmit { "transmit" } else { "listen" }
-  to_come = station.windows.filter(window => window.end > @uplink.right.now)
-  next = to_come.min_by(window => window.start) else return "{start} {ability}"
-  "{start} {ability} {next.start} {next.end}"
-}
-
-fn Relay.describe(self, turn: Turn) -> Text {
-  "{@stations.at(turn.session).name} {turn.start} {turn.end}"
-}
-
-fn Relay.wake_operator(self, edit tx: Tx) {
-  if @sessions.find(:operator) is some(id) { tx.wake_all(sessions.output_notify(id)) }
 }
 
 // Whether the session goes ahead of the stations that are waiting in line. A station does if a
@@ -619,38 +432,5 @@ pub fn Relay.is_urgent(self, id: SessionId) -> Bool {
     some(:station(name)) =>
       @has_output(id) or @uplink.right.holder?.session == id or @queue.is_booked_to(name)
     none => true  // It has been replaced or barred, so it has no work on windows to do.
-  }
-}
-
-pub fn Relay.has_output(self, id: SessionId) -> Bool {
-  if @sessions.has_output(id) { return true }
-  @sessions.find(:operator) == id and (@is_plan_unsent or @downlink.has_unsent())
-}
-
-// Reports wait in the downlink and not in the operator's session, so that they outlast it.
-pub fn Relay.take_output(edit self, edit tx: Tx, id: SessionId) -> Output {
-  claim result.text.starts_with((old @sessions).unsent(id))
-
-  // Reports are only handed to the operator's session, and not once it has been told `bye`.
-  claim if result.is_last or @sessions.find(:operator) != id { identical(@downlink, old @downlink) }
-
-  if @sessions.is_behind(id) { tx.wake_all(rescheduled) }  // The queue may be waiting for this.
-  var output = @sessions.take_output(id)
-  if output.is_last or @sessions.find(:operator) != id { return output }
-  if replace(edit @is_plan_unsent, false) { output.text.add("{@plan_lines()}\n") }
-  for _ in 0..max_reports_per_write {
-    report = @downlink.take_unsent() else break
-    output.text.add("{report_line(report)}\n")
-  }
-
-  output
-}
-
-fn report_line(report: Report) -> Text {
-  Report { serial, first, frame, station } = report
-  if first == serial {
-    "frame {serial} {frame.number} {station} {codec.hex(frame.payload)}"
-  } else {
-    "credit {serial} {frame.number} {station} {first}"
   }
 }
