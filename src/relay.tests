@@ -1,7 +1,6 @@
 // These tests call the relay directly, to check times to the millisecond, and to reach limits that
 // a scene would take too long over.
 import ./queue_model { Model }
-import ./talk
 
 fn with_backlog_of(capacity: downlink.Capacity) -> Relay {
   radio = Radio { bit_rate: 1200, overhead: 0, lead: 0 }
@@ -74,7 +73,7 @@ fn with_turn_until(end: Time) -> (Relay, SessionId, SessionId) {
 fn Relay.ask(edit self, now: Time, id: SessionId, line: Str) -> Text {
   var tx = Tx.for_test()
   request = protocol.parse_request(line, now) else panic("not a request")
-  talk.carry_out(edit self, edit tx, now, id, request) catch refusal { @refuse(id, refusal) }
+  carry_out(edit self, edit tx, now, id, request) catch refusal { @refuse(id, refusal) }
   @drain(id)
 }
 

@@ -1,14 +1,14 @@
 // Handles one connection: it signs the client in, passes its requests to the relay, and sends it
 // what the relay has for it.
 import net
-import shared_state { Tx }
+import shared_state
 import tasks
 import server/listener
 import ./access
 import ./crowd
 import ./lifetime
-import ./protocol { Goodbye, Request, Time, max_line_size }
-import ./relay { Relay, Shared }
+import ./protocol { Goodbye, Refusal, max_line_size }
+import ./relay { Shared }
 import ./sessions { SessionId }
 
 pub const options: listener.Options = listener.Options {
@@ -143,23 +143,11 @@ fn answer(id: SessionId, line: [u8]) {
   }
 
   // None is carried out from SIGTERM on.
-  claim before carry_out { last listener.is_stopping returned false }
+  claim before relay.carry_out { last listener.is_stopping returned false }
 
-  now = lifetime.now_if_serving() else fail protocol.Refusal.stopping
-  request = protocol.parse_request(line, now) else fail protocol.Refusal.bad_line
-  shared_state.change(Shared, (state, tx) => carry_out(edit state, edit tx, now, id, request))
-}
-
-// The queue runs before a request, in case the timer is late, and again after it, since the request
-// may have let a command go.
-pub fn carry_out(edit state: Relay, edit tx: Tx, now: Time, id: SessionId, request: Request) {
-  claim if succeeds { state.has_nothing_due(now) }
-
-  due = state.next_change()
-  state.catch_up(edit tx, now)
-  state.handle(edit tx, now, id, request)
-  state.catch_up(edit tx, now)
-  if state.next_change() != due { tx.wake_all(relay.rescheduled) }
+  now = lifetime.now_if_serving() else fail Refusal.stopping
+  request = protocol.parse_request(line, now) else fail Refusal.bad_line
+  shared_state.change(Shared, (state, tx) => relay.carry_out(edit state, edit tx, now, id, request))
 }
 
 // The listener calls this whenever a connection ends, unless handle_connection returned normally.

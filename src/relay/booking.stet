@@ -79,7 +79,7 @@ spec fn Relay.can_send(self, slot: right.Slot, command: Payload, now: Int) -> Bo
 }
 
 // No command should have expired, become unknown or been booked by now.
-pub spec fn Relay.has_nothing_due(self, now: Int) -> Bool {
+spec fn Relay.has_nothing_due(self, now: Int) -> Bool {
   @has_nothing_overdue(now) and not (@queue.next() is some(command) and @may_book(command, now))
 }
 
