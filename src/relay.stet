@@ -71,7 +71,7 @@ pub type Relay {
     @downlink.unsent == old @downlink.unsent
   }
 
-  claim every method except [handle, add_window, withdraw, set_windows] {
+  claim every method except [handle, change_windows, set_windows] {
     every id: SessionId {
       if @stations.has(id) and (old @stations).has(id) {
         @stations.get(id) == (old @stations).get(id)
@@ -98,8 +98,7 @@ pub type Relay {
     drop_station,
     set_standing,
     handle,
-    add_window,
-    withdraw,
+    change_windows,
     set_windows,
   ] { @uplink.right.holder == old @uplink.right.holder }
 

@@ -151,11 +151,11 @@ fn Relay.handle(edit self, edit tx: Tx, now: Time, id: SessionId, request: Reque
     :plan => "{@plan_lines()}\nok"
     :stations => (@listed_names().map(name => @station_line(name)) + ["ok"]).join("\n")
     :window(start, end) => {
-      @add_window(edit tx, id, start, end)
+      @change_windows(edit tx, id, :declare, start, end)
       "ok"
     }
     :withdraw(start, end) => {
-      @withdraw(edit tx, id, start, end)
+      @change_windows(edit tx, id, :withdraw, start, end)
       "ok"
     }
     :clear => {
