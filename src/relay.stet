@@ -3,6 +3,7 @@
 // panics leaves the state as it was.
 part relay/signing_in
 part relay/requests
+part relay/request_rules
 part relay/windows
 part relay/booking
 part relay/barring

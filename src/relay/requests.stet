@@ -13,135 +13,23 @@ pub fn carry_out(edit state: Relay, edit tx: Tx, now: Time, id: SessionId, reque
   if state.next_change() != due { tx.wake_all(rescheduled) }
 }
 
-// Carries out a request, and adds the reply to what the session has yet to be sent.
+// Carries out a request, and adds the reply to what the session has yet to be sent. The claims are
+// spelled out in request_rules.stet.
 fn Relay.handle(edit self, edit tx: Tx, now: Time, id: SessionId, request: Request) fails Refusal {
-  spec sender = old @sessions.client(id)
-  spec expelled = if succeeds and sender == :operator and request is :bar(name) {
-    (old @sessions).find(:station(name))
-  } else {
-    none
-  }
-
-  // No request but the operator's `send` gives out a slot. It has the operator's command, and it's
-  // judged by the time of the request, however long ago the timer last woke.
-  claim if succeeds and sender == :operator and request is :send(command) {
-    @orders.commands == old @orders.commands + [command]
-      and @orders.slots.size == old @orders.slots.size + 1
-      and @orders.slots.last() is some(slot)
-      and @can_send(slot, command, now)
-  } else {
-    @orders.commands == old @orders.commands and @orders.slots == old @orders.slots
-  }
-
-  // A request that changes something is answered, however far behind its sender is.
-  claim if succeeds and sender is not none {
-    match request {
-      :send(_) => @orders.slots.last() is some(slot)
-        and @stations.get(slot.session) is some(station)
-        and @sessions.unsent(id).ends_with("ok {station.name} {slot.start} {slot.end}\n")
-      :window(_, _)
-        | :withdraw(_, _)
-        | :clear
-        | :frame(_)
-        | :bar(_)
-        | :unbar(_)
-        | :confirm(..)
-        | :cancel_all => @sessions.unsent(id).ends_with("ok\n")
-      // Plain `ok` means that the command is new.
-      :queue(command_id, ..) => if (old @queue).find(command_id) is some(known) {
-        @sessions.unsent(id).ends_with("ok {known.state.word()}\n")
-      } else {
-        @sessions.unsent(id).ends_with("ok\n")
-      }
-      :cancel(command_id) => @queue.find(command_id) is some(command)
-        and @sessions.unsent(id).ends_with("ok {command.state.word()}\n")
-      :ping | :plan | :stations | :commands => true
-    }
-  }
-
-  // A command is refused only if there's no holder, it's behind, or the command would end after
-  // the turn or the horizon.
-  claim if fails and sender == :operator and request is :send(command) {
-    @uplink.right.now == max(old @uplink.right.now, now)
-      and if @uplink.right.holder is some(turn) {
-        @sessions.is_behind(turn.session)
-          or max(@uplink.right.now + @radio.lead, @uplink.right.busy_until)
-              + @radio.airtime(command.size)
-            > min(turn.end, now + @uplink.right.horizon)
-      }
-  }
-
-  // The only request that cuts a turn short is its holder's `clear` or `withdraw`, or a `bar` of
-  // its holder.
-  claim if old @uplink.right.holder is some(turn) and now < turn.end {
-    if succeeds and turn.session == id and request is :withdraw(start, _) {
-      @keeps_turn_until(turn, start)
-    } else {
-      @keeps_turn(turn) or (request is :clear and turn.session == id) or expelled == turn.session
-    }
-  }
-
-  // A station's windows hold all the time that it has declared and not given up, and no more.
-  claim if succeeds and sender is not none and request is :window(start, end) {
-    @has_gained(old self, id, start, end)
-  } else if succeeds and sender is not none and request is :withdraw(start, end) {
-    @has_lost(old self, id, start, end)
-  } else if succeeds and sender is not none and request is :clear {
-    @stations.get(id) is some(station) and station.windows.is_empty()
-  } else {
-    @stations.get(id) == (old @stations).get(id)
-  }
-
-  // A frame is reported in the name of the station that sent it, unless the backlog is full.
-  claim if sender is some(:station(name)) and request is :frame(frame) {
-    if succeeds { @downlink.has_report(name, frame) } else { @downlink.is_full() }
-  } else {
-    identical(@downlink, old @downlink)
-  }
-
-  // Its sender gets a credit for each new report, and nobody else gets any.
-  claim every name: Text {
-    if (old @credits).get(name) is some(before) {
-      gained = if sender == :station(name) { @downlink.next - old @downlink.next } else { 0 }
-      @credits.get(name) is some(after) and after == before + gained
-    }
-  }
-
-  // Only the operator queues and cancels, and a station's word is taken in its own name alone.
-  claim match (sender, request) {
-    (some(:operator), :queue(command_id, payload, until)) if succeeds =>
-      @queue.has_added(old @queue, command_id, payload, until)
-    (some(:operator), :cancel(command_id)) => @queue.follows(old @queue, :cancel(command_id))
-      and succeeds == (@queue.find(command_id) is not none)
-    (some(:operator), :cancel_all) => succeeds and @queue.follows(old @queue, :cancel_all)
-    (some(:station(name)), :confirm(outcome, start)) =>
-      succeeds and @queue.follows(old @queue, :confirm(outcome, name, start))
-    else => identical(@queue, old @queue)
-  }
-
-  // The operator can always bar or unbar a station that has a token, and nobody else can.
-  claim if sender == :operator and request is :bar(name) | :unbar(name) {
-    succeeds == (old @standings).has(name)
-  }
-
-  claim every name: Text {
-    if succeeds and sender == :operator and request == :bar(name) {
-      @standings.get(name) == :barred
-    } else if succeeds and sender == :operator and request == :unbar(name) {
-      @standings.get(name) == :allowed
-    } else {
-      @standings.get(name) == (old @standings).get(name)
-    }
-  }
-
-  // A `bar` drops its station. Otherwise nobody comes or goes, or changes another's windows.
-  claim @lost_only(old self, expelled)
-  claim every other: SessionId {
-    other == id or expelled == other or @stations.get(other) == (old @stations).get(other)
-  }
-
-  // A session that has been replaced or barred can do nothing.
-  claim if sender is none { identical(self, old self) }
+  spec call = Call { before: old self, now, id, request, succeeded: succeeds }
+  claim call.is_answered(self)
+  claim call.does_nothing_if_replaced_or_barred(self)
+  claim call.gives_a_slot_only_for_send(self)
+  claim call.refuses_send_only_for_cause(self)
+  claim call.changes_queue_as_asked(self)
+  claim call.changes_own_windows_as_asked(self)
+  claim call.spares_others_windows(self)
+  claim call.spares_the_turn(self)
+  claim call.reports_its_frame(self)
+  claim call.credits_only_its_sender(self)
+  claim call.can_bar_any_known_station()
+  claim call.changes_standings_as_asked(self)
+  claim call.drops_only_the_barred(self)
 
   client = @sessions.client(id) else return
   if not may_request(client, request) { fail Refusal.not_allowed }
