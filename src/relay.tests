@@ -2,9 +2,17 @@
 // a scene would take too long over.
 import ./queue_model { Model }
 
-fn with_backlog_of(capacity: downlink.Capacity) -> Relay {
-  radio = Radio { bit_rate: 1200, overhead: 0, lead: 0 }
-  Relay { ..Relay(0, 0, 0, radio, ["ann"]), downlink: Downlink(capacity) }
+const default_radio = Radio { bit_rate: 1200, overhead: 300, lead: 250 }
+
+// Nobody is signed in, RUN is 0, and the wait at the start was over well before the time 0.
+fn new_relay(
+  gap: Size = 2000,
+  horizon: Size = 10_000,
+  radio: Radio = default_radio,
+  names: [Text] = ["ann", "bob", "cy"],
+  backlog: downlink.Capacity = max_reports,
+) -> Relay {
+  Relay { ..Relay(-20_000, gap, horizon, radio, names), run: 0, downlink: Downlink(backlog) }
 }
 
 fn frame(number: Int, size: Size = 1) -> Request {
@@ -18,7 +26,7 @@ fn Relay.drain(edit self, id: SessionId) -> Text {
 }
 
 test "a long backlog of the largest frames reaches the operator whole and in order" {
-  var relay = with_backlog_of(200), tx = Tx.for_test()
+  var relay = new_relay(backlog: 200), tx = Tx.for_test()
   ann = relay.sign_in_station(edit tx, 0, "ann", false)
   for number in 1..=200 { relay.handle(edit tx, 0, ann, frame(number, 512)) }
   expect relay.handle(edit tx, 0, ann, frame(201)) fails :backlog_full
@@ -29,7 +37,7 @@ test "a long backlog of the largest frames reaches the operator whole and in ord
 }
 
 test "an operator who resumes too late is told how many reports it missed" {
-  var relay = with_backlog_of(2), tx = Tx.for_test()
+  var relay = new_relay(backlog: 2), tx = Tx.for_test()
   ann = relay.sign_in_station(edit tx, 0, "ann", false)
   operator = relay.sign_in_operator(edit tx, 0, none)
   for number in 1..=4 {
@@ -44,7 +52,7 @@ test "an operator who resumes too late is told how many reports it missed" {
 }
 
 test "reports outlast an operator who is dismissed for falling behind" {
-  var relay = with_backlog_of(2), tx = Tx.for_test()
+  var relay = new_relay(backlog: 2), tx = Tx.for_test()
   ann = relay.sign_in_station(edit tx, 0, "ann", false)
   operator = relay.sign_in_operator(edit tx, 0, none)
   relay.handle(edit tx, 0, ann, frame(7))
@@ -54,20 +62,6 @@ test "reports outlast an operator who is dismissed for falling behind" {
   relay.sign_out(edit tx, 0, operator)
   again = relay.sign_in_operator(edit tx, 0, none)
   expect relay.drain(again) == "welcome operator 0\nquiet\nplan 0\nframe 1 7 ann ab\n"
-}
-
-// The options are the defaults, and Ann's turn is from the time 0. Returns her session and the
-// operator's too.
-fn with_turn_until(end: Time) -> (Relay, SessionId, SessionId) {
-  var tx = Tx.for_test()
-  var relay =
-    Relay(-12_000, 2000, 10_000, Radio { bit_rate: 1200, overhead: 300, lead: 250 }, ["ann"])
-
-  ann = relay.sign_in_station(edit tx, 0, "ann", true)
-  expect relay.ask(0, ann, "window 0 {end}") == "welcome ann\ngrant 0 {end}\nok\n"
-  operator = relay.sign_in_operator(edit tx, 0, none)
-  _ = relay.drain(operator)
-  (relay, ann, operator)
 }
 
 fn Relay.ask(edit self, now: Time, id: SessionId, line: Str) -> Text {
@@ -80,84 +74,91 @@ fn Relay.ask(edit self, now: Time, id: SessionId, line: Str) -> Text {
 const send_large = "send {"ab".repeat(512)}"
 
 test "a slot may end on the horizon, but no later" {
-  var (relay, ann, operator) = with_turn_until(300_000)
-  expect relay.ask(0, operator, send_large) == "ok ann 250 3964\n"
-  expect relay.ask(0, operator, send_large) == "ok ann 3964 7678\n"
-  _ = relay.drain(ann)
+  var pass = with_turn_until(300_000)
+  expect pass.ask(send_large) == "ok ann 250 3964\n"
+  expect pass.ask(send_large) == "ok ann 3964 7678\n"
+  _ = pass.relay.drain(pass.ann)
   for now in [0, 1391] {
-    expect relay.ask(now, operator, send_large) == "error queue_full\n"
+    pass.now = now
+    expect pass.ask(send_large) == "error queue_full\n"
   }
 
-  expect relay.drain(ann) == ""
-  expect relay.ask(1392, operator, send_large) == "ok ann 7678 11392\n"
+  expect pass.relay.drain(pass.ann) == ""
+  pass.now = 1392
+  expect pass.ask(send_large) == "ok ann 7678 11392\n"
 }
 
 test "a command that would end after both the turn and the horizon gets no_time" {
-  var (relay, _, operator) = with_turn_until(9000)
-  for _ in 0..2 { _ = relay.ask(0, operator, send_large) }
-  expect relay.ask(0, operator, send_large) == "error no_time\n"
-  expect relay.ask(0, operator, "send c0ffee") == "ok ann 7678 7998\n"
+  var pass = with_turn_until(9000)
+  for _ in 0..2 { _ = pass.ask(send_large) }
+  expect pass.ask(send_large) == "error no_time\n"
+  expect pass.ask("send c0ffee") == "ok ann 7678 7998\n"
 }
 
 test "the horizon goes by the clock, even if that has been set back" {
-  var (relay, _, operator) = with_turn_until(300_000)
-  expect relay.ask(60_000, operator, "ping") == "ok 60000\n"
-  expect relay.ask(50_569, operator, "send c0ffee") == "error queue_full\n"
-  expect relay.ask(50_570, operator, "send c0ffee") == "ok ann 60250 60570\n"
+  var pass = with_turn_until(300_000)
+  pass.now = 60_000
+  expect pass.ask("ping") == "ok 60000\n"
+  pass.now = 50_569
+  expect pass.ask("send c0ffee") == "error queue_full\n"
+  pass.now = 50_570
+  expect pass.ask("send c0ffee") == "ok ann 60250 60570\n"
 }
 
 test "a barred session stays dead after an unbar, and its end doesn't disturb the next one" {
-  var (relay, ann, operator) = with_turn_until(300_000)
-  var tx = Tx.for_test()
-  expect relay.ask(0, operator, "bar ann") == "left ann\nquiet\nok\nplan 0\n"
-  expect relay.ask(0, ann, "frame 7 ab") == "release\nbye barred\n"
-  expect relay.ask(0, operator, "unbar ann") == "ok\n"
-  again = relay.sign_in_station(edit tx, 0, "ann", true)
-  for line in ["frame 7 ab", "window 0 9000"] { expect relay.ask(0, ann, line) == "" }
-  relay.sign_out(edit tx, 0, ann)
-  expect relay.ask(0, again, "stations") == "welcome ann\nstation ann 0 transmit\nok\n"
-  expect relay.drain(operator) == "joined ann\n"
+  var pass = with_turn_until(300_000), tx = Tx.for_test()
+  expect pass.ask("bar ann") == "left ann\nquiet\nok\nplan 0\n"
+  expect pass.ask_as_ann("frame 7 ab") == "release\nbye barred\n"
+  expect pass.ask("unbar ann") == "ok\n"
+  again = pass.relay.sign_in_station(edit tx, 0, "ann", true)
+  for line in ["frame 7 ab", "window 0 9000"] { expect pass.ask_as_ann(line) == "" }
+  pass.relay.sign_out(edit tx, 0, pass.ann)
+  expect pass.relay.ask(0, again, "stations")
+    == "welcome ann\nstation ann 0 transmit\nstation bob 0 transmit\nok\n"
+  expect pass.relay.drain(pass.operator) == "joined ann\n"
 }
 
 test "the queue remembers 1,000 commands, and forgets the earliest that's finished to make room" {
-  var relay = with_backlog_of(1), tx = Tx.for_test()
-  operator = relay.sign_in_operator(edit tx, 0, none)
-  _ = relay.drain(operator)
-  for id in 1..=1000 { expect relay.ask(0, operator, "queue {id} ab") == "ok\n" }
-  expect relay.ask(0, operator, "queue 1001 ab") == "error too_many_commands\n"
-  expect relay.ask(0, operator, "queue 3 ab") == "ok waiting\n"
-  expect relay.ask(0, operator, "queue 3 cd") == "error id_in_use\n"
+  var pass = signed_in()
+  for id in 1..=1000 { expect pass.ask("queue {id} ab") == "ok\n" }
+  expect pass.ask("queue 1001 ab") == "error too_many_commands\n"
+  expect pass.ask("queue 3 ab") == "ok waiting\n"
+  expect pass.ask("queue 3 cd") == "error id_in_use\n"
 
-  for id in [7, 5] { _ = relay.ask(0, operator, "cancel {id}") }
-  expect relay.ask(0, operator, "queue 1001 ab") == "ok\n"
-  listed = relay.ask(0, operator, "commands")
+  for id in [7, 5] { _ = pass.ask("cancel {id}") }
+  expect pass.ask("queue 1001 ab") == "ok\n"
+  listed = pass.ask("commands")
   expect listed.contains("command 4 waiting\ncommand 6 waiting\ncommand 7 canceled\n")
   expect listed.count("command ") == 1000 and listed.ends_with("command 1001 waiting\nok\n")
-  expect relay.ask(0, operator, "cancel 5") == "error unknown_command\n"
+  expect pass.ask("cancel 5") == "error unknown_command\n"
 
   // The forgotten ID is new again, and goes to the end.
-  expect relay.ask(0, operator, "queue 5 cd") == "ok\n"
-  expect relay.ask(0, operator, "commands").ends_with("1001 waiting\ncommand 5 waiting\nok\n")
-  expect relay.ask(0, operator, "queue 7 ab") == "error too_many_commands\n"
+  expect pass.ask("queue 5 cd") == "ok\n"
+  expect pass.ask("commands").ends_with("1001 waiting\ncommand 5 waiting\nok\n")
+  expect pass.ask("queue 7 ab") == "error too_many_commands\n"
 }
 
-// The cases of the command queue and of `withdraw`. The options are the defaults, and the pass
-// begins at the time 0.
+// A relay and its clients, around a pass that begins at the time 0. The options are the defaults.
 type Pass { relay: Relay, ann: SessionId, bob: SessionId, operator: SessionId, now: Time }
 
 // Everyone but Cy is signed in, and nobody has a window yet.
 fn signed_in(horizon: Size = 10_000) -> Pass {
-  var tx = Tx.for_test()
-  var relay = Relay(-20_000, 2000, horizon, Radio { bit_rate: 1200, overhead: 300, lead: 250 }, [
-    "ann", "bob", "cy",
-  ])
-
+  var relay = new_relay(horizon: horizon), tx = Tx.for_test()
   now = -1000
   ann = relay.sign_in_station(edit tx, now, "ann", true)
   bob = relay.sign_in_station(edit tx, now, "bob", true)
   operator = relay.sign_in_operator(edit tx, now, none)
   for id in [ann, bob, operator] { _ = relay.drain(id) }
   Pass { relay, ann, bob, operator, now }
+}
+
+// It's the time 0, and Ann's turn has just begun.
+fn with_turn_until(end: Time) -> Pass {
+  var pass = signed_in()
+  pass.now = 0
+  expect pass.ask_as_ann("window 0 {end}") == "grant 0 {end}\nok\n"
+  _ = pass.relay.drain(pass.operator)
+  pass
 }
 
 // Bob's window is a long one from 1000. Nothing is queued yet.
@@ -486,10 +487,8 @@ test "a station that signs in again goes to the back in a tie" {
 }
 
 test "a plan shows only its next 500 turns" {
-  var tx = Tx.for_test()
   names = List.filled_by(6, i => "s{i}")
-  var relay = Relay(0, 2000, 10_000, Radio { bit_rate: 1200, overhead: 300, lead: 250 }, names)
-
+  var relay = new_relay(names: names), tx = Tx.for_test()
   var ids = List<SessionId>(), turns = List<Text>()
   for i, name in names {
     ids.push(relay.sign_in_station(edit tx, 0, name, true))
@@ -734,13 +733,8 @@ test "the queue agrees with a plain model" (moves: Moves, has_gap: Bool, has_sho
   var tx = Tx.for_test()
   gap = if has_gap { 2 * tick } else { 0 }
   horizon = if has_short_horizon { 5 * tick } else { 12 * tick }
-  var trial = Trial {
-    relay: Relay(-20_000, gap, horizon, Radio { bit_rate: 8000 / tick, overhead: 0, lead: tick }, [
-      "ann", "bob",
-    ]),
-    model: Model(tick, horizon, tick),
-  }
-
+  radio = Radio { bit_rate: 8000 / tick, overhead: 0, lead: tick }
+  var trial = Trial { relay: new_relay(gap, horizon, radio), model: Model(tick, horizon, tick) }
   trial.ids["operator"] = trial.relay.sign_in_operator(edit tx, 0, none)
   for who in Who.all { trial.dial(who.name) }
   trial.make(:declare(:ann, 1, 12))
