@@ -53,12 +53,25 @@ fn with_short_times(text: Str) -> Text {
   })
 }
 
-// Sends text on the named connection, which stays open, and returns what arrives within 200 ms.
-fn send(connection: Str, text: Str) -> Text {
-  with_short_times(write_bytes(connection, with_real_times(text), 200ms).bytes().utf8_lossy())
+// These four use the named connection, which stays open. They send just the text that they're
+// given, with no newline added, and wait up to `timeout` for an answer. Once one has begun, they
+// return all that arrives until it pauses.
+fn send_exact(connection: Str, text: Str, timeout: Duration = 200ms) -> Text {
+  write_bytes(connection, text, timeout).bytes().utf8_lossy()
 }
 
-fn receive(connection: Str) -> Text { send(connection, "") }
+fn receive_exact(connection: Str, timeout: Duration = 200ms) -> Text {
+  send_exact(connection, "", timeout)
+}
+
+// Times are written as in `@12.5`, in the text and in the answer.
+fn send_rounded(connection: Str, text: Str, timeout: Duration = 200ms) -> Text {
+  with_short_times(send_exact(connection, with_real_times(text), timeout))
+}
+
+fn receive_rounded(connection: Str, timeout: Duration = 200ms) -> Text {
+  send_rounded(connection, "", timeout)
+}
 
 fn expect_goodbye(connection: Str, text: Str, reason: Str) {
   reply = write_bytes(connection, text, 1s)
@@ -68,12 +81,12 @@ fn expect_goodbye(connection: Str, text: Str, reason: Str) {
 
 // Signs in on a connection that has the station's name.
 fn join(name: Str, ability: Str = "transmit") {
-  expect send(name, "station {name}-secret-token-1 {ability}\n") == "welcome {name}\n"
+  expect send_rounded(name, "station {name}-secret-token-1 {ability}\n") == "welcome {name}\n"
 }
 
 // Signs the operator in, and returns the relay's run and what follows the welcome.
 fn dial_operator(position: Str = "", connection: Str = "operator") -> (Text, Text) {
-  reply = send(connection, "operator operator-secret-token {position}\n")
+  reply = send_rounded(connection, "operator operator-secret-token {position}\n")
   (welcome, rest) = reply.cut('\n')
   (welcome.strip_prefix("welcome operator ") else panic("no welcome"), rest else "")
 }
@@ -84,7 +97,7 @@ test "a client signs in with its token, and a later bad line doesn't end its ses
   with_relay(() => {
     join("ann")
     join_operator()
-    expect send(each("ann", "operator"), "dance\n\nplan\r\n")
+    expect send_rounded(each("ann", "operator"), "dance\n\nplan\r\n")
       == "error bad_line\nerror bad_line\nplan 0\nok\n"
   })
 }
@@ -103,7 +116,7 @@ test "a wrong token, or a token for the other role, closes the connection" {
 test "a near miss is refused like any other guess, and doesn't disturb whoever is signed in" {
   with_relay(() => {
     join("ann")
-    _ = send("ann", "window @0 @100\n")
+    _ = send_rounded("ann", "window @0 @100\n")
     _ = dial_operator()
     guess = each(
       "station ann transmit",
@@ -115,7 +128,7 @@ test "a near miss is refused like any other guess, and doesn't disturb whoever i
       "operator operator-secret-toke 0 99",
     )
     expect_goodbye("stranger", "{guess}\nclear\nsend c0ffee\n", "bad_token")
-    expect receive("ann") == "" and receive("operator") == ""
+    expect receive_rounded("ann") == "" and receive_rounded("operator") == ""
   })
 }
 
@@ -133,10 +146,10 @@ test "no token is logged, or shown to any client" {
       "operator ann-secret-token-1",
       "operator operator-secret-token one two",
     ] {
-      told.add(send("{connection}", "{greeting}\n{requests}"))
+      told.add(send_rounded("{connection}", "{greeting}\n{requests}"))
     }
 
-    for connection in 0..4 { told.add(receive("{connection}")) }
+    for connection in 0..4 { told.add(receive_rounded("{connection}")) }
     expect told.contains("\ntransmit ") and told.contains("bye replaced")
     expect not told.contains("secret") and since.places_reached("secret") == []
   })
@@ -145,9 +158,9 @@ test "no token is logged, or shown to any client" {
 test "signing in again replaces the old session" {
   with_relay(() => {
     join("ann")
-    expect send("again", "station ann-secret-token-1 listen\n") == "welcome ann\n"
+    expect send_rounded("again", "station ann-secret-token-1 listen\n") == "welcome ann\n"
     expect_goodbye("ann", "", "replaced")
-    expect send("again", "plan\n") == "plan 0\nok\n"
+    expect send_rounded("again", "plan\n") == "plan 0\nok\n"
   })
 }
 
@@ -156,13 +169,13 @@ test "a silent station is dropped, but a silent operator isn't" {
     join("ann")
     join_operator()
     wait_until(25s)
-    expect send("ann", "ping\n") == "ok @25\n"
+    expect send_rounded("ann", "ping\n") == "ok @25\n"
     wait_until(54s)
-    expect receive("ann") == ""
+    expect receive_rounded("ann") == ""
     wait_until(55s)
     expect_goodbye("ann", "", "silent")
     wait_until(5m)
-    expect send("operator", "ping\n") == "left ann\nok @300\n"
+    expect send_rounded("operator", "ping\n") == "left ann\nok @300\n"
   })
 }
 
@@ -173,7 +186,7 @@ fn block_output(connection: Str) { _ = write_bytes(connection, "plan\n".repeat(2
 fn declare_long_plan() {
   join("ann")
   windows = List.filled_by(99, i => "window @{10 * i + 4000} @{10 * i + 4005}\n").join("")
-  expect send("ann", "window @0 @3600\n{windows}").ends_with("ok\n".repeat(100))
+  expect send_rounded("ann", "window @0 @3600\n{windows}").ends_with("ok\n".repeat(100))
 }
 
 test "a station that leaves its output blocked is dropped after its timeout" {
@@ -184,9 +197,9 @@ test "a station that leaves its output blocked is dropped after its timeout" {
     wait_until(5s)
     block_output("ann")
     wait_until(Duration.from_seconds(timeout) + 4s)
-    expect receive("operator") == ""
+    expect receive_rounded("operator") == ""
     wait(2s)
-    expect receive("operator") == "left ann\nquiet\nplan 0\n"
+    expect receive_rounded("operator") == "left ann\nquiet\nplan 0\n"
   })
 }
 
@@ -209,14 +222,14 @@ test "an operator who is dismissed for falling behind is told of every command t
     _ = write_bytes("operator", "plan\nsend c0ffee\n".repeat(100), 0s)
 
     // The operator's output is blocked, and each of these adds a notice to it.
-    var ann_told = receive("ann")
+    var ann_told = receive_rounded("ann")
     for batch in 0..8 {
       ends = List.filled_by(1000, i => origin + 3_600_001 + 1000 * batch + i)
-      ann_told.add(post("ann", ends.map(end => "window 0 {end}").join("\n")))
+      ann_told.add(send_exact("ann", ends.map(end => "window 0 {end}\n").join("")))
     }
 
-    operator_told = collect("operator")
-    ann_told.add(collect("ann"))
+    operator_told = receive_exact("operator", timeout: 5ms)
+    ann_told.add(receive_exact("ann", timeout: 5ms))
     expect operator_told.ends_with("bye too_slow\n")
     expect 0 < operator_told.count("\nok ann ") == ann_told.count("transmit ")
   })
@@ -254,9 +267,9 @@ test "the relay doesn't start with a bad setting" {
 // Ann, Bob and Cy see the satellite in turn, and the plan doesn't need Bob.
 fn declare_pass() {
   for name in ["ann", "bob", "cy"] { join(name) }
-  expect send("ann", "window @10 @100\n") == "ok\n"
-  expect send("bob", "window @20 @95\n") == "ok\n"
-  expect send("cy", "window @90 @200\n") == "ok\n"
+  expect send_rounded("ann", "window @10 @100\n") == "ok\n"
+  expect send_rounded("bob", "window @20 @95\n") == "ok\n"
+  expect send_rounded("cy", "window @90 @200\n") == "ok\n"
   expect dial_operator().1 == "quiet\nplan 2\nturn ann @10 @100\nturn cy @102 @200\n"
 }
 
@@ -264,17 +277,17 @@ test "the right passes from station to station, with a quiet gap between" {
   with_relay(() => {
     declare_pass()
     wait_until(9.7s)
-    expect receive("ann") == ""
+    expect receive_rounded("ann") == ""
     wait_until(10s)
-    expect receive("ann") == "grant @10 @100\n"
+    expect receive_rounded("ann") == "grant @10 @100\n"
     wait_until(100s)
-    expect receive("ann") == "release\n"
+    expect receive_rounded("ann") == "release\n"
     wait_until(101.7s)
-    expect receive("cy") == ""
+    expect receive_rounded("cy") == ""
     wait_until(201s)
-    expect receive("cy") == "grant @102 @200\nrelease\n"
-    expect receive("bob") == ""
-    expect receive("operator") == "link ann @10 @100\nquiet\nlink cy @102 @200\nquiet\n"
+    expect receive_rounded("cy") == "grant @102 @200\nrelease\n"
+    expect receive_rounded("bob") == ""
+    expect receive_rounded("operator") == "link ann @10 @100\nquiet\nlink cy @102 @200\nquiet\n"
   })
 }
 
@@ -282,9 +295,9 @@ test "a turn starts and ends on time, even if that's before the timer was going 
   with_relay(() => {
     join("ann")
     wait_until(5.1s)
-    expect send("ann", "window @5.4 @5.7\n") == "ok\n"
+    expect send_rounded("ann", "window @5.4 @5.7\n") == "ok\n"
     wait_until(5.7s)
-    expect receive("ann") == "grant @5.4 @5.7\nrelease\n"
+    expect receive_rounded("ann") == "grant @5.4 @5.7\nrelease\n"
   })
 }
 
@@ -294,27 +307,27 @@ test "after a restart, nobody gets a turn for a horizon and a gap, but all else 
     kill()
     start([])
     join("ann")
-    expect send("ann", "window @0 @100\n") == "ok\n"
+    expect send_rounded("ann", "window @0 @100\n") == "ok\n"
     expect dial_operator().1 == "quiet\nplan 1\nturn ann @22 @100\n"
     wait_until(15s)
-    expect send("ann", "frame 7 beef\n") == "ok\n"
-    expect send("operator", "send c0ffee\n") == "frame 1 7 ann beef\nerror no_link\n"
+    expect send_rounded("ann", "frame 7 beef\n") == "ok\n"
+    expect send_rounded("operator", "send c0ffee\n") == "frame 1 7 ann beef\nerror no_link\n"
     wait_until(22s)
-    expect receive("ann") == "grant @22 @100\n"
+    expect receive_rounded("ann") == "grant @22 @100\n"
   })
 }
 
 test "with no gap, a station is still released when the next turn starts" {
   with_relay(flags: ["--station-timeout", "1h", "--gap", "0s"], () => {
     for name in ["ann", "bob", "cy"] { join(name) }
-    _ = send("ann", "window @10 @20\n")
-    _ = send("bob", "window @15 @40\n")
-    _ = send("cy", "window @25 @35\n")
+    _ = send_rounded("ann", "window @10 @20\n")
+    _ = send_rounded("bob", "window @15 @40\n")
+    _ = send_rounded("cy", "window @25 @35\n")
     wait_until(21s)
-    expect receive("ann") == "grant @10 @20\nrelease\n"
+    expect receive_rounded("ann") == "grant @10 @20\nrelease\n"
     wait_until(30s)
-    expect send("bob", "clear\n") == "grant @20 @40\nrelease\nok\n"
-    expect receive("cy") == "grant @30 @35\n"
+    expect send_rounded("bob", "clear\n") == "grant @20 @40\nrelease\nok\n"
+    expect receive_rounded("cy") == "grant @30 @35\n"
   })
 }
 
@@ -322,7 +335,7 @@ test "the relay replans when the holder hangs up, dials in again or clears its w
   with_relay(() => {
     declare_pass()
     wait_until(30s)
-    _ = receive("operator")
+    _ = receive_rounded("operator")
     wait_until(40s)
     notices = match each(0..3) {
       0 => {
@@ -330,19 +343,19 @@ test "the relay replans when the holder hangs up, dials in again or clears its w
         "left ann\nquiet\n"
       }
       1 => {
-        expect send("again", "station ann-secret-token-1 transmit\n") == "welcome ann\n"
-        expect receive("ann") == "grant @10 @100\nrelease\nbye replaced\n"
+        expect send_rounded("again", "station ann-secret-token-1 transmit\n") == "welcome ann\n"
+        expect receive_rounded("ann") == "grant @10 @100\nrelease\nbye replaced\n"
         "left ann\nquiet\njoined ann\n"
       }
       else => {
-        expect send("ann", "clear\n") == "grant @10 @100\nrelease\nok\n"
+        expect send_rounded("ann", "clear\n") == "grant @10 @100\nrelease\nok\n"
         "quiet\n"
       }
     }
 
-    expect receive("operator") == "{notices}plan 2\nturn bob @42 @95\nturn cy @97 @200\n"
+    expect receive_rounded("operator") == "{notices}plan 2\nturn bob @42 @95\nturn cy @97 @200\n"
     wait_until(42s)
-    expect receive("bob") == "grant @42 @95\n"
+    expect receive_rounded("bob") == "grant @42 @95\n"
   })
 }
 
@@ -350,11 +363,12 @@ test "a line of 2,048 bytes is only refused, but a longer one costs the holder i
   with_relay(() => {
     declare_pass()
     wait_until(30s)
-    expect send("ann", "{"x".repeat(2048)}\n") == "grant @10 @100\nerror bad_line\n"
-    expect receive("operator") == "link ann @10 @100\n"
+    expect send_rounded("ann", "{"x".repeat(2048)}\n") == "grant @10 @100\nerror bad_line\n"
+    expect receive_rounded("operator") == "link ann @10 @100\n"
     wait_until(40s)
     expect_goodbye("ann", "{"x".repeat(2049)}\n", "too_long")
-    expect receive("operator") == "left ann\nquiet\nplan 2\nturn bob @42 @95\nturn cy @97 @200\n"
+    expect receive_rounded("operator")
+      == "left ann\nquiet\nplan 2\nturn bob @42 @95\nturn cy @97 @200\n"
   })
 }
 
@@ -362,8 +376,8 @@ test "a holder that extends its window keeps its turn" {
   with_relay(() => {
     declare_pass()
     wait_until(30s)
-    expect send("ann", "window @100 @200\n") == "grant @10 @100\ngrant @10 @200\nok\n"
-    expect receive("operator")
+    expect send_rounded("ann", "window @100 @200\n") == "grant @10 @100\ngrant @10 @200\nok\n"
+    expect receive_rounded("operator")
       == "link ann @10 @100\nlink ann @10 @200\nplan 1\nturn ann @10 @200\n"
   })
 }
@@ -371,7 +385,7 @@ test "a holder that extends its window keeps its turn" {
 test "a station that only listens is never given a turn" {
   with_relay(() => {
     join("ann", "listen")
-    expect send("ann", "window +0 +60000\nplan\n") == "ok\nplan 0\nok\n"
+    expect send_rounded("ann", "window +0 +60000\nplan\n") == "ok\nplan 0\nok\n"
   })
 }
 
@@ -379,13 +393,13 @@ test "a window is refused if it's empty, over, past the quota or from the operat
   with_relay(() => {
     join("ann")
     join_operator()
-    expect send("ann", each("window @20 @20\n", "window @20 @10\n", "window 0 @0\n"))
+    expect send_rounded("ann", each("window @20 @20\n", "window @20 @10\n", "window 0 @0\n"))
       == "error bad_window\n"
-    expect send("operator", "window @10 @20\nclear\n") == "error not_allowed\n".repeat(2)
+    expect send_rounded("operator", "window @10 @20\nclear\n") == "error not_allowed\n".repeat(2)
 
     windows = List.filled_by(101, i => "window @{10 * i + 10} @{10 * i + 15}\n").join("")
-    expect send("ann", windows) == "{"ok\n".repeat(100)}error too_many_windows\n"
-    expect send("ann", "window @15 @16\n") == "ok\n"
+    expect send_rounded("ann", windows) == "{"ok\n".repeat(100)}error too_many_windows\n"
+    expect send_rounded("ann", "window @15 @16\n") == "ok\n"
   })
 }
 
@@ -393,10 +407,10 @@ test "a withdrawal is refused if it's empty, over, malformed or from the operato
   with_relay(() => {
     join("ann")
     join_operator()
-    expect send("ann", each("withdraw +5 +5\n", "withdraw @20 @10\n", "withdraw 0 1\n"))
+    expect send_rounded("ann", each("withdraw +5 +5\n", "withdraw @20 @10\n", "withdraw 0 1\n"))
       == "error bad_window\n"
-    expect send("ann", "withdraw +5\nwithdraw +5 soon\n") == "error bad_line\n".repeat(2)
-    expect send("operator", "withdraw +0 +1000\n") == "error not_allowed\n"
+    expect send_rounded("ann", "withdraw +5\nwithdraw +5 soon\n") == "error bad_line\n".repeat(2)
+    expect send_rounded("operator", "withdraw +0 +1000\n") == "error not_allowed\n"
   })
 }
 
@@ -404,13 +418,13 @@ test "a shortened turn ends on time, even if that's before the timer was going t
   with_relay(() => {
     declare_pass()
     wait_until(30.1s)
-    expect send("ann", "withdraw @30.5 @100\n") == "grant @10 @100\ngrant @10 @30.5\nok\n"
+    expect send_rounded("ann", "withdraw @30.5 @100\n") == "grant @10 @100\ngrant @10 @30.5\nok\n"
     wait_until(30.48s)
-    expect collect("ann") == ""
+    expect receive_exact("ann", timeout: 5ms) == ""
     wait_until(30.52s)
-    expect collect("ann") == "release\n"
+    expect receive_exact("ann", timeout: 5ms) == "release\n"
     wait_until(32.5s)
-    expect receive("bob") == "grant @32.5 @95\n"
+    expect receive_rounded("bob") == "grant @32.5 @95\n"
   })
 }
 
@@ -420,18 +434,18 @@ test "a change to the clock is noticed within a second, and doesn't bring a turn
     wait_until(30s)
     move_clock(2m)
     wait(1s)
-    expect receive("ann") == "grant @10 @100\nrelease\n"
-    expect receive("cy").starts_with("grant @15")
+    expect receive_rounded("ann") == "grant @10 @100\nrelease\n"
+    expect receive_rounded("cy").starts_with("grant @15")
     move_clock(-2m)
     wait(5s)
-    expect receive("ann") == "" and receive("cy") == ""
+    expect receive_rounded("ann") == "" and receive_rounded("cy") == ""
   })
 }
 
 test "an operator who signs in before the timer notices a jump is told who has the right" {
   with_relay(() => {
     join("ann")
-    _ = send("ann", "window @10 @100\n")
+    _ = send_rounded("ann", "window @10 @100\n")
     move_clock(30s)
     expect dial_operator().1.starts_with("link ann @30")
   })
@@ -440,14 +454,14 @@ test "an operator who signs in before the timer notices a jump is told who has t
 test "the operator is sent the new plan if a late start changes it" {
   with_relay(() => {
     for name in ["ann", "bob", "cy"] { join(name) }
-    _ = send("ann", "window @10 @100\n")
-    _ = send("bob", "window @20 @150\n")
-    _ = send("cy", "window @101 @200\n")
+    _ = send_rounded("ann", "window @10 @100\n")
+    _ = send_rounded("bob", "window @20 @150\n")
+    _ = send_rounded("cy", "window @101 @200\n")
     expect dial_operator().1 == "quiet\nplan 2\nturn ann @10 @100\nturn cy @102 @200\n"
     wait_until(5s)
     move_clock(25s)
-    expect send("bob", "ping\n") == "grant @30 @150\nok @30\n"
-    expect receive("operator")
+    expect send_rounded("bob", "ping\n") == "grant @30 @150\nok @30\n"
+    expect receive_rounded("operator")
       == "link bob @30 @150\nplan 2\nturn bob @30 @150\nturn cy @152 @200\n"
   })
 }
@@ -457,7 +471,8 @@ test "of stations that offer the same time at once, only one gets the right" {
   with_relay(() => {
     names = ["ann", "bob", "cy"]
     for name in names { join(name) }
-    replies = simulate(only: [], () => tasks.map(names, name => send(name, "window @0 @60\n")))
+    replies =
+      simulate(only: [], () => tasks.map(names, name => send_rounded(name, "window @0 @60\n")))
     expect replies.count(reply => reply.starts_with("grant ")) == 1
     expect replies.count(reply => reply == "ok\n") == 2
   })
@@ -469,19 +484,19 @@ const command = "c0".repeat(150)
 test "a command goes to the holder alone, and only if it fits in the rest of its window" {
   with_relay(() => {
     declare_pass()
-    expect send("operator", "send {command}\n") == "error no_link\n"
+    expect send_rounded("operator", "send {command}\n") == "error no_link\n"
     wait_until(97s)
-    expect send("operator", "send {command}\n".repeat(3) + "send c0ffee\n")
+    expect send_rounded("operator", "send {command}\n".repeat(3) + "send c0ffee\n")
       == "link ann @10 @100\nok ann @97.25 @98.55\nok ann @98.55 @99.85\n"
         + "error no_time\n".repeat(2)
-    expect receive("ann")
+    expect receive_rounded("ann")
       == "grant @10 @100\ntransmit @97.25 @98.55 {command}\ntransmit @98.55 @99.85 {command}\n"
     wait_until(101s)
-    expect send("operator", "send c0ffee\n") == "quiet\nerror no_link\n"
+    expect send_rounded("operator", "send c0ffee\n") == "quiet\nerror no_link\n"
     wait_until(103s)
-    expect send("operator", "send C0FFEE\n") == "link cy @102 @200\nok cy @103.25 @103.57\n"
-    expect receive("cy") == "grant @102 @200\ntransmit @103.25 @103.57 c0ffee\n"
-    expect receive("ann") == "release\n" and receive("bob") == ""
+    expect send_rounded("operator", "send C0FFEE\n") == "link cy @102 @200\nok cy @103.25 @103.57\n"
+    expect receive_rounded("cy") == "grant @102 @200\ntransmit @103.25 @103.57 c0ffee\n"
+    expect receive_rounded("ann") == "release\n" and receive_rounded("bob") == ""
   })
 }
 
@@ -490,13 +505,13 @@ test "a command is judged by the time at which it arrives" {
   with_relay(() => {
     declare_pass()
     wait_until(50s)
-    _ = receive("operator")
+    _ = receive_rounded("operator")
     wait_until(50.6s)
-    expect send("operator", "send c0ffee\n") == "ok ann @50.85 @51.17\n"
+    expect send_rounded("operator", "send c0ffee\n") == "ok ann @50.85 @51.17\n"
     wait_until(99.6s)
-    expect send("operator", "send c0ffee\n") == "error no_time\n"
+    expect send_rounded("operator", "send c0ffee\n") == "error no_time\n"
     wait_until(100s)
-    expect receive("ann") == "grant @10 @100\ntransmit @50.85 @51.17 c0ffee\nrelease\n"
+    expect receive_rounded("ann") == "grant @10 @100\ntransmit @50.85 @51.17 c0ffee\nrelease\n"
   })
 }
 
@@ -504,9 +519,11 @@ test "the next station waits for the commands of one that dropped" {
   with_relay(() => {
     declare_pass()
     wait_until(30s)
-    expect send("operator", "send {command}\n".repeat(2)).ends_with("ok ann @31.55 @32.85\n")
+    expect send_rounded("operator", "send {command}\n".repeat(2))
+      .ends_with("ok ann @31.55 @32.85\n")
     close("ann")
-    expect receive("operator") == "left ann\nquiet\nplan 2\nturn bob @34.85 @95\nturn cy @97 @200\n"
+    expect receive_rounded("operator")
+      == "left ann\nquiet\nplan 2\nturn bob @34.85 @95\nturn cy @97 @200\n"
   })
 }
 
@@ -517,26 +534,28 @@ const large = "ab".repeat(512)
 // exact time of the first request.
 fn book_two_large() -> Int {
   for name in ["ann", "bob"] { join(name) }
-  _ = send("ann", "window @10 @300\n")
-  _ = send("bob", "window @20 @290\n")
+  _ = send_rounded("ann", "window @10 @300\n")
+  _ = send_rounded("bob", "window @20 @290\n")
   wait_until(20s)
   _ = dial_operator()
   wait_until(30s)
-  replies = post("operator", "send {large}\nsend {large}")
+  replies = send_exact("operator", "send {large}\nsend {large}\n")
   sent = (replies.words().get(2)?.to_int() else panic("no slot")) - 250
   slots = ["{sent + 250} {sent + 3964}", "{sent + 3964} {sent + 7678}"]
   expect replies == "ok ann {slots[0]}\nok ann {slots[1]}\n"
-  expect collect("ann").ends_with("transmit {slots[0]} {large}\ntransmit {slots[1]} {large}\n")
+  expect receive_exact("ann", timeout: 5ms)
+    .ends_with("transmit {slots[0]} {large}\ntransmit {slots[1]} {large}\n")
   sent
 }
 
 test "the silence after a holder clears is short, however many commands were sent" {
   with_relay(() => {
     sent = book_two_large()
-    replies = send("operator", "send {large}\n".repeat(48))
+    replies = send_rounded("operator", "send {large}\n".repeat(48))
     wait_until(31s)
-    ann_told = send("ann", "clear\n")
-    expect collect("operator") == "quiet\nplan 1\nturn bob {sent + 9678} {origin + 290_000}\n"
+    ann_told = send_rounded("ann", "clear\n")
+    expect receive_exact("operator", timeout: 5ms)
+      == "quiet\nplan 1\nturn bob {sent + 9678} {origin + 290_000}\n"
     expect replies == "error queue_full\n".repeat(48) and ann_told == "release\nok\n"
   })
 }
@@ -548,8 +567,8 @@ test "after a restart, the next turn waits for the slots that were given out bef
     start([])
     close("bob")
     join("bob")
-    expect send("bob", "window +0 @290\n") == "ok\n"
-    told = post("again", "operator operator-secret-token")
+    expect send_rounded("bob", "window +0 @290\n") == "ok\n"
+    told = send_exact("again", "operator operator-secret-token\n")
     [started, _, turn_start, _] =
       told.words().filter_map(word => word.to_int()) else panic("not one turn")
     expect turn_start >= sent + 7678 + 2000
@@ -565,21 +584,21 @@ test "a relay that's still stopping gives no slot, so another can start as soon 
     stopping = scenarios.start_command(arguments)
     wait_until(0.1s)
     join("ann")
-    _ = send("ann", "window +0 +100000\n")
+    _ = send_rounded("ann", "window +0 +100000\n")
     _ = dial_operator()
-    _ = send("operator", List.filled_by(5, id => "queue {id} {large}\n").join(""))
+    _ = send_rounded("operator", List.filled_by(5, id => "queue {id} {large}\n").join(""))
     wait_until(6.6s)
-    expect send("ann", "frame 7 ab").ends_with("\ntransmit @4.75 @8.46 {large}\n")
+    expect send_rounded("ann", "frame 7 ab").ends_with("\ntransmit @4.75 @8.46 {large}\n")
     wait_until(6.85s)
     stopping.signal(:term)
     wait_until(6.9s)
     _ = scenarios.start_command(arguments)
     wait_until(7s)
     join("bob")
-    _ = send("bob", "window +0 @100\n")
+    _ = send_rounded("bob", "window +0 @100\n")
     _ = dial_operator("", "again")
     wait_until(11.41s)
-    expect send("again", "send cd\n") == "link bob @11.4 @100\nok bob @11.66 @11.97\n"
+    expect send_rounded("again", "send cd\n") == "link bob @11.4 @100\nok bob @11.66 @11.97\n"
     expect_goodbye("ann", "", "shutdown")
     expect stopping.exit_code() == 0
   })
@@ -588,9 +607,9 @@ test "a relay that's still stopping gives no slot, so another can start as soon 
 test "the shortest horizon has room for the largest command" {
   with_relay(flags: ["--station-timeout", "1h", "--horizon", "3964ms"], () => {
     join("ann")
-    _ = send("ann", "window @0 @100\n")
+    _ = send_rounded("ann", "window @0 @100\n")
     _ = dial_operator()
-    replies = send("operator", "send {large}\nsend c0ffee\n").lines()
+    replies = send_rounded("operator", "send {large}\nsend c0ffee\n").lines()
     expect replies[0].starts_with("ok ann ") and replies[1] == "error queue_full"
   })
 }
@@ -614,20 +633,23 @@ test "a command that races the holder's `clear` is refused, or holds back the ne
   with_relay(() => {
     declare_pass()
     wait_until(30s)
-    for connection in ["ann", "operator"] { _ = receive(connection) }
+    for connection in ["ann", "operator"] { _ = receive_rounded(connection) }
     wait_until(40s)
     sim.set_max_delay(0s)
     (ann, operator) = simulate(only: [], () => {
-      tasks.all(() => send("ann", "clear\n"), () => send("operator", "send {command}\n"))
+      tasks.all(
+        () => send_rounded("ann", "clear\n"),
+        () => send_rounded("operator", "send {command}\n"),
+      )
     })
 
     wait_until(45s)
     if operator.contains("error no_link\n") {
-      expect ann == "release\nok\n" and receive("bob") == "grant @42 @95\n"
+      expect ann == "release\nok\n" and receive_rounded("bob") == "grant @42 @95\n"
     } else {
       expect operator.starts_with("ok ann @40.25 @41.55\n")
       expect ann == "transmit @40.25 @41.55 {command}\nrelease\nok\n"
-      expect receive("bob") == "grant @43.55 @95\n"
+      expect receive_rounded("bob") == "grant @43.55 @95\n"
     }
   })
 }
@@ -636,24 +658,24 @@ test "a command that races a withdrawal of its time is refused, or holds back th
   with_relay(() => {
     declare_pass()
     wait_until(30s)
-    for connection in ["ann", "operator"] { _ = receive(connection) }
+    for connection in ["ann", "operator"] { _ = receive_rounded(connection) }
     wait_until(40s)
     sim.set_max_delay(0s)
     (ann, operator) = simulate(only: [], () => {
       tasks.all(
-        () => send("ann", "withdraw @41 @100\n"),
-        () => send("operator", "send {command}\n"),
+        () => send_rounded("ann", "withdraw @41 @100\n"),
+        () => send_rounded("operator", "send {command}\n"),
       )
     })
 
     wait_until(45s)
-    expect receive("ann") == "release\n"
+    expect receive_rounded("ann") == "release\n"
     if operator.contains("error no_time\n") {
-      expect ann == "grant @10 @41\nok\n" and receive("bob") == "grant @43 @95\n"
+      expect ann == "grant @10 @41\nok\n" and receive_rounded("bob") == "grant @43 @95\n"
     } else {
       expect operator.starts_with("ok ann @40.25 @41.55\n")
       expect ann == "transmit @40.25 @41.55 {command}\ngrant @10 @41\nok\n"
-      expect receive("bob") == "grant @43.55 @95\n"
+      expect receive_rounded("bob") == "grant @43.55 @95\n"
     }
   })
 }
@@ -662,20 +684,20 @@ test "a station can't send a command" {
   with_relay(() => {
     declare_pass()
     wait_until(30s)
-    expect send("ann", "send c0ffee\n") == "grant @10 @100\nerror not_allowed\n"
+    expect send_rounded("ann", "send c0ffee\n") == "grant @10 @100\nerror not_allowed\n"
   })
 }
 
 test "commands are refused while the holder isn't reading, and each one that's accepted reaches it" {
   with_relay(flags: ["--bit-rate", "1000000", "--overhead", "0s"], () => {
     join("ann")
-    _ = send("ann", "window @0 @1000\n")
+    _ = send_rounded("ann", "window @0 @1000\n")
     _ = dial_operator()
-    replies = send("operator", "send {"ab".repeat(512)}\n".repeat(300)).lines()
+    replies = send_rounded("operator", "send {"ab".repeat(512)}\n".repeat(300)).lines()
     accepted = replies.count(reply => reply.starts_with("ok ann "))
     expect 100 < accepted < 300
     expect replies[accepted..] == List.filled(300 - accepted, "error station_busy")
-    expect receive("ann").count("transmit ") == accepted
+    expect receive_rounded("ann").count("transmit ") == accepted
   })
 }
 
@@ -684,15 +706,15 @@ test "a frame reaches the operator once, with a credit for each other listener" 
     join("ann")
     join("bob", "listen")
     join_operator()
-    expect send("ann", "frame 7 AB\nframe 7 ab\n") == "ok\nok\n"
-    expect send("bob", "frame 8 cd\nframe 7 ab\nframe 7 ab\n") == "ok\nok\nok\n"
-    expect receive("operator") == "frame 1 7 ann ab\nframe 2 8 bob cd\ncredit 3 7 bob 1\n"
+    expect send_rounded("ann", "frame 7 AB\nframe 7 ab\n") == "ok\nok\n"
+    expect send_rounded("bob", "frame 8 cd\nframe 7 ab\nframe 7 ab\n") == "ok\nok\nok\n"
+    expect receive_rounded("operator") == "frame 1 7 ann ab\nframe 2 8 bob cd\ncredit 3 7 bob 1\n"
 
     // Dialing in again earns no second credit.
     close("ann")
     join("ann")
-    expect send("ann", "frame 7 ab\n") == "ok\n"
-    expect send("operator", "frame 9 ef\n") == "left ann\njoined ann\nerror not_allowed\n"
+    expect send_rounded("ann", "frame 7 ab\n") == "ok\n"
+    expect send_rounded("operator", "frame 9 ef\n") == "left ann\njoined ann\nerror not_allowed\n"
   })
 }
 
@@ -701,8 +723,9 @@ test "a damaged copy doesn't hide the good one" {
     join("ann")
     join("bob")
     join_operator()
-    expect send("ann", "frame 7 00\n") == "ok\n" and send("bob", "frame 7 ab\n") == "ok\n"
-    expect receive("operator") == "frame 1 7 ann 00\nframe 2 7 bob ab\n"
+    expect send_rounded("ann", "frame 7 00\n") == "ok\n"
+      and send_rounded("bob", "frame 7 ab\n") == "ok\n"
+    expect receive_rounded("operator") == "frame 1 7 ann 00\nframe 2 7 bob ab\n"
   })
 }
 
@@ -711,7 +734,8 @@ test "frames wait for an operator who is away" {
     join("ann")
     join_operator()
     close("operator")
-    expect send("ann", List.filled_by(200, i => "frame {i} ab\n").join("")) == "ok\n".repeat(200)
+    expect send_rounded("ann", List.filled_by(200, i => "frame {i} ab\n").join(""))
+      == "ok\n".repeat(200)
     lines = dial_operator().1.lines()
     expect lines[2..].join("\n") == List.filled_by(200, i => "frame {i + 1} {i} ann ab").join("\n")
   })
@@ -722,9 +746,9 @@ test "of stations that report a frame at once, one delivers it and the rest are 
     names = ["ann", "bob", "cy"]
     for name in names { join(name) }
     join_operator()
-    replies = simulate(only: [], () => tasks.map(names, name => send(name, "frame 7 ab\n")))
+    replies = simulate(only: [], () => tasks.map(names, name => send_rounded(name, "frame 7 ab\n")))
     expect replies == ["ok\n", "ok\n", "ok\n"]
-    lines = receive("operator").lines().map(line => line.words().map(word => Text(word)))
+    lines = receive_rounded("operator").lines().map(line => line.words().map(word => Text(word)))
     expect lines.map(words => "{words[0]} {words[4]}") == ["frame ab", "credit 1", "credit 1"]
     expect lines.map(words => words[3]).sorted().join(" ") == "ann bob cy"
   })
@@ -734,17 +758,17 @@ test "an operator who says what it last received gets the rest, and nothing twic
   with_relay(() => {
     join("ann")
     (run, _) = dial_operator()
-    _ = send("ann", "frame 7 aa\nframe 8 bb\nframe 9 cc\n")
+    _ = send_rounded("ann", "frame 7 aa\nframe 8 bb\nframe 9 cc\n")
 
     // All three were written to the old connection, but only the first got through.
     expect dial_operator("{run} 1", "again").1
       == "quiet\nplan 0\nframe 2 8 ann bb\nframe 3 9 ann cc\n"
-    expect receive("operator").ends_with("bye replaced\n")
+    expect receive_rounded("operator").ends_with("bye replaced\n")
 
     // A serial that was never used is refused, and the session that's open carries on.
     expect_goodbye("ahead", "operator operator-secret-token {run} 4\n", "bad_serial")
-    _ = send("ann", "frame 10 dd\n")
-    expect receive("again") == "frame 4 10 ann dd\n"
+    _ = send_rounded("ann", "frame 10 dd\n")
+    expect receive_rounded("again") == "frame 4 10 ann dd\n"
   })
 }
 
@@ -754,7 +778,7 @@ test "a serial from before a restart doesn't hide newer frames" {
     kill()
     start([])
     join("ann")
-    _ = send("ann", "frame 7 aa\n")
+    _ = send_rounded("ann", "frame 7 aa\n")
     expect dial_operator("{run} 1", "again").1 == "quiet\nplan 0\nframe 1 7 ann aa\n"
   })
 }
@@ -764,7 +788,7 @@ test "a serial that the operator can't have received doesn't make the relay skip
     (run, _) = dial_operator()
     close("operator")
     join("ann")
-    _ = send("ann", "frame 7 aa\nframe 8 bb\n")
+    _ = send_rounded("ann", "frame 7 aa\nframe 8 bb\n")
     expect_goodbye("ahead", "operator operator-secret-token {run} {each(1, 2)}\n", "bad_serial")
     expect dial_operator("{run} 0").1 == "quiet\nplan 0\nframe 1 7 ann aa\nframe 2 8 ann bb\n"
   })
@@ -774,8 +798,8 @@ test "an operator who resumes from an early serial, and drops, can still resume 
   with_relay(() => {
     join("ann")
     (run, _) = dial_operator()
-    _ = send("ann", List.filled_by(500, i => "frame {i} {"ab".repeat(512)}\n").join(""))
-    expect receive("operator").count("frame ") == 500
+    _ = send_rounded("ann", List.filled_by(500, i => "frame {i} {"ab".repeat(512)}\n").join(""))
+    expect receive_rounded("operator").count("frame ") == 500
     _ = write_bytes("early", "operator operator-secret-token {run} 0\n", 0s)
     wait(1s)
     expect dial_operator("{run} 499", "again").1
@@ -788,26 +812,26 @@ test "the list of stations shows their credits, and when they're next in view" {
     join("cy")
     join("bob", "listen")
     join("ann")
-    _ = send("bob", "window @70 @80\nwindow @40 @50\nwindow @10 @20\n")
-    _ = send("bob", "frame 7 aa\nframe 8 bb\nframe 7 aa\n")
-    _ = send("cy", "frame 7 aa\n")
+    _ = send_rounded("bob", "window @70 @80\nwindow @40 @50\nwindow @10 @20\n")
+    _ = send_rounded("bob", "frame 7 aa\nframe 8 bb\nframe 7 aa\n")
+    _ = send_rounded("cy", "frame 7 aa\n")
     close("cy")
     _ = dial_operator()
     wait_until(30s)
-    expect send("operator", "stations\n")
+    expect send_rounded("operator", "stations\n")
       == "station ann 0 transmit\nstation bob 2 listen @40 @50\nstation cy 1 away\nok\n"
     join("cy")
-    expect send("cy", "stations\n").ends_with("station cy 1 transmit\nok\n")
+    expect send_rounded("cy", "stations\n").ends_with("station cy 1 transmit\nok\n")
   })
 }
 
 test "barring the holder drops it, and keeps it out until it's unbarred" {
   with_relay(() => {
     sent = book_two_large()
-    expect send("ann", "frame 7 beef\nwindow +0 +{origin}\n").ends_with("ok\n")
-    _ = receive("operator")
+    expect send_rounded("ann", "frame 7 beef\nwindow +0 +{origin}\n").ends_with("ok\n")
+    _ = receive_rounded("operator")
     wait_until(31s)
-    expect post("operator", "bar ann")
+    expect send_exact("operator", "bar ann\n")
       == "left ann\nquiet\nok\nplan 1\nturn bob {sent + 9678} {origin + 290_000}\n"
     last = write_bytes("ann", "", 1s)
     expect last.bytes().utf8_lossy() == "release\nbye barred\n" and last.is_closed()
@@ -817,12 +841,12 @@ test "barring the holder drops it, and keeps it out until it's unbarred" {
     }
 
     bob = "station bob 0 transmit @20 @290\nok\n"
-    expect send("operator", "stations\n") == "station ann 1 barred\n{bob}"
-    expect send("operator", "unbar ann\nstations\n") == "ok\nstation ann 1 away\n{bob}"
-    expect send("again", "station ann-secret-token-1 transmit\nstations\n")
+    expect send_rounded("operator", "stations\n") == "station ann 1 barred\n{bob}"
+    expect send_rounded("operator", "unbar ann\nstations\n") == "ok\nstation ann 1 away\n{bob}"
+    expect send_rounded("again", "station ann-secret-token-1 transmit\nstations\n")
       == "welcome ann\nstation ann 1 transmit\n{bob}"
     wait_until(40s)
-    expect receive("bob") == "grant @39.68 @290\n"
+    expect receive_rounded("bob") == "grant @39.68 @290\n"
   })
 }
 
@@ -830,22 +854,23 @@ test "only the operator can bar or unbar, and only a station that has a token" {
   with_relay(() => {
     _ = book_two_large()
     verb = each("bar", "unbar")
-    expect send("bob", "{verb} ann\n{verb} nobody\n") == "error not_allowed\n".repeat(2)
-    expect send("operator", "{verb} nobody\n{verb} ANN\n{verb} operator\n")
+    expect send_rounded("bob", "{verb} ann\n{verb} nobody\n") == "error not_allowed\n".repeat(2)
+    expect send_rounded("operator", "{verb} nobody\n{verb} ANN\n{verb} operator\n")
       == "error unknown_station\n".repeat(3)
-    expect send("operator", "{verb}\n{verb} ann bob\n") == "error bad_line\n".repeat(2)
-    expect send("operator", "unbar ann\nplan\n") == "ok\nplan 1\nturn ann @10 @300\nok\n"
-    expect receive("ann") == ""
+    expect send_rounded("operator", "{verb}\n{verb} ann bob\n") == "error bad_line\n".repeat(2)
+    expect send_rounded("operator", "unbar ann\nplan\n") == "ok\nplan 1\nturn ann @10 @300\nok\n"
+    expect receive_rounded("ann") == ""
   })
 }
 
 test "a station that has never signed in can be barred, until it's unbarred or a restart" {
   with_relay(() => {
     join_operator()
-    expect send("operator", "bar ann\nbar ann\nstations\n") == "ok\nok\nstation ann 0 barred\nok\n"
+    expect send_rounded("operator", "bar ann\nbar ann\nstations\n")
+      == "ok\nok\nstation ann 0 barred\nok\n"
     expect_goodbye("early", "station ann-secret-token-1 transmit\n", "barred")
     if each(false, true) {
-      expect send("operator", "unbar ann\nstations\n") == "ok\nok\n"
+      expect send_rounded("operator", "unbar ann\nstations\n") == "ok\nok\n"
     } else {
       kill()
       start([])
@@ -858,8 +883,8 @@ test "a station that has never signed in can be barred, until it's unbarred or a
 test "a barred station's accepted frames still reach the operator" {
   with_relay(() => {
     join("ann", "listen")
-    _ = send("ann", List.filled_by(200, i => "frame {i} ab\n").join(""))
-    told = send("operator", "operator operator-secret-token\nbar ann\nstations\n")
+    _ = send_rounded("ann", List.filled_by(200, i => "frame {i} ab\n").join(""))
+    told = send_rounded("operator", "operator operator-secret-token\nbar ann\nstations\n")
     expect told.count("frame ") == 200 and told.contains("station ann 200 barred\n")
     expect told.ends_with("frame 200 199 ann ab\n")
   })
@@ -873,9 +898,9 @@ test "a station that dials in again as it's barred ends up with no session" {
     (first, second, operator) = simulate(
       only: [],
       () => tasks.all(
-        () => send("ann", "frame 7 ab\n"),
-        () => send("again", "station ann-secret-token-1 transmit\nframe 8 ab\n"),
-        () => send("operator", "bar ann\n"),
+        () => send_rounded("ann", "frame 7 ab\n"),
+        () => send_rounded("again", "station ann-secret-token-1 transmit\nframe 8 ab\n"),
+        () => send_rounded("operator", "bar ann\n"),
       ),
     )
 
@@ -884,17 +909,20 @@ test "a station that dials in again as it's barred ends up with no session" {
       if second.contains("welcome") { "bye replaced\n" } else { "bye barred\n" }
     )
     expect second.ends_with("bye barred\n") and operator.count("frame ") == accepted
-    expect send("operator", "stations\n") == "station ann {accepted} barred\nok\n"
+    expect send_rounded("operator", "stations\n") == "station ann {accepted} barred\nok\n"
   })
 }
 
 test "commands can be queued with no link, and asking again is safe" {
   with_relay(() => {
     join_operator()
-    expect send("operator", "commands\nqueue 9 c0ffee\nqueue 18446744073709551615 ab\nqueue 0 ab\n")
-      == "ok\n".repeat(4)
-    expect send("operator", "queue 09 C0FFEE\nqueue 9 beef\n") == "ok waiting\nerror id_in_use\n"
-    expect send("operator", "commands\n")
+    expect send_rounded(
+      "operator",
+      "commands\nqueue 9 c0ffee\nqueue 18446744073709551615 ab\nqueue 0 ab\n",
+    ) == "ok\n".repeat(4)
+    expect send_rounded("operator", "queue 09 C0FFEE\nqueue 9 beef\n")
+      == "ok waiting\nerror id_in_use\n"
+    expect send_rounded("operator", "commands\n")
       == "command 9 waiting\ncommand 18446744073709551615 waiting\ncommand 0 waiting\nok\n"
   })
 }
@@ -905,43 +933,45 @@ test "repeating a command that's over says so, and doesn't send it" {
     wait_until(5.1s)
     expect write_bytes("operator", "queue 1 aa +100\n", 0s).bytes().is_empty()
     wait_until(5.21s)
-    expect collect("operator") == "ok\ncommand 1 expired\n"
-    expect send("operator", "queue 1 aa +100000\nqueue 1 bb\n") == "ok expired\nerror id_in_use\n"
-    expect send("operator", "queue 2 bb\nqueue 2 bb\n") == "ok\nok waiting\n"
-    expect send("operator", "cancel 2\nqueue 2 bb\n")
+    expect receive_exact("operator", timeout: 5ms) == "ok\ncommand 1 expired\n"
+    expect send_rounded("operator", "queue 1 aa +100000\nqueue 1 bb\n")
+      == "ok expired\nerror id_in_use\n"
+    expect send_rounded("operator", "queue 2 bb\nqueue 2 bb\n") == "ok\nok waiting\n"
+    expect send_rounded("operator", "cancel 2\nqueue 2 bb\n")
       == "command 2 canceled\nok canceled\nok canceled\n"
 
     join("ann")
-    expect send("ann", "window @10 @20\n") == "ok\n"
+    expect send_rounded("ann", "window @10 @20\n") == "ok\n"
     wait_until(21s)
-    expect receive("ann") == "grant @10 @20\nrelease\n"
+    expect receive_rounded("ann") == "grant @10 @20\nrelease\n"
   })
 }
 
 test "repeating a command that has a slot says so, and doesn't give it another" {
   with_relay(() => {
     join("ann")
-    _ = send("ann", "window @0 @100\n")
+    _ = send_rounded("ann", "window @0 @100\n")
     _ = dial_operator()
     wait_until(5s)
-    expect send("operator", "queue 3 cc\nqueue 3 cc\n")
+    expect send_rounded("operator", "queue 3 cc\nqueue 3 cc\n")
       == "ok\ncommand 3 booked ann @5.25 @5.56\nok booked\n"
-    ["transmit", slot, _, "cc"] = collect("ann").words().list() else panic("not one slot")
-    expect post("ann", "sent {slot}") == "ok\n"
-    expect send("operator", "queue 3 cc\n") == "command 3 sent ann @5.25 @5.56\nok sent\n"
+    ["transmit", slot, _, "cc"] =
+      receive_exact("ann", timeout: 5ms).words().list() else panic("not one slot")
+    expect send_exact("ann", "sent {slot}\n") == "ok\n"
+    expect send_rounded("operator", "queue 3 cc\n") == "command 3 sent ann @5.25 @5.56\nok sent\n"
     wait_until(20s)
-    expect receive("ann") == ""
+    expect receive_rounded("ann") == ""
   })
 }
 
 test "a restart empties the queue" {
   with_relay(() => {
     join_operator()
-    expect send("operator", "queue 1 ab\n") == "ok\n"
+    expect send_rounded("operator", "queue 1 ab\n") == "ok\n"
     kill()
     start([])
     _ = dial_operator("", "again")
-    expect send("again", "commands\nqueue 1 cd\n") == "ok\nok\n"
+    expect send_rounded("again", "commands\nqueue 1 cd\n") == "ok\nok\n"
   })
 }
 
@@ -959,31 +989,31 @@ test "a request about the queue is refused if it's malformed, or from the wrong 
       "cancel",
       "cancel x",
     ] {
-      expect send("operator", "{line}\n") == "error bad_line\n"
+      expect send_rounded("operator", "{line}\n") == "error bad_line\n"
     }
 
-    expect send("ann", "sent\nskipped\nsent x\n") == "error bad_line\n".repeat(3)
-    expect send("operator", "sent 5\nskipped 5\n") == "error not_allowed\n".repeat(2)
+    expect send_rounded("ann", "sent\nskipped\nsent x\n") == "error bad_line\n".repeat(3)
+    expect send_rounded("operator", "sent 5\nskipped 5\n") == "error not_allowed\n".repeat(2)
     for line in ["queue 1 ab", "cancel 1", "cancel all", "commands"] {
-      expect send("ann", "{line}\n") == "error not_allowed\n"
+      expect send_rounded("ann", "{line}\n") == "error not_allowed\n"
     }
 
-    expect send("operator", "commands\n") == "ok\n"
+    expect send_rounded("operator", "commands\n") == "ok\n"
   })
 }
 
 test "the timer books a command that's due before it was going to wake" {
   with_relay(() => {
     join("ann")
-    _ = send("ann", "window @0 @100\n")
+    _ = send_rounded("ann", "window @0 @100\n")
     _ = dial_operator()
     wait_until(5.1s)
-    expect send("operator", "queue 1 {command}\nqueue 2 c0ffee\n")
+    expect send_rounded("operator", "queue 1 {command}\nqueue 2 c0ffee\n")
       == "ok\ncommand 1 booked ann @5.35 @6.65\nok\n"
     wait_until(5.38s)
-    expect collect("operator") == ""
+    expect receive_exact("operator", timeout: 5ms) == ""
     wait_until(5.42s)
-    expect with_short_times(collect("operator")) == "command 2 booked ann @6.65 @6.97\n"
+    expect receive_rounded("operator", timeout: 5ms) == "command 2 booked ann @6.65 @6.97\n"
   })
 }
 
@@ -993,103 +1023,105 @@ test "the options set the wait at the start, each slot, and when it's booked" {
     move_clock(Moment.from_ms(origin) - Clock.now())
     _ = scenarios.start_command("{listen.join(" ")} {flags}")
     wait_until(0.1s)
-    welcome = post("operator", "operator operator-secret-token")
+    welcome = send_exact("operator", "operator operator-secret-token\n")
     run = welcome.words().get(2)?.to_int() else panic("no welcome")
     join("ann")
-    _ = post("ann", "window {run} {run + 60_000}")
-    expect post("operator", List.filled_by(4, id => "queue {id + 1} {large}").join("\n"))
+    _ = send_exact("ann", "window {run} {run + 60_000}\n")
+    expect send_exact("operator", List.filled_by(4, id => "queue {id + 1} {large}\n").join(""))
       == "joined ann\nplan 1\nturn ann {run + 3000} {run + 60_000}\n{"ok\n".repeat(4)}"
 
     wait_until(3.01s)
-    (link, notices) = collect("operator").cut('\n')
+    (link, notices) = receive_exact("operator", timeout: 5ms).cut('\n')
     start = link.words().get(2)?.to_int() else panic("no link")
     booked = [(1, 100, 577), (2, 577, 1054), (3, 1054, 1531), (4, 1531, 2008)].map(
       ((id, begins, ends)) => "command {id} booked ann {start + begins} {start + ends}\n"
     )
     expect notices == booked[..3].join("")
     wait(Moment.from_ms(start + 420) - Clock.now())
-    expect collect("operator") == ""
+    expect receive_exact("operator", timeout: 5ms) == ""
     wait(Moment.from_ms(start + 435) - Clock.now())
-    expect collect("operator") == booked[3]
+    expect receive_exact("operator", timeout: 5ms) == booked[3]
   })
 }
 
 test "the queue waits for a holder that isn't reading, and goes on as soon as it does" {
   with_relay(flags: ["--bit-rate", "10000000", "--overhead", "0s"], () => {
     join("ann")
-    _ = send("ann", "window @0 @1000\n")
+    _ = send_rounded("ann", "window @0 @1000\n")
     _ = dial_operator()
-    told = send("operator", List.filled_by(600, id => "queue {id} {large}\n").join(""))
+    told = send_rounded("operator", List.filled_by(600, id => "queue {id} {large}\n").join(""))
     booked = told.count(" booked ")
     expect told.count("ok\n") == 600 and 100 < booked < 300
     wait_until(3.3s)
-    expect receive("operator") == ""
-    expect receive("ann").count("transmit ") == 600
-    expect receive("operator").count(" booked ") == 600 - booked
+    expect receive_rounded("operator") == ""
+    expect receive_rounded("ann").count("transmit ") == 600
+    expect receive_rounded("operator").count(" booked ") == 600 - booked
   })
 }
 
 test "when the holder hangs up and there's no gap, the queue goes on at once" {
   with_relay(flags: ["--station-timeout", "1h", "--gap", "0s"], () => {
     for name in ["ann", "bob"] { join(name) }
-    _ = send("ann", "window @0 @7\n")
-    _ = send("bob", "window @0 @100\n")
+    _ = send_rounded("ann", "window @0 @7\n")
+    _ = send_rounded("bob", "window @0 @100\n")
     _ = dial_operator()
     wait_until(5.1s)
-    expect send("operator", "queue 1 {large}\n") == "ok\n"
+    expect send_rounded("operator", "queue 1 {large}\n") == "ok\n"
     wait_until(5.5s)
     close("ann")
-    expect receive("bob") == "grant @5.5 @100\ntransmit @5.75 @9.46 {large}\n"
+    expect receive_rounded("bob") == "grant @5.5 @100\ntransmit @5.75 @9.46 {large}\n"
   })
 }
 
 test "an upload crosses a handover while the operator is away" {
   with_relay(() => {
     for name in ["ann", "bob"] { join(name) }
-    _ = send("ann", "window @10 @19\n")
-    _ = send("bob", "window @11 @300\n")
+    _ = send_rounded("ann", "window @10 @19\n")
+    _ = send_rounded("bob", "window @11 @300\n")
     _ = dial_operator()
-    expect send("operator", "queue 1 {large}\nqueue 2 {large}\nqueue 3 {large}\nqueue 4 c0ffee\n")
-      == "ok\n".repeat(4)
+    expect send_rounded(
+      "operator",
+      "queue 1 {large}\nqueue 2 {large}\nqueue 3 {large}\nqueue 4 c0ffee\n",
+    ) == "ok\n".repeat(4)
     close("operator")
 
     // Each station says `sent` as each of its slots ends.
     var slots = List<Text>()
     for (name, ends) in [("ann", 13.964s), ("ann", 17.678s), ("bob", 24.964s), ("bob", 25.284s)] {
       wait_until(ends)
-      for line in collect(name).lines() {
+      for line in receive_exact(name, timeout: 5ms).lines() {
         if line.words().list() is ["transmit", start, _, _] { slots.push(start) }
       }
 
-      expect post(name, "sent {slots.remove(0)}") == "ok\n"
+      expect send_exact(name, "sent {slots.remove(0)}\n") == "ok\n"
     }
 
     wait_until(26s)
     expect dial_operator("", "again").1 == "link bob @21 @300\nplan 1\nturn bob @21 @300\n"
-    expect send("again", "commands\n")
+    expect send_rounded("again", "commands\n")
       == "command 1 sent ann @10.25 @13.96\ncommand 2 sent ann @13.96 @17.68\n"
         + "command 3 sent bob @21.25 @24.96\ncommand 4 sent bob @24.96 @25.28\nok\n"
-    expect send("again", "queue 4 C0FFEE\nqueue 4 beef\n") == "ok sent\nerror id_in_use\n"
+    expect send_rounded("again", "queue 4 C0FFEE\nqueue 4 beef\n") == "ok sent\nerror id_in_use\n"
     wait_until(60s)
-    expect receive("bob") == "" and receive("again") == ""
+    expect receive_rounded("bob") == "" and receive_rounded("again") == ""
   })
 }
 
 test "a skip that races a cancel books the command again only if it came first" {
   with_relay(() => {
     for name in ["ann", "bob"] { join(name) }
-    _ = send("ann", "window @0 @100\n")
+    _ = send_rounded("ann", "window @0 @100\n")
     _ = dial_operator()
     wait_until(5s)
-    slot = post("operator", "queue 1 c0ffee").words().get(5)?.to_int() else panic("no slot")
-    _ = receive("ann")
+    slot = send_exact("operator", "queue 1 c0ffee\n").words().get(5)?.to_int() else panic("no slot")
+    _ = receive_rounded("ann")
     sim.set_max_delay(0s)
     (ann, bob, operator) = simulate(
       only: [],
       () => tasks.all(
-        () => send("ann", "skipped {slot}\n"),
-        () => send("bob", "sent {slot}\n"),
-        () => send("operator", "cancel 1\n"),
+        () => send_rounded("ann", "skipped {slot}\n"),
+        () => send_rounded("bob", "sent {slot}\n"),
+        () => send_rounded("operator", "cancel 1\n"),
       ),
     )
 
@@ -1099,8 +1131,8 @@ test "a skip that races a cancel books the command again only if it came first" 
     } else {
       expect operator == "command 1 waiting\ncommand 1 booked ann @5.57 @5.89\nok booked\n"
       expect ann == "ok\ntransmit @5.57 @5.89 c0ffee\n"
-      expect send("ann", "skipped {slot + 320}\n") == "ok\n"
-      expect receive("operator") == "command 1 canceled\n"
+      expect send_rounded("ann", "skipped {slot + 320}\n") == "ok\n"
+      expect receive_rounded("operator") == "command 1 canceled\n"
     }
   })
 }
@@ -1128,17 +1160,17 @@ test "a command that got `ok` reaches the holder before the goodbye, and a later
   (before, after) = each(("", "send c0ffee\n"), ("send c0ff", "ee\n"))
   with_relay(() => {
     join("ann")
-    _ = send("ann", "window @0 @100\n")
+    _ = send_rounded("ann", "window @0 @100\n")
     _ = dial_operator()
-    _ = send("stranger", "sta")
+    _ = send_rounded("stranger", "sta")
     wait_until(5s)
-    expect send("operator", "send aa\n{before}") == "ok ann @5.25 @5.56\n"
+    expect send_rounded("operator", "send aa\n{before}") == "ok ann @5.25 @5.56\n"
     while_stopping(() => {
       wait(1.5s)
-      expect send("operator", after).trim_prefix("error stopping\n") == "bye shutdown\n"
+      expect send_rounded("operator", after).trim_prefix("error stopping\n") == "bye shutdown\n"
     })
 
-    expect receive("ann") == "transmit @5.25 @5.56 aa\nbye shutdown\n"
+    expect receive_rounded("ann") == "transmit @5.25 @5.56 aa\nbye shutdown\n"
   })
 }
 
@@ -1150,7 +1182,7 @@ test "a first line that's finished after SIGTERM is still judged, but signs nobo
     ("dance", "bad_line"),
   )
   with_relay(() => {
-    expect send("stranger", line[..2]) == ""
+    expect send_rounded("stranger", line[..2]) == ""
     while_stopping(() => {
       wait(500ms)
       expect read_to_end("stranger", "{line[2..]}\n") == "bye {reason}\n"
@@ -1160,11 +1192,14 @@ test "a first line that's finished after SIGTERM is still judged, but signs nobo
 
 type Party = ann | bob | operator | stranger
 
-// `choice` picks a line, of which the client has written the start when SIGTERM comes. After
-// `delay` tenths of a second, it writes the rest or hangs up.
-data Straggler { choice: Soon, delay: Length, hangs_up: Bool }
+type LineChoice = Int where 0 <= it <= 3
+type Tenths = Int where 1 <= it <= 7  // of a second
 
-fn line_of(party: Party, choice: Soon) -> Str {
+// The client has written the start of its line when SIGTERM comes. After `delay`, it writes the
+// rest or hangs up.
+data Straggler { choice: LineChoice, delay: Tenths, hangs_up: Bool }
+
+fn line_of(party: Party, choice: LineChoice) -> Str {
   lines: [Str] = match party {
     :ann => ["clear", "withdraw +0 +9000", "window +0 +900000", "frame 7 ab"]
     :bob => ["window +0 +900000", "clear", "ping", "dance"]
@@ -1187,12 +1222,12 @@ test "from SIGTERM on, the relay does nothing for anyone" (
 ) {
   with_relay(flags: ["--station-timeout", "1h", "--gap", "0s"], () => {
     for name in ["ann", "bob"] { join(name) }
-    _ = send("ann", "window @0 @{if has_upload { 50.0 } else { 9.6 }}\n")
-    _ = send("bob", "window @0 @100\n")
+    _ = send_rounded("ann", "window @0 @{if has_upload { 50.0 } else { 9.6 }}\n")
+    _ = send_rounded("bob", "window @0 @100\n")
     _ = dial_operator()
     wait_until(9s)
     if has_upload {
-      _ = send("operator", List.filled_by(9, id => "queue {id} ab\n").join(""))
+      _ = send_rounded("operator", List.filled_by(9, id => "queue {id} ab\n").join(""))
     }
 
     for at, party in Party.all {
@@ -1203,7 +1238,7 @@ test "from SIGTERM on, the relay does nothing for anyone" (
 
     // Nothing is due in the moment before SIGTERM, so all that's owed can be read first.
     wait_until(9.3s)
-    _ = tasks.map(["ann", "bob", "operator"], name => collect(name))
+    _ = tasks.map(["ann", "bob", "operator"], name => receive_exact(name, timeout: 5ms))
     while_stopping(() => tasks.each_index(4, at => {
       party = Party.all[at]
       var rest = ""
@@ -1228,14 +1263,14 @@ test "whatever got `ok` is delivered before the goodbye" {
   (is_queued, has_half_lines) = (each(false, true), each(false, true))
   with_relay(flags: ["--bit-rate", "10000000", "--overhead", "0s"], () => {
     for name in ["ann", "bob"] { join(name) }
-    _ = send("ann", "window @0 @100\n")
+    _ = send_rounded("ann", "window @0 @100\n")
     _ = dial_operator()
     half_line = if has_half_lines { "pi" } else { "" }
-    _ = send("ann", half_line)
+    _ = send_rounded("ann", half_line)
     upload =
       List.filled_by(commands, id => "{if is_queued { "queue {id}" } else { "send" }} {large}\n")
-    replies = send("operator", upload.join("") + half_line)
-    oks = send("bob", List.filled_by(frames, n => "frame {n} {large}\n").join(""))
+    replies = send_rounded("operator", upload.join("") + half_line)
+    oks = send_rounded("bob", List.filled_by(frames, n => "frame {n} {large}\n").join(""))
     _ = write_bytes("bob", List.filled_by(20, n => "frame {frames + n} ab\n").join(""), 0s)
     while_stopping(() => {
       wait(0.5s)
@@ -1286,16 +1321,10 @@ data Caller { connection: Text, can_transmit: Bool }
 // Every station has a caller, unless it's barred.
 type Run { witness: Witness, callers: Map<Text, Caller> = Map(), call_count: Int = 0 }
 
-fn post(connection: Str, line: Str) -> Text {
-  write_bytes(connection, "{line}\n", 200ms).bytes().utf8_lossy()
-}
-
-fn collect(connection: Str) -> Text { write_bytes(connection, "", 5ms).bytes().utf8_lossy() }
-
 fn Run.dial(edit self, name: Str, ability: Str) {
   @call_count += 1
   connection = "call {@call_count}"
-  expect post(connection, "station {name}-secret-token-1 {ability}") == "welcome {name}\n"
+  expect send_exact(connection, "station {name}-secret-token-1 {ability}\n") == "welcome {name}\n"
   @callers[name] = Caller { connection, can_transmit: ability == "transmit" }
 }
 
@@ -1311,30 +1340,30 @@ fn Run.take_step(edit self, step: Step, start: Int) {
   match step.action {
     :declare(who, ..) | :withdraw(who, ..) | :leave(who, _) | :hear(who, ..)
         if not @callers.has(who.name) => {
-      attempt = "station {who.name}-secret-token-1 transmit\nwindow +0 +9000\nframe 9 ab"
-      expect post("barred at {start}", attempt) == "bye barred\n"
+      attempt = "station {who.name}-secret-token-1 transmit\nwindow +0 +9000\nframe 9 ab\n"
+      expect send_exact("barred at {start}", attempt) == "bye barred\n"
     }
     :declare(who, after, length) => {
       (opens, closes) = (start + after * tick, start + (after + length) * tick)
       caller = @callers[who.name]
-      told[who.name] = post(caller.connection, "window {opens} {closes}")
+      told[who.name] = send_exact(caller.connection, "window {opens} {closes}\n")
       if caller.can_transmit { @witness.offer(who.name, opens, closes) }
     }
     :withdraw(who, after, length) => {
       (from, until) = (start + after * tick, start + (after + length) * tick)
-      told[who.name] = post(@callers[who.name].connection, "withdraw {from} {until}")
+      told[who.name] = send_exact(@callers[who.name].connection, "withdraw {from} {until}\n")
       @witness.withdraw(who.name, from, until)
     }
     :command(ticks) => {
       hex = (start / tick % 256).hex(2).repeat(ticks * bytes_per_tick)
       airtime = ticks * tick
-      operator_told = post("operator", "send {hex}")
+      operator_told = send_exact("operator", "send {hex}\n")
     }
     :leave(who, departure) => {
       connection = @callers[who.name].connection
       @witness.withdraw_all(who.name)
       match departure {
-        :clear => told[who.name] = post(connection, "clear")
+        :clear => told[who.name] = send_exact(connection, "clear\n")
         :hang_up => close(connection)
         :dial_again => @dial(who.name, "transmit")
         :dial_to_listen => @dial(who.name, "listen")
@@ -1344,23 +1373,23 @@ fn Run.take_step(edit self, step: Step, start: Int) {
     }
     :hear(who, is_second, is_damaged) => {
       (number, bytes) = (Int(is_second), if is_damaged { "00" } else { "ab" })
-      told[who.name] = post(@callers[who.name].connection, "frame {number} {bytes}")
+      told[who.name] = send_exact(@callers[who.name].connection, "frame {number} {bytes}\n")
       @witness.hear(who.name, number, bytes)
     }
     :bar(who) => {
-      operator_told = post("operator", "bar {who.name}")
+      operator_told = send_exact("operator", "bar {who.name}\n")
       @witness.withdraw_all(who.name)
       if @callers.swap_remove(who.name) is some(caller) { ended = (who.name, caller.connection) }
     }
     :unbar(who) => {
-      operator_told = post("operator", "unbar {who.name}")
+      operator_told = send_exact("operator", "unbar {who.name}\n")
       if not @callers.has(who.name) { @dial(who.name, "transmit") }
     }
     :idle => {}
   }
 
   wait(Moment.from_ms(start + 2000) - Clock.now())
-  operator_told.add(collect("operator"))
+  operator_told.add(receive_exact("operator", timeout: 5ms))
   @witness.check_operator(operator_told.lines(), hex, airtime)
   replies = operator_told.lines().filter(line => is_reply(line))
   if step.action is :bar(_) | :unbar(_) {
@@ -1373,22 +1402,22 @@ fn Run.take_step(edit self, step: Step, start: Int) {
     notices = @witness.take_notices(name)
     if step.action is :leave(_, :hang_up) {
       @dial(name, "transmit")
-      expect collect("operator") == "joined {name}\n"
+      expect receive_exact("operator", timeout: 5ms) == "joined {name}\n"
     } else {
       reason = if step.action is :bar(_) { "barred" } else { "replaced" }
-      expect collect(connection) == (notices + ["bye {reason}\n"]).join("\n")
+      expect receive_exact(connection, timeout: 5ms) == (notices + ["bye {reason}\n"]).join("\n")
     }
   }
 
   for name, caller in @callers {
-    text = (told.get(name) else "") + collect(caller.connection)
+    text = (told.get(name) else "") + receive_exact(caller.connection, timeout: 5ms)
     expect text.lines().filter(line => is_reply(line)).join("") == "ok".repeat(Int(told.has(name)))
     expect text.lines().filter(line => not is_reply(line)).join("\n")
       == @witness.take_notices(name).join("\n")
   }
 
-  @witness.check_plan(post("operator", "plan").lines(), tick)
-  listed = post("operator", "stations")
+  @witness.check_plan(send_exact("operator", "plan\n").lines(), tick)
+  listed = send_exact("operator", "stations\n")
   for who in Who.all {
     line = "station {who.name} {@witness.credits(who.name)} "
     expect listed.contains(line) and listed.contains("{line}barred") != @callers.has(who.name)
