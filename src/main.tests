@@ -1,11 +1,14 @@
-// These tests run the real main on a simulated network and clock, so a wait takes no time and a
-// race can be repeated.
+// A scene runs the real main on a simulated network and clock, so a wait takes no time and a race
+// can be repeated. This file starts the relay for them all, and tests its settings. The other
+// scenes are in scenes/, by subject.
 import sim
 import tasks
-import server/scenarios {
-  checkpoint, close, kill, move_clock, send_sigterm, start, wait, write_bytes, write_bytes_until,
-}
+import server/scenarios { checkpoint, close, kill, move_clock, start, wait, write_bytes }
 import ./witness { Witness }
+import ./scenes/clients {
+  book_two_large, command, declare_pass, dial_operator, expect_goodbye, join, join_operator, large,
+  origin, receive_exact, receive_rounded, send_exact, send_rounded, wait_until,
+}
 
 with scenarios
 
@@ -16,11 +19,8 @@ const tokens: [Str] = [
   "STATION_TOKENS=ann:ann-secret-token-1,bob:bob-secret-token-1,cy:cy-secret-token-1",
 ]
 
-// The tests write times as seconds after this one, as in `@12.5`.
-const origin = 2_000_000_000_000
-
 // Starts the relay, and runs `scenario` from the time `@0`.
-fn with_relay(flags: [Str] = ["--station-timeout", "1h"], scenario: fn()) {
+pub fn with_relay(flags: [Str] = ["--station-timeout", "1h"], scenario: fn()) {
   scenarios.run(main, settings: listen + tokens + flags, () => {
     move_clock(Moment.from_ms(origin - 2000) - Clock.now())
     wait_until(0s)
@@ -28,222 +28,17 @@ fn with_relay(flags: [Str] = ["--station-timeout", "1h"], scenario: fn()) {
   })
 }
 
-fn wait_until(time: Duration) { wait(Moment.from_ms(origin) + time - Clock.now()) }
-
-fn map_words(text: Str, change: fn(Str) -> Text) -> Text {
-  text.split('\n').map(line => line.split(' ').map(word => change(word)).join(" ")).join("\n")
-}
-
-fn with_real_times(text: Str) -> Text {
-  map_words(text, word => {
-    seconds = word.strip_prefix("@")?.to_float() else return word
-    "{origin + ((seconds * 1000.0).round().to_int() else panic("not a time"))}"
+// Runs `scenario` from the time `@0`, on a machine where the relay hasn't been started.
+pub fn with_machine(scenario: fn()) {
+  scenarios.run(main, autostart: false, settings: tokens, () => {
+    move_clock(Moment.from_ms(origin) - Clock.now())
+    scenario()
   })
 }
 
-// This rounds to 10 ms, since the simulated network takes a varying millisecond or two. The tests
-// of the other modules check times exactly.
-fn with_short_times(text: Str) -> Text {
-  map_words(text, word => {
-    if word.to_int() is some(ms) and ms >= origin {
-      "@{F64((ms - origin + 5) / 10) / 100.0}"
-    } else {
-      word
-    }
-  })
-}
-
-// These four use the named connection, which stays open. They send just the text that they're
-// given, with no newline added, and wait up to `timeout` for an answer. Once one has begun, they
-// return all that arrives until it pauses.
-fn send_exact(connection: Str, text: Str, timeout: Duration = 200ms) -> Text {
-  write_bytes(connection, text, timeout).bytes().utf8_lossy()
-}
-
-fn receive_exact(connection: Str, timeout: Duration = 200ms) -> Text {
-  send_exact(connection, "", timeout)
-}
-
-// Times are written as in `@12.5`, in the text and in the answer.
-fn send_rounded(connection: Str, text: Str, timeout: Duration = 200ms) -> Text {
-  with_short_times(send_exact(connection, with_real_times(text), timeout))
-}
-
-fn receive_rounded(connection: Str, timeout: Duration = 200ms) -> Text {
-  send_rounded(connection, "", timeout)
-}
-
-fn expect_goodbye(connection: Str, text: Str, reason: Str) {
-  reply = write_bytes(connection, text, 1s)
-  expect reply.bytes().utf8_lossy() == "bye {reason}\n"
-  expect reply.is_closed()
-}
-
-// Signs in on a connection that has the station's name.
-fn join(name: Str, ability: Str = "transmit") {
-  expect send_rounded(name, "station {name}-secret-token-1 {ability}\n") == "welcome {name}\n"
-}
-
-// Signs the operator in, and returns the relay's run and what follows the welcome.
-fn dial_operator(position: Str = "", connection: Str = "operator") -> (Text, Text) {
-  reply = send_rounded(connection, "operator operator-secret-token {position}\n")
-  (welcome, rest) = reply.cut('\n')
-  (welcome.strip_prefix("welcome operator ") else panic("no welcome"), rest else "")
-}
-
-fn join_operator() { expect dial_operator().1 == "quiet\nplan 0\n" }
-
-test "a client signs in with its token, and a later bad line doesn't end its session" {
-  with_relay(() => {
-    join("ann")
-    join_operator()
-    expect send_rounded(each("ann", "operator"), "dance\n\nplan\r\n")
-      == "error bad_line\nerror bad_line\nplan 0\nok\n"
-  })
-}
-
-test "a wrong token, or a token for the other role, closes the connection" {
-  with_relay(() => {
-    expect_goodbye("a", "station guess transmit\nping\n", "bad_token")
-    expect_goodbye("b", "operator ann-secret-token-1\nping\n", "bad_token")
-    expect_goodbye("c", "station operator-secret-token transmit\nping\n", "bad_token")
-    expect_goodbye("d", "ping\nping\n", "bad_line")
-    expect_goodbye("e", "station ann-secret-token-1 shout\n", "bad_line")
-    expect_goodbye("f", "x".repeat(3000), "too_long")
-  })
-}
-
-test "a near miss is refused like any other guess, and doesn't disturb whoever is signed in" {
-  with_relay(() => {
-    join("ann")
-    _ = send_rounded("ann", "window @0 @100\n")
-    _ = dial_operator()
-    guess = each(
-      "station ann transmit",
-      "station ann-secret-token- transmit",
-      "station ann-secret-token-11 transmit",
-      "station ANN-SECRET-TOKEN-1 transmit",
-      "station ann:ann-secret-token-1 transmit",
-      "operator operator",
-      "operator operator-secret-toke 0 99",
-    )
-    expect_goodbye("stranger", "{guess}\nclear\nsend c0ffee\n", "bad_token")
-    expect receive_rounded("ann") == "" and receive_rounded("operator") == ""
-  })
-}
-
-test "no token is logged, or shown to any client" {
-  with_relay(() => {
-    since = checkpoint()
-    requests = "window @0 @100\nframe 7 ab\nsend c0ffee\nplan\nstations\nann-secret-token-1\n"
-    var told = ""
-    for connection, greeting in [
-      "station ann-secret-token-1 transmit",
-      "operator operator-secret-token",
-      "station bob-secret-token-1 listen",
-      "station bob-secret-token-1 transmit",
-      "station operator-secret-token transmit",
-      "operator ann-secret-token-1",
-      "operator operator-secret-token one two",
-    ] {
-      told.add(send_rounded("{connection}", "{greeting}\n{requests}"))
-    }
-
-    for connection in 0..4 { told.add(receive_rounded("{connection}")) }
-    expect told.contains("\ntransmit ") and told.contains("bye replaced")
-    expect not told.contains("secret") and since.places_reached("secret") == []
-  })
-}
-
-test "signing in again replaces the old session" {
-  with_relay(() => {
-    join("ann")
-    expect send_rounded("again", "station ann-secret-token-1 listen\n") == "welcome ann\n"
-    expect_goodbye("ann", "", "replaced")
-    expect send_rounded("again", "plan\n") == "plan 0\nok\n"
-  })
-}
-
-test "a silent station is dropped, but a silent operator isn't" {
-  with_relay(flags: [], () => {
-    join("ann")
-    join_operator()
-    wait_until(25s)
-    expect send_rounded("ann", "ping\n") == "ok @25\n"
-    wait_until(54s)
-    expect receive_rounded("ann") == ""
-    wait_until(55s)
-    expect_goodbye("ann", "", "silent")
-    wait_until(5m)
-    expect send_rounded("operator", "ping\n") == "left ann\nok @300\n"
-  })
-}
-
-// Asks for more than the network can hold, and reads none of it.
-fn block_output(connection: Str) { _ = write_bytes(connection, "plan\n".repeat(200), 0s) }
-
-// Ann holds the right for an hour, and the plan is long, at about 3 KB.
-fn declare_long_plan() {
-  join("ann")
-  windows = List.filled_by(99, i => "window @{10 * i + 4000} @{10 * i + 4005}\n").join("")
-  expect send_rounded("ann", "window @0 @3600\n{windows}").ends_with("ok\n".repeat(100))
-}
-
-test "a station that leaves its output blocked is dropped after its timeout" {
-  timeout = each(10, 90)  // either side of the minute that an operator has
-  with_relay(flags: ["--station-timeout", "{timeout}s"], () => {
-    declare_long_plan()
-    _ = dial_operator()
-    wait_until(5s)
-    block_output("ann")
-    wait_until(Duration.from_seconds(timeout) + 4s)
-    expect receive_rounded("operator") == ""
-    wait(2s)
-    expect receive_rounded("operator") == "left ann\nquiet\nplan 0\n"
-  })
-}
-
-test "an operator who leaves its output blocked is dropped after a minute" {
-  with_relay(() => {
-    declare_long_plan()
-    _ = dial_operator()
-    wait_until(5s)
-    block_output("operator")
-    is_late = each(false, true)
-    wait_until(if is_late { 66s } else { 64s })
-    expect write_bytes("operator", "", 1s).is_closed() == is_late
-  })
-}
-
-test "an operator who is dismissed for falling behind is told of every command that went out" {
-  with_relay(flags: ["--station-timeout", "1h", "--horizon", "1m"], () => {
-    declare_long_plan()
-    _ = dial_operator()
-    _ = write_bytes("operator", "plan\nsend c0ffee\n".repeat(100), 0s)
-
-    // The operator's output is blocked, and each of these adds a notice to it.
-    var ann_told = receive_rounded("ann")
-    for batch in 0..8 {
-      ends = List.filled_by(1000, i => origin + 3_600_001 + 1000 * batch + i)
-      ann_told.add(send_exact("ann", ends.map(end => "window 0 {end}\n").join("")))
-    }
-
-    operator_told = receive_exact("operator", timeout: 5ms)
-    ann_told.add(receive_exact("ann", timeout: 5ms))
-    expect operator_told.ends_with("bye too_slow\n")
-    expect 0 < operator_told.count("\nok ann ") == ann_told.count("transmit ")
-  })
-}
-
-test "a shutdown doesn't wait for an idle client" {
-  with_relay(() => {
-    join_operator()
-    since = checkpoint()
-    send_sigterm()
-    expect since.exit_codes() == [0]
-    expect checkpoint().at - since.at < 1000
-    expect_goodbye("operator", "", "shutdown")
-  })
+// Starts a relay on that machine, even if another is still running.
+pub fn launch(flags: Str) -> scenarios.HostProcess {
+  scenarios.start_command("{listen.join(" ")} {flags}")
 }
 
 test "the relay doesn't start with a bad setting" {
@@ -262,15 +57,6 @@ test "the relay doesn't start with a bad setting" {
     start([bad])
     expect since.exit_codes() == [2]
   })
-}
-
-// Ann, Bob and Cy see the satellite in turn, and the plan doesn't need Bob.
-fn declare_pass() {
-  for name in ["ann", "bob", "cy"] { join(name) }
-  expect send_rounded("ann", "window @10 @100\n") == "ok\n"
-  expect send_rounded("bob", "window @20 @95\n") == "ok\n"
-  expect send_rounded("cy", "window @90 @200\n") == "ok\n"
-  expect dial_operator().1 == "quiet\nplan 2\nturn ann @10 @100\nturn cy @102 @200\n"
 }
 
 test "the right passes from station to station, with a quiet gap between" {
@@ -298,22 +84,6 @@ test "a turn starts and ends on time, even if that's before the timer was going 
     expect send_rounded("ann", "window @5.4 @5.7\n") == "ok\n"
     wait_until(5.7s)
     expect receive_rounded("ann") == "grant @5.4 @5.7\nrelease\n"
-  })
-}
-
-test "after a restart, nobody gets a turn for a horizon and a gap, but all else works" {
-  with_relay(() => {
-    wait_until(10s)
-    kill()
-    start([])
-    join("ann")
-    expect send_rounded("ann", "window @0 @100\n") == "ok\n"
-    expect dial_operator().1 == "quiet\nplan 1\nturn ann @22 @100\n"
-    wait_until(15s)
-    expect send_rounded("ann", "frame 7 beef\n") == "ok\n"
-    expect send_rounded("operator", "send c0ffee\n") == "frame 1 7 ann beef\nerror no_link\n"
-    wait_until(22s)
-    expect receive_rounded("ann") == "grant @22 @100\n"
   })
 }
 
@@ -356,19 +126,6 @@ test "the relay replans when the holder hangs up, dials in again or clears its w
     expect receive_rounded("operator") == "{notices}plan 2\nturn bob @42 @95\nturn cy @97 @200\n"
     wait_until(42s)
     expect receive_rounded("bob") == "grant @42 @95\n"
-  })
-}
-
-test "a line of 2,048 bytes is only refused, but a longer one costs the holder its turn" {
-  with_relay(() => {
-    declare_pass()
-    wait_until(30s)
-    expect send_rounded("ann", "{"x".repeat(2048)}\n") == "grant @10 @100\nerror bad_line\n"
-    expect receive_rounded("operator") == "link ann @10 @100\n"
-    wait_until(40s)
-    expect_goodbye("ann", "{"x".repeat(2049)}\n", "too_long")
-    expect receive_rounded("operator")
-      == "left ann\nquiet\nplan 2\nturn bob @42 @95\nturn cy @97 @200\n"
   })
 }
 
@@ -478,9 +235,6 @@ test "of stations that offer the same time at once, only one gets the right" {
   })
 }
 
-// This takes 1.3 s to send: a second for its bits, and 300 ms of overhead.
-const command = "c0".repeat(150)
-
 test "a command goes to the holder alone, and only if it fits in the rest of its window" {
   with_relay(() => {
     declare_pass()
@@ -527,27 +281,6 @@ test "the next station waits for the commands of one that dropped" {
   })
 }
 
-// This is the largest command, and takes 3,714 ms.
-const large = "ab".repeat(512)
-
-// Ann has a long turn, Bob is in view, and two large commands are sent at about `@30`. Returns the
-// exact time of the first request.
-fn book_two_large() -> Int {
-  for name in ["ann", "bob"] { join(name) }
-  _ = send_rounded("ann", "window @10 @300\n")
-  _ = send_rounded("bob", "window @20 @290\n")
-  wait_until(20s)
-  _ = dial_operator()
-  wait_until(30s)
-  replies = send_exact("operator", "send {large}\nsend {large}\n")
-  sent = (replies.words().get(2)?.to_int() else panic("no slot")) - 250
-  slots = ["{sent + 250} {sent + 3964}", "{sent + 3964} {sent + 7678}"]
-  expect replies == "ok ann {slots[0]}\nok ann {slots[1]}\n"
-  expect receive_exact("ann", timeout: 5ms)
-    .ends_with("transmit {slots[0]} {large}\ntransmit {slots[1]} {large}\n")
-  sent
-}
-
 test "the silence after a holder clears is short, however many commands were sent" {
   with_relay(() => {
     sent = book_two_large()
@@ -557,50 +290,6 @@ test "the silence after a holder clears is short, however many commands were sen
     expect receive_exact("operator", timeout: 5ms)
       == "quiet\nplan 1\nturn bob {sent + 9678} {origin + 290_000}\n"
     expect replies == "error queue_full\n".repeat(48) and ann_told == "release\nok\n"
-  })
-}
-
-test "after a restart, the next turn waits for the slots that were given out before" {
-  with_relay(() => {
-    sent = book_two_large()
-    kill()
-    start([])
-    close("bob")
-    join("bob")
-    expect send_rounded("bob", "window +0 @290\n") == "ok\n"
-    told = send_exact("again", "operator operator-secret-token\n")
-    [started, _, turn_start, _] =
-      told.words().filter_map(word => word.to_int()) else panic("not one turn")
-    expect turn_start >= sent + 7678 + 2000
-    expect turn_start == started + 12_000
-  })
-}
-
-test "a relay that's still stopping gives no slot, so another can start as soon as the port is free" {
-  flags: [Str] = ["--gap", "500ms", "--horizon", "4s"]
-  scenarios.run(main, autostart: false, settings: tokens, () => {
-    move_clock(Moment.from_ms(origin) - Clock.now())
-    arguments = (listen + flags).join(" ")
-    stopping = scenarios.start_command(arguments)
-    wait_until(0.1s)
-    join("ann")
-    _ = send_rounded("ann", "window +0 +100000\n")
-    _ = dial_operator()
-    _ = send_rounded("operator", List.filled_by(5, id => "queue {id} {large}\n").join(""))
-    wait_until(6.6s)
-    expect send_rounded("ann", "frame 7 ab").ends_with("\ntransmit @4.75 @8.46 {large}\n")
-    wait_until(6.85s)
-    stopping.signal(:term)
-    wait_until(6.9s)
-    _ = scenarios.start_command(arguments)
-    wait_until(7s)
-    join("bob")
-    _ = send_rounded("bob", "window +0 @100\n")
-    _ = dial_operator("", "again")
-    wait_until(11.41s)
-    expect send_rounded("again", "send cd\n") == "link bob @11.4 @100\nok bob @11.66 @11.97\n"
-    expect_goodbye("ann", "", "shutdown")
-    expect stopping.exit_code() == 0
   })
 }
 
@@ -1018,10 +707,8 @@ test "the timer books a command that's due before it was going to wake" {
 }
 
 test "the options set the wait at the start, each slot, and when it's booked" {
-  flags = "--bit-rate 9600 --overhead 50ms --lead 100ms --gap 1s --horizon 2s"
-  scenarios.run(main, autostart: false, settings: tokens, () => {
-    move_clock(Moment.from_ms(origin) - Clock.now())
-    _ = scenarios.start_command("{listen.join(" ")} {flags}")
+  with_machine(() => {
+    _ = launch("--bit-rate 9600 --overhead 50ms --lead 100ms --gap 1s --horizon 2s")
     wait_until(0.1s)
     welcome = send_exact("operator", "operator operator-secret-token\n")
     run = welcome.words().get(2)?.to_int() else panic("no welcome")
@@ -1134,155 +821,6 @@ test "a skip that races a cancel books the command again only if it came first" 
       expect send_rounded("ann", "skipped {slot + 320}\n") == "ok\n"
       expect receive_rounded("operator") == "command 1 canceled\n"
     }
-  })
-}
-
-// Sends SIGTERM, and runs `meanwhile` as the relay stops, which it has to do in good time.
-fn while_stopping(meanwhile: concurrent fn()) {
-  since = checkpoint()
-  tasks.all(
-    () => {
-      send_sigterm()
-      expect since.exit_codes() == [0] and checkpoint().at - since.at < 5000
-    },
-    () => {
-      wait(10ms)
-      meanwhile()
-    },
-  )
-}
-
-fn read_to_end(connection: Str, last_words: Str = "") -> Text {
-  write_bytes_until(connection, last_words, 5s, reply => reply.is_closed()).bytes().utf8_lossy()
-}
-
-test "a command that got `ok` reaches the holder before the goodbye, and a later one is refused" {
-  (before, after) = each(("", "send c0ffee\n"), ("send c0ff", "ee\n"))
-  with_relay(() => {
-    join("ann")
-    _ = send_rounded("ann", "window @0 @100\n")
-    _ = dial_operator()
-    _ = send_rounded("stranger", "sta")
-    wait_until(5s)
-    expect send_rounded("operator", "send aa\n{before}") == "ok ann @5.25 @5.56\n"
-    while_stopping(() => {
-      wait(1.5s)
-      expect send_rounded("operator", after).trim_prefix("error stopping\n") == "bye shutdown\n"
-    })
-
-    expect receive_rounded("ann") == "transmit @5.25 @5.56 aa\nbye shutdown\n"
-  })
-}
-
-test "a first line that's finished after SIGTERM is still judged, but signs nobody in" {
-  (line, reason) = each(
-    ("station ann-secret-token-1 transmit", "shutdown"),
-    ("operator operator-secret-token", "shutdown"),
-    ("station guess transmit", "bad_token"),
-    ("dance", "bad_line"),
-  )
-  with_relay(() => {
-    expect send_rounded("stranger", line[..2]) == ""
-    while_stopping(() => {
-      wait(500ms)
-      expect read_to_end("stranger", "{line[2..]}\n") == "bye {reason}\n"
-    })
-  })
-}
-
-type Party = ann | bob | operator | stranger
-
-type LineChoice = Int where 0 <= it <= 3
-type Tenths = Int where 1 <= it <= 7  // of a second
-
-// The client has written the start of its line when SIGTERM comes. After `delay`, it writes the
-// rest or hangs up.
-data Straggler { choice: LineChoice, delay: Tenths, hangs_up: Bool }
-
-fn line_of(party: Party, choice: LineChoice) -> Str {
-  lines: [Str] = match party {
-    :ann => ["clear", "withdraw +0 +9000", "window +0 +900000", "frame 7 ab"]
-    :bob => ["window +0 +900000", "clear", "ping", "dance"]
-    :operator => ["send c0ffee", "queue 99 ab", "bar ann", "cancel all"]
-    :stranger => [
-      "station ann-secret-token-1 transmit",
-      "station cy-secret-token-1 transmit",
-      "operator operator-secret-token",
-      "station bob-secret-token-1 listen",
-    ]
-  }
-
-  lines[choice]
-}
-
-// As the relay stops, a queued command is about to be booked, or Ann's turn to pass to Bob.
-test "from SIGTERM on, the relay does nothing for anyone" (
-  stragglers: [Straggler?; 4],
-  has_upload: Bool,
-) {
-  with_relay(flags: ["--station-timeout", "1h", "--gap", "0s"], () => {
-    for name in ["ann", "bob"] { join(name) }
-    _ = send_rounded("ann", "window @0 @{if has_upload { 50.0 } else { 9.6 }}\n")
-    _ = send_rounded("bob", "window @0 @100\n")
-    _ = dial_operator()
-    wait_until(9s)
-    if has_upload {
-      _ = send_rounded("operator", List.filled_by(9, id => "queue {id} ab\n").join(""))
-    }
-
-    for at, party in Party.all {
-      if stragglers[at] is some(straggler) {
-        _ = write_bytes(party.name, line_of(party, straggler.choice)[..2], 0s)
-      }
-    }
-
-    // Nothing is due in the moment before SIGTERM, so all that's owed can be read first.
-    wait_until(9.3s)
-    _ = tasks.map(["ann", "bob", "operator"], name => receive_exact(name, timeout: 5ms))
-    while_stopping(() => tasks.each_index(4, at => {
-      party = Party.all[at]
-      var rest = ""
-      if stragglers[at] is some(straggler) {
-        wait(100ms * straggler.delay)
-        if straggler.hangs_up { return close(party.name) }
-        rest = "{line_of(party, straggler.choice)[2..]}\n"
-      } else if party is :stranger {
-        return
-      }
-
-      expect read_to_end(party.name, rest).trim_prefix("error stopping\n") == "bye shutdown\n"
-    }))
-  })
-}
-
-// Nobody reads until after SIGTERM. The network holds about 60 of the largest frames or commands,
-// and the rest wait in the relay. Ann and the operator may be partway through a line, and Bob
-// reports some more frames just as the signal comes.
-test "whatever got `ok` is delivered before the goodbye" {
-  (frames, commands) = each((0, 0), (1, 1), (250, 0), (0, 250), (250, 250))
-  (is_queued, has_half_lines) = (each(false, true), each(false, true))
-  with_relay(flags: ["--bit-rate", "10000000", "--overhead", "0s"], () => {
-    for name in ["ann", "bob"] { join(name) }
-    _ = send_rounded("ann", "window @0 @100\n")
-    _ = dial_operator()
-    half_line = if has_half_lines { "pi" } else { "" }
-    _ = send_rounded("ann", half_line)
-    upload =
-      List.filled_by(commands, id => "{if is_queued { "queue {id}" } else { "send" }} {large}\n")
-    replies = send_rounded("operator", upload.join("") + half_line)
-    oks = send_rounded("bob", List.filled_by(frames, n => "frame {n} {large}\n").join(""))
-    _ = write_bytes("bob", List.filled_by(20, n => "frame {frames + n} ab\n").join(""), 0s)
-    while_stopping(() => {
-      wait(0.5s)
-      [ann, bob, operator] =
-        tasks.map(["ann", "bob", "operator"], name => read_to_end(name)) else panic("not three")
-      expect [ann, bob, operator].all(told => told.ends_with("bye shutdown\n"))
-      reports = operator.lines().filter(line => line.starts_with("frame "))
-      expect reports.map(line => line.words().get(2)?.to_int())
-        == List.filled_by((oks + bob).count("ok\n"), n => some(n))
-      expect ann.count("transmit ")
-        == replies.count("ok ann ") + (replies + operator).count(" booked ann ")
-    })
   })
 }
 
