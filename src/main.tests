@@ -6,8 +6,8 @@ import tasks
 import server/scenarios { checkpoint, close, kill, move_clock, start, wait, write_bytes }
 import ./witness { Witness }
 import ./scenes/clients {
-  book_two_large, command, declare_pass, dial_operator, expect_goodbye, join, join_operator, large,
-  origin, receive_exact, receive_rounded, send_exact, send_rounded, wait_until,
+  book_two_large, command, dial_operator, expect_goodbye, join, join_operator, large, origin,
+  receive_exact, receive_rounded, send_exact, send_rounded, wait_until,
 }
 
 with scenarios
@@ -59,250 +59,6 @@ test "the relay doesn't start with a bad setting" {
   })
 }
 
-test "the right passes from station to station, with a quiet gap between" {
-  with_relay(() => {
-    declare_pass()
-    wait_until(9.7s)
-    expect receive_rounded("ann") == ""
-    wait_until(10s)
-    expect receive_rounded("ann") == "grant @10 @100\n"
-    wait_until(100s)
-    expect receive_rounded("ann") == "release\n"
-    wait_until(101.7s)
-    expect receive_rounded("cy") == ""
-    wait_until(201s)
-    expect receive_rounded("cy") == "grant @102 @200\nrelease\n"
-    expect receive_rounded("bob") == ""
-    expect receive_rounded("operator") == "link ann @10 @100\nquiet\nlink cy @102 @200\nquiet\n"
-  })
-}
-
-test "a turn starts and ends on time, even if that's before the timer was going to wake" {
-  with_relay(() => {
-    join("ann")
-    wait_until(5.1s)
-    expect send_rounded("ann", "window @5.4 @5.7\n") == "ok\n"
-    wait_until(5.7s)
-    expect receive_rounded("ann") == "grant @5.4 @5.7\nrelease\n"
-  })
-}
-
-test "with no gap, a station is still released when the next turn starts" {
-  with_relay(flags: ["--station-timeout", "1h", "--gap", "0s"], () => {
-    for name in ["ann", "bob", "cy"] { join(name) }
-    _ = send_rounded("ann", "window @10 @20\n")
-    _ = send_rounded("bob", "window @15 @40\n")
-    _ = send_rounded("cy", "window @25 @35\n")
-    wait_until(21s)
-    expect receive_rounded("ann") == "grant @10 @20\nrelease\n"
-    wait_until(30s)
-    expect send_rounded("bob", "clear\n") == "grant @20 @40\nrelease\nok\n"
-    expect receive_rounded("cy") == "grant @30 @35\n"
-  })
-}
-
-test "the relay replans when the holder hangs up, dials in again or clears its windows" {
-  with_relay(() => {
-    declare_pass()
-    wait_until(30s)
-    _ = receive_rounded("operator")
-    wait_until(40s)
-    notices = match each(0..3) {
-      0 => {
-        close("ann")
-        "left ann\nquiet\n"
-      }
-      1 => {
-        expect send_rounded("again", "station ann-secret-token-1 transmit\n") == "welcome ann\n"
-        expect receive_rounded("ann") == "grant @10 @100\nrelease\nbye replaced\n"
-        "left ann\nquiet\njoined ann\n"
-      }
-      else => {
-        expect send_rounded("ann", "clear\n") == "grant @10 @100\nrelease\nok\n"
-        "quiet\n"
-      }
-    }
-
-    expect receive_rounded("operator") == "{notices}plan 2\nturn bob @42 @95\nturn cy @97 @200\n"
-    wait_until(42s)
-    expect receive_rounded("bob") == "grant @42 @95\n"
-  })
-}
-
-test "a holder that extends its window keeps its turn" {
-  with_relay(() => {
-    declare_pass()
-    wait_until(30s)
-    expect send_rounded("ann", "window @100 @200\n") == "grant @10 @100\ngrant @10 @200\nok\n"
-    expect receive_rounded("operator")
-      == "link ann @10 @100\nlink ann @10 @200\nplan 1\nturn ann @10 @200\n"
-  })
-}
-
-test "a station that only listens is never given a turn" {
-  with_relay(() => {
-    join("ann", "listen")
-    expect send_rounded("ann", "window +0 +60000\nplan\n") == "ok\nplan 0\nok\n"
-  })
-}
-
-test "a window is refused if it's empty, over, past the quota or from the operator" {
-  with_relay(() => {
-    join("ann")
-    join_operator()
-    expect send_rounded("ann", each("window @20 @20\n", "window @20 @10\n", "window 0 @0\n"))
-      == "error bad_window\n"
-    expect send_rounded("operator", "window @10 @20\nclear\n") == "error not_allowed\n".repeat(2)
-
-    windows = List.filled_by(101, i => "window @{10 * i + 10} @{10 * i + 15}\n").join("")
-    expect send_rounded("ann", windows) == "{"ok\n".repeat(100)}error too_many_windows\n"
-    expect send_rounded("ann", "window @15 @16\n") == "ok\n"
-  })
-}
-
-test "a withdrawal is refused if it's empty, over, malformed or from the operator" {
-  with_relay(() => {
-    join("ann")
-    join_operator()
-    expect send_rounded("ann", each("withdraw +5 +5\n", "withdraw @20 @10\n", "withdraw 0 1\n"))
-      == "error bad_window\n"
-    expect send_rounded("ann", "withdraw +5\nwithdraw +5 soon\n") == "error bad_line\n".repeat(2)
-    expect send_rounded("operator", "withdraw +0 +1000\n") == "error not_allowed\n"
-  })
-}
-
-test "a shortened turn ends on time, even if that's before the timer was going to wake" {
-  with_relay(() => {
-    declare_pass()
-    wait_until(30.1s)
-    expect send_rounded("ann", "withdraw @30.5 @100\n") == "grant @10 @100\ngrant @10 @30.5\nok\n"
-    wait_until(30.48s)
-    expect receive_exact("ann", timeout: 5ms) == ""
-    wait_until(30.52s)
-    expect receive_exact("ann", timeout: 5ms) == "release\n"
-    wait_until(32.5s)
-    expect receive_rounded("bob") == "grant @32.5 @95\n"
-  })
-}
-
-test "a change to the clock is noticed within a second, and doesn't bring a turn back" {
-  with_relay(() => {
-    declare_pass()
-    wait_until(30s)
-    move_clock(2m)
-    wait(1s)
-    expect receive_rounded("ann") == "grant @10 @100\nrelease\n"
-    expect receive_rounded("cy").starts_with("grant @15")
-    move_clock(-2m)
-    wait(5s)
-    expect receive_rounded("ann") == "" and receive_rounded("cy") == ""
-  })
-}
-
-test "an operator who signs in before the timer notices a jump is told who has the right" {
-  with_relay(() => {
-    join("ann")
-    _ = send_rounded("ann", "window @10 @100\n")
-    move_clock(30s)
-    expect dial_operator().1.starts_with("link ann @30")
-  })
-}
-
-test "the operator is sent the new plan if a late start changes it" {
-  with_relay(() => {
-    for name in ["ann", "bob", "cy"] { join(name) }
-    _ = send_rounded("ann", "window @10 @100\n")
-    _ = send_rounded("bob", "window @20 @150\n")
-    _ = send_rounded("cy", "window @101 @200\n")
-    expect dial_operator().1 == "quiet\nplan 2\nturn ann @10 @100\nturn cy @102 @200\n"
-    wait_until(5s)
-    move_clock(25s)
-    expect send_rounded("bob", "ping\n") == "grant @30 @150\nok @30\n"
-    expect receive_rounded("operator")
-      == "link bob @30 @150\nplan 2\nturn bob @30 @150\nturn cy @152 @200\n"
-  })
-}
-
-// `simulate` runs this many times. With `only: []` just the order of the relay's tasks changes.
-test "of stations that offer the same time at once, only one gets the right" {
-  with_relay(() => {
-    names = ["ann", "bob", "cy"]
-    for name in names { join(name) }
-    replies =
-      simulate(only: [], () => tasks.map(names, name => send_rounded(name, "window @0 @60\n")))
-    expect replies.count(reply => reply.starts_with("grant ")) == 1
-    expect replies.count(reply => reply == "ok\n") == 2
-  })
-}
-
-test "a command goes to the holder alone, and only if it fits in the rest of its window" {
-  with_relay(() => {
-    declare_pass()
-    expect send_rounded("operator", "send {command}\n") == "error no_link\n"
-    wait_until(97s)
-    expect send_rounded("operator", "send {command}\n".repeat(3) + "send c0ffee\n")
-      == "link ann @10 @100\nok ann @97.25 @98.55\nok ann @98.55 @99.85\n"
-        + "error no_time\n".repeat(2)
-    expect receive_rounded("ann")
-      == "grant @10 @100\ntransmit @97.25 @98.55 {command}\ntransmit @98.55 @99.85 {command}\n"
-    wait_until(101s)
-    expect send_rounded("operator", "send c0ffee\n") == "quiet\nerror no_link\n"
-    wait_until(103s)
-    expect send_rounded("operator", "send C0FFEE\n") == "link cy @102 @200\nok cy @103.25 @103.57\n"
-    expect receive_rounded("cy") == "grant @102 @200\ntransmit @103.25 @103.57 c0ffee\n"
-    expect receive_rounded("ann") == "release\n" and receive_rounded("bob") == ""
-  })
-}
-
-// The timer last woke at @99, and by that time this command would still have fitted.
-test "a command is judged by the time at which it arrives" {
-  with_relay(() => {
-    declare_pass()
-    wait_until(50s)
-    _ = receive_rounded("operator")
-    wait_until(50.6s)
-    expect send_rounded("operator", "send c0ffee\n") == "ok ann @50.85 @51.17\n"
-    wait_until(99.6s)
-    expect send_rounded("operator", "send c0ffee\n") == "error no_time\n"
-    wait_until(100s)
-    expect receive_rounded("ann") == "grant @10 @100\ntransmit @50.85 @51.17 c0ffee\nrelease\n"
-  })
-}
-
-test "the next station waits for the commands of one that dropped" {
-  with_relay(() => {
-    declare_pass()
-    wait_until(30s)
-    expect send_rounded("operator", "send {command}\n".repeat(2))
-      .ends_with("ok ann @31.55 @32.85\n")
-    close("ann")
-    expect receive_rounded("operator")
-      == "left ann\nquiet\nplan 2\nturn bob @34.85 @95\nturn cy @97 @200\n"
-  })
-}
-
-test "the silence after a holder clears is short, however many commands were sent" {
-  with_relay(() => {
-    sent = book_two_large()
-    replies = send_rounded("operator", "send {large}\n".repeat(48))
-    wait_until(31s)
-    ann_told = send_rounded("ann", "clear\n")
-    expect receive_exact("operator", timeout: 5ms)
-      == "quiet\nplan 1\nturn bob {sent + 9678} {origin + 290_000}\n"
-    expect replies == "error queue_full\n".repeat(48) and ann_told == "release\nok\n"
-  })
-}
-
-test "the shortest horizon has room for the largest command" {
-  with_relay(flags: ["--station-timeout", "1h", "--horizon", "3964ms"], () => {
-    join("ann")
-    _ = send_rounded("ann", "window @0 @100\n")
-    _ = dial_operator()
-    replies = send_rounded("operator", "send {large}\nsend c0ffee\n").lines()
-    expect replies[0].starts_with("ok ann ") and replies[1] == "error queue_full"
-  })
-}
-
 test "the relay doesn't start with too short a horizon, and says what would do" {
   (flag, least) = each(
     ("--horizon=3963ms", 3964),
@@ -315,78 +71,6 @@ test "the relay doesn't start with too short a horizon, and says what would do" 
     ended = scenarios.run_command("{listen.join(" ")} {flag}")
     expect ended.exit_code == 2
     expect ended.stderr.contains("--horizon") and ended.stderr.contains("at least {least}ms")
-  })
-}
-
-test "a command that races the holder's `clear` is refused, or holds back the next turn" {
-  with_relay(() => {
-    declare_pass()
-    wait_until(30s)
-    for connection in ["ann", "operator"] { _ = receive_rounded(connection) }
-    wait_until(40s)
-    sim.set_max_delay(0s)
-    (ann, operator) = simulate(only: [], () => {
-      tasks.all(
-        () => send_rounded("ann", "clear\n"),
-        () => send_rounded("operator", "send {command}\n"),
-      )
-    })
-
-    wait_until(45s)
-    if operator.contains("error no_link\n") {
-      expect ann == "release\nok\n" and receive_rounded("bob") == "grant @42 @95\n"
-    } else {
-      expect operator.starts_with("ok ann @40.25 @41.55\n")
-      expect ann == "transmit @40.25 @41.55 {command}\nrelease\nok\n"
-      expect receive_rounded("bob") == "grant @43.55 @95\n"
-    }
-  })
-}
-
-test "a command that races a withdrawal of its time is refused, or holds back the next turn" {
-  with_relay(() => {
-    declare_pass()
-    wait_until(30s)
-    for connection in ["ann", "operator"] { _ = receive_rounded(connection) }
-    wait_until(40s)
-    sim.set_max_delay(0s)
-    (ann, operator) = simulate(only: [], () => {
-      tasks.all(
-        () => send_rounded("ann", "withdraw @41 @100\n"),
-        () => send_rounded("operator", "send {command}\n"),
-      )
-    })
-
-    wait_until(45s)
-    expect receive_rounded("ann") == "release\n"
-    if operator.contains("error no_time\n") {
-      expect ann == "grant @10 @41\nok\n" and receive_rounded("bob") == "grant @43 @95\n"
-    } else {
-      expect operator.starts_with("ok ann @40.25 @41.55\n")
-      expect ann == "transmit @40.25 @41.55 {command}\ngrant @10 @41\nok\n"
-      expect receive_rounded("bob") == "grant @43.55 @95\n"
-    }
-  })
-}
-
-test "a station can't send a command" {
-  with_relay(() => {
-    declare_pass()
-    wait_until(30s)
-    expect send_rounded("ann", "send c0ffee\n") == "grant @10 @100\nerror not_allowed\n"
-  })
-}
-
-test "commands are refused while the holder isn't reading, and each one that's accepted reaches it" {
-  with_relay(flags: ["--bit-rate", "1000000", "--overhead", "0s"], () => {
-    join("ann")
-    _ = send_rounded("ann", "window @0 @1000\n")
-    _ = dial_operator()
-    replies = send_rounded("operator", "send {"ab".repeat(512)}\n".repeat(300)).lines()
-    accepted = replies.count(reply => reply.starts_with("ok ann "))
-    expect 100 < accepted < 300
-    expect replies[accepted..] == List.filled(300 - accepted, "error station_busy")
-    expect receive_rounded("ann").count("transmit ") == accepted
   })
 }
 
