@@ -87,6 +87,13 @@ def operator(position=""):
     return Client(f"operator {token('operator')} {position}")
 
 
+def report_frames(client, count, size):
+    """The station reports frames from 0 on, and each gets `ok`. A frame is its number in `size` bytes."""
+    for first in range(0, count, 500):
+        frames = [f"frame {n} {n:0{2 * size}x}" for n in range(first, min(first + 500, count))]
+        assert client.ask(*frames) == [["ok"]] * len(frames)
+
+
 def run(*checks):
     """Each check is a function, followed by its arguments."""
     _, most_files = resource.getrlimit(resource.RLIMIT_NOFILE)

@@ -9,7 +9,14 @@ import sys
 import threading
 import time
 
-from harness import HOUR, now, operator, relay, run, station
+from harness import HOUR, now, operator, relay, report_frames, run, station
+
+
+def check_apart(slots, gap):
+    """Each slot starts with a station's name, a start and an end. They have to be in order, with a
+    gap between those of different stations."""
+    for (one, _, ends, *_), (other, begins, *_) in zip(slots, slots[1:]):
+        assert ends + (0 if one == other else gap) <= begins
 
 
 def commands_stay_apart_through_handovers():
@@ -41,8 +48,7 @@ def commands_stay_apart_through_handovers():
                 dropped.close()
 
         assert len({name for name, *_ in accepted}) >= 3
-        for (one, _, ends, _), (other, begins, _, _) in zip(accepted, accepted[1:]):
-            assert ends + (0 if one == other else gap) <= begins
+        check_apart(accepted, gap)
         for name, client in stations.items():
             if client is not dropped:
                 client.ask("ping")
@@ -62,9 +68,7 @@ def the_backlog_fills_and_none_of_it_is_lost():
         stations, done = [station(name) for name in names], []
 
         def report(client):
-            for first in range(0, limit // 4, 500):
-                frames = [f"frame {n} {n:01024x}" for n in range(first, first + 500)]
-                assert client.ask(*frames) == [["ok"]] * 500
+            report_frames(client, limit // 4, size=512)
             done.append(client)
 
         threads = [threading.Thread(target=report, args=[client]) for client in stations]
@@ -224,8 +228,7 @@ def the_largest_upload_crosses_handovers():
         assert len({name for _, _, name, _, _ in given}) >= 2
         for begins, ends, name, _, _ in given:
             assert windows[name][0] <= begins and ends == begins + 2 and ends <= windows[name][1]
-        for (_, ends, one, _, _), (begins, _, other, _, _) in zip(given, given[1:]):
-            assert ends + (0 if one == other else gap) <= begins
+        check_apart([(name, begins, ends) for begins, ends, name, _, _ in given], gap)
 
         # Each new command now makes room for itself.
         boss.notices.clear()

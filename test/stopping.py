@@ -7,7 +7,7 @@ import socket
 import time
 from concurrent.futures import ThreadPoolExecutor
 
-from harness import PORT, now, operator, process, relay, run, station
+from harness import PORT, now, operator, process, relay, report_frames, run, station
 
 
 def the_wait_at_the_start_counts_from_when_the_port_was_free():
@@ -62,9 +62,7 @@ def a_full_backlog_is_sent_before_the_goodbye():
     """The operator has read none of 100,000 frames when SIGTERM comes."""
     with relay(["ann"]) as server:
         boss, ann = operator(), station("ann")
-        for first in range(0, 100_000, 500):
-            frames = [f"frame {n} {n:0256x}" for n in range(first, first + 500)]
-            assert ann.ask(*frames) == [["ok"]] * 500
+        report_frames(ann, 100_000, size=128)
         with stopping(server):
             told = boss.file.read().splitlines()
         assert told[-1] == "bye shutdown"
@@ -76,8 +74,7 @@ def no_client_holds_up_the_exit():
     """The operator doesn't read, a station never stops writing, and a stranger stalls in a line."""
     with relay(["ann"]) as server, ThreadPoolExecutor() as pool:
         _boss, ann = operator(), station("ann")
-        for first in range(0, 20_000, 500):
-            ann.ask(*[f"frame {n} {n:01024x}" for n in range(first, first + 500)])
+        report_frames(ann, 20_000, size=512)
 
         def flood():
             while True:
