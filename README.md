@@ -1,17 +1,88 @@
 # Ground station handover relay
 
-A TCP server that keeps one operator linked to a satellite through a succession of volunteer
-stations. Stations declare when they can see the satellite. The relay plans a chain of turns with the
-fewest handovers, leaves a quiet gap after each, and replans when a station drops. It passes the
-operator's commands to the station whose turn it is, at once or from a queue, and merges the frames
-that all of them hear.
+An amateur satellite is in view of each volunteer's antenna for only a few minutes. This TCP server
+keeps one operator linked to it through a succession of such stations. The operator hands the relay its
+commands, and the relay passes each to a station that can send it. It also merges the frames that the
+stations hear, so that the operator gets each one once.
 
-## Running it
+Each station declares its *windows*, which are the periods when it can see the satellite. From those the
+relay plans a chain of *turns* with the fewest handovers, leaves a quiet *gap* after each, and plans
+again when a station drops. Only the station whose turn it is, the *holder*, may transmit, and it's
+given a *slot* of time for each command.
+
+It's proved that no two stations have a turn at once, that a command is only given a slot that fits in
+its station's window, and that no plan could have fewer handovers. The network, the timer and the wording
+of lines are only tested. [A later section](#whats-proved-and-whats-tested) has the whole list.
+
+## An upload that crosses a handover
+
+Build the relay and start it. The last three options slow things down so that you can play the clients
+by hand: each command takes 20 seconds, and a quiet station isn't dropped.
 
     stet build
     export OPERATOR_TOKEN=change-me-operator
     export STATION_TOKENS=ann:change-me-ann-please,bob:change-me-bob-please
-    tmp/main --listen 127.0.0.1:9000
+    tmp/main --listen 127.0.0.1:9000 --overhead 20s --horizon 30s --station-timeout 1h
+
+Clients send lines of text over plain TCP, so netcat will do. Open three more terminals, for the operator
+and the stations Ann and Bob. Run `nc 127.0.0.1 9000` in each when you come to it, and type the lines
+that are marked `>`, without that mark. The times here are shortened, and yours will be milliseconds
+since 1970.
+
+First the operator queues two commands, which are written in hex. Nobody is in view yet, so they wait.
+
+    > operator change-me-operator
+    welcome operator 1000
+    quiet
+    plan 0
+    > queue 1 c0ffee
+    ok
+    > queue 2 beef
+    ok
+
+Ann declares a window that opens in a minute, and has room for just one command. Before that minute is
+up, Bob declares a longer one. Each is then granted a turn and given a command. Answer each `transmit`
+within 25 seconds, with `sent` and the first of its times.
+
+    Ann                                        Bob
+    > station change-me-ann-please transmit
+    welcome ann
+    > window +60000 +90000
+    ok
+                                               > station change-me-bob-please transmit
+                                               welcome bob
+                                               > window +60000 +130000
+                                               ok
+    grant 70000 100000
+    transmit 70250 90270 c0ffee
+    > sent 70250
+    ok
+    release
+                                               grant 102000 150000
+                                               transmit 102250 122264 beef
+                                               > sent 102250
+                                               ok
+                                               release
+
+Meanwhile the operator sees the plan take shape, and then the upload go out on both sides of the handover.
+
+    joined ann
+    plan 1
+    turn ann 70000 100000
+    joined bob
+    plan 2
+    turn ann 70000 100000
+    turn bob 102000 150000
+    link ann 70000 100000
+    command 1 booked ann 70250 90270
+    command 1 sent ann 70250 90270
+    quiet
+    link bob 102000 150000
+    command 2 booked bob 102250 122264
+    command 2 sent bob 102250 122264
+    quiet
+
+## Tokens and options
 
 Make each real token from 16 random bytes, written in hex. One with a space in it can't sign in. A
 station's name has up to 32 letters, digits, dashes or slashes. Traffic isn't encrypted, so use a
@@ -27,6 +98,8 @@ windows again, and the command queue and any frames that were waiting are gone.
 | `--lead` | 250ms | The time allowed for a command to reach the station |
 | `--station-timeout` | 30s | How long a station may be silent before it's dropped |
 
+## Starting and stopping
+
 After each start, nobody has a turn for one horizon plus one gap, since a station may still be sending
 what the last run gave it. Plans show that wait, and everything else works meanwhile. **If you restart
 with a shorter horizon or gap, you have to wait out the difference first,** with the relay stopped.
@@ -36,26 +109,6 @@ be started as soon as the port is free. A request that's answered at all gets `e
 client is sent all that it was already owed, including reports and `transmit`s, and then `bye shutdown`.
 The relay exits with 0 within five seconds, whatever its clients do. **A client has about three seconds
 to read what it's owed, so an operator who is away or too slow loses what's left.**
-
-## A session
-
-Clients send lines of text, marked `>` here. The times are shortened.
-
-    Ann                                        The operator
-                                               > operator change-me-operator
-                                               welcome operator 1000
-                                               quiet
-                                               plan 0
-    > station change-me-ann-please transmit
-    welcome ann                                joined ann
-    > window +0 +300000
-    grant 5000 305000                          link ann 5000 305000
-    ok                                         plan 1
-                                               turn ann 5000 305000
-                                               > send c0ffee
-    transmit 9250 9570 c0ffee                  ok ann 9250 9570
-    > frame 7 beef
-    ok                                         frame 1 7 ann beef
 
 ## The protocol
 
@@ -257,19 +310,43 @@ on its old connection does nothing. A bar changes no frame or credit, and costs 
 windows or its turn.
 - That the relay knows the name of every token, and that a barred station gets `bye barred`, are tested.
 
-src/main.tests runs the whole relay on a simulated network and clock. One of its tests draws runs of
-sign-ins, windows, withdrawals, drops, bars, commands, frames and jumps of the clock, and
-src/witness.tests checks the rules on what the clients were told. src/relay.tests draws runs with queued
-commands too, and compares them with the plain model in src/queue_model.tests. test/live.py runs the
-built program with a full backlog of the largest frames, which takes about 130 MB, with 10,000 windows
-that are declared and withdrawn, and with a full queue of the largest commands. test/crowd.py runs an
-upload beside 400 busy stations, and test/stopping.py stops and starts the relay with real signals.
+To check all of this, run `stet prove --thorough` and then `stet test --thorough --scripts`. The tests
+are of three kinds.
+- The scenes in src/scenes/ and src/main.tests run the whole relay on a simulated network and clock. One
+  plays the example above. Another draws runs of sign-ins, windows, withdrawals, drops, bars, commands,
+  frames and jumps of the clock, and src/witness.tests checks the rules on what the clients were told.
+- The .tests file beside a module calls it directly. src/relay.tests draws runs with queued commands too,
+  and compares them with the plain model in src/queue_model.tests.
+- The scripts in test/ run the built program. live.py gives it a full backlog of the largest frames,
+  which takes about 130 MB, 10,000 windows that are declared and withdrawn, and a full queue of the
+  largest commands. crowd.py runs an upload beside 400 busy stations, and stopping.py stops and starts
+  the relay with real signals.
 
 ## The code
 
-In src/, plan.stet makes a plan, right.stet guards the right to transmit, and uplink.stet keeps the
-two in step. visibility.stet merges and cuts a station's windows, orders.stet tells stations when to
-transmit, command_queue.stet keeps each queued command's state, and downlink.stet merges frames.
-relay.stet carries out requests on all of that and books queued commands, talk.stet handles a
-connection, crowd.stet keeps stations in line, and timer.stet starts and ends turns and keeps the queue
-moving.
+The code is in src/. These modules deal with the network and the clock.
+
+| File | What it does |
+|-|-|
+| main.stet | It reads the options, and listens |
+| lifetime.stet | It starts the relay once it has its port, and stops it at SIGTERM |
+| talk.stet, access.stet | They handle a connection, and check its token |
+| crowd.stet | It keeps stations in line, so that they don't hold up the link |
+| timer.stet | It starts and ends turns on time, and keeps the queue moving |
+
+They share one state, which is in relay.stet. Its parts in relay/ sign clients in, carry out their
+requests and word what they're told, and relay/request_rules.stet has what's proved of every request. The
+state is built from these modules, none of which ever waits.
+
+| File | What it does |
+|-|-|
+| protocol.stet | It parses the clients' lines, and lists the reasons for `error` and `bye` |
+| sessions.stet | It keeps who is signed in, and what each has yet to be sent |
+| visibility.stet | It merges and cuts a station's windows |
+| plan.stet, right.stet, uplink.stet | They make a plan, guard the right to transmit, and keep the two in step |
+| radio.stet, orders.stet | They work out a command's airtime, and tell stations when to transmit |
+| command_queue.stet | It keeps each queued command's state |
+| downlink.stet | It merges the frames that stations hear |
+
+The spec functions, the witness and the queue's model look like copies of the code that they check. Keep
+them apart from it, or one slip would change both.

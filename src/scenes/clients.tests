@@ -19,7 +19,7 @@ fn with_real_times(text: Str) -> Text {
 
 // This rounds to 10 ms, since the simulated network takes a varying millisecond or two. The tests
 // of the other modules check times exactly.
-fn with_short_times(text: Str) -> Text {
+pub fn with_short_times(text: Str) -> Text {
   map_words(text, word => {
     if word.to_int() is some(ms) and ms >= origin {
       "@{F64((ms - origin + 5) / 10) / 100.0}"

@@ -5,7 +5,7 @@ import server/scenarios { close, kill, start, write_bytes }
 import ../main { with_relay }
 import ./clients {
   command, dial_operator, join, join_operator, large, receive_exact, receive_rounded, send_exact,
-  send_rounded, wait_until,
+  send_rounded, wait_until, with_short_times,
 }
 
 with scenarios
@@ -174,6 +174,49 @@ test "an upload crosses a handover while the operator is away" {
     expect send_rounded("again", "queue 4 C0FFEE\nqueue 4 beef\n") == "ok sent\nerror id_in_use\n"
     wait_until(60s)
     expect receive_rounded("bob") == "" and receive_rounded("again") == ""
+  })
+}
+
+test "README.md's upload goes as it shows" {
+  with_relay(flags: ["--overhead", "20s", "--horizon", "30s", "--station-timeout", "1h"], () => {
+    join_operator()
+    expect send_rounded("operator", "queue 1 c0ffee\nqueue 2 beef\n") == "ok\nok\n"
+    for (name, time, window) in [("ann", 10s, "+60000 +90000"), ("bob", 20s, "+60000 +130000")] {
+      join(name)
+      wait_until(time)
+      expect send_rounded(name, "window {window}\n") == "ok\n"
+    }
+
+    for (name, time, expected) in [
+      ("ann", 94s, "grant @70 @100\ntransmit @70.25 @90.27 c0ffee\n"),
+      ("bob", 126s, "grant @102 @150\ntransmit @102.25 @122.26 beef\n"),
+    ] {
+      wait_until(time)
+      told = receive_exact(name)
+      expect with_short_times(told) == expected
+      expect send_exact(name, "sent {told.words().list()[4]}\n") == "ok\n"
+    }
+
+    wait_until(151s)
+    for name in ["ann", "bob"] { expect receive_rounded(name) == "release\n" }
+    expect receive_rounded("operator") == """
+      joined ann
+      plan 1
+      turn ann @70 @100
+      joined bob
+      plan 2
+      turn ann @70 @100
+      turn bob @102 @150
+      link ann @70 @100
+      command 1 booked ann @70.25 @90.27
+      command 1 sent ann @70.25 @90.27
+      quiet
+      link bob @102 @150
+      command 2 booked bob @102.25 @122.26
+      command 2 sent bob @102.25 @122.26
+      quiet
+
+      """
   })
 }
 
